@@ -1,0 +1,56 @@
+// Small themes and slides that several modules' tests share.
+
+import colors
+import ./deck { Binding, Chart, Content, Loose, Run, Series, Shape }
+import ./style { Look, Style }
+import ./theme { Frame, Layout, Master, Placeholder, Role, Theme }
+
+pub const white = colors.rgb(255, 255, 255)
+pub const black = colors.rgb(0, 0, 0)
+pub const red = colors.rgb(200, 0, 0)
+
+pub const top = Frame { x: 50, y: 50, width: 900, height: 100 }
+pub const middle = Frame { x: 50, y: 200, width: 900, height: 700 }
+pub const left = Frame { x: 50, y: 200, width: 430, height: 700 }
+pub const right = Frame { x: 520, y: 200, width: 430, height: 700 }
+pub const bottom = Frame { x: 50, y: 920, width: 900, height: 60 }
+
+pub fn layout_of(placeholders: [(Str, Role, Frame)]) -> Layout {
+  Layout {
+    placeholders: Map.of(
+      placeholders,
+      ((name, role, frame)) => (name, Placeholder { role, frame }),
+    ),
+  }
+}
+
+// Black 18-point text in this font on white, with bold 32-point titles.
+pub fn theme_of(font: Str, layouts: [(Str, Layout)]) -> Theme {
+  Theme {
+    master: Master {
+      background: white,
+      frame: middle,
+      text: Look { font, size: 18, color: black },
+      roles: [Placeholder { role: :title, frame: top, style: Style { size: 32, bold: true } }],
+    },
+    layouts: Map.of(layouts, ((name, layout)) => (name, layout)),
+  }
+}
+
+pub fn words(text: Str) -> Content { :text([Run { text }]) }
+
+pub fn sales_chart() -> Content {
+  :chart(Chart {
+    kind: :bar,
+    categories: ["May", "June"],
+    series: [Series { name: "Sales", values: [1.5, -2.0] }],
+  })
+}
+
+pub fn shape_in(name: Str, content: Content) -> Shape {
+  Shape { place: :placeholder(Binding { name }), content }
+}
+
+pub fn loose_shape(frame: Frame, content: Content) -> Shape {
+  Shape { place: :loose(Loose { frame }), content }
+}
