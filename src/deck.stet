@@ -1,5 +1,6 @@
 // A deck: a theme, and slides that inherit from its layouts.
 
+import bytes { Bytes }
 import ./style { Color, Style }
 import ./theme { Format, Frame, Layout, Master, Role, Theme }
 
@@ -26,6 +27,8 @@ pub data Shape { place: Place, style: Style = Style {}, content: Content }
 pub data Slide { layout: Text, background: Color? = none, shapes: List<Shape>, notes: Text = "" }
 
 pub data Deck { theme: Theme, slides: List<Slide> = [] }
+
+pub Deck is Bytes { is_saved = true }
 
 pub table can_hold(role: Role, content: Content) -> Bool {
   :content | _         => true

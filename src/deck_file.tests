@@ -1,0 +1,47 @@
+import ./deck { Flaw, Slide }
+import ./fixtures { layout_of, left, loose_shape, sales_chart, shape_in, theme_of, top, words }
+
+fn sample_deck() -> Deck {
+  Deck {
+    theme: theme_of("Arial", [("Main", layout_of([("title", :title, top)]))]),
+    slides: [
+      Slide {
+        layout: "Main",
+        shapes: [shape_in("title", words("Größe\n売上")), loose_shape(left, sales_chart())],
+        notes: "Pause here",
+      },
+    ],
+  }
+}
+
+test "a deck reads back as it was written" { expect decode(encode(sample_deck())) == sample_deck() }
+
+test "a file with any one byte changed is refused" {
+  file = encode(sample_deck())
+  for at in 0..file.size {
+    var changed = copy file
+    changed[at] ^= 0x10
+    match at {
+      0..=3 => expect decode(changed) fails Unreadable.not_a_deck
+      4 => expect decode(changed) fails Unreadable.unknown_version
+      else => expect decode(changed) fails Unreadable.damaged
+    }
+  }
+}
+
+test "a file that's cut short or has more at its end is refused" {
+  file = encode(sample_deck())
+  for size in 0..4 { expect decode(file[..size]) fails Unreadable.not_a_deck }
+  for size in 4..file.size { expect decode(file[..size]) fails Unreadable.damaged }
+  expect decode(file + [0]) fails Unreadable.damaged
+}
+
+test "a right checksum doesn't let a wrong deck through" {
+  var file = concat(["DECK", [1], "nonsense"])
+  file.put_le32(crc.crc32(0, file))
+  expect decode(file) fails Unreadable.damaged
+
+  var deck = sample_deck()
+  deck.slides[0].layout = "Gone"
+  expect decode(encode(deck)) fails Flaw { slide_number: 1, problem: :no_such_layout("Gone") }
+}
