@@ -1,6 +1,7 @@
 // A deck: a theme, and slides that inherit from its layouts.
 
 import bytes { Bytes }
+import json { Json }
 import ./style { Color, Style }
 import ./theme { Format, Frame, Layout, Master, Role, Theme }
 
@@ -29,6 +30,7 @@ pub data Slide { layout: Text, background: Color? = none, shapes: List<Shape>, n
 pub data Deck { theme: Theme, slides: List<Slide> = [] }
 
 pub Deck is Bytes { is_saved = true }
+pub Deck is Json
 
 pub table can_hold(role: Role, content: Content) -> Bool {
   :content | _         => true

@@ -1,0 +1,69 @@
+// These tests run the real main on a simulated machine.
+import server/scenarios {
+  CommandResult, check_all_or_nothing, read_file_bytes, run_command, write_file,
+}
+
+const report_json: [u8] = embed "../samples/report.json"
+
+fn packed(source: [u8]) -> List<u8> { deck_file.encode(json.decode_strict<Deck>(source)) }
+
+fn with_tool(scene: fn()) {
+  report = packed(report_json)
+  files: [(Str, [u8])] = [("report.json", report_json), ("report.deck", report)]
+  scenarios.run(main, autostart: false, files: files, scene)
+}
+
+fn refusal(exit_code: u8, message: Str) -> CommandResult {
+  CommandResult { exit_code, stderr: "deckmove: {message}\n" }
+}
+
+test "a deck that's unpacked and packed again is the same file" with scenarios {
+  with_tool(() => {
+    expect run_command("pack report.json --out first.deck") == CommandResult {}
+    write_file("again.json", run_command("unpack first.deck").stdout)
+    expect run_command("pack again.json -o second.deck") == CommandResult {}
+    expect read_file_bytes("first.deck") == packed(report_json)
+    expect read_file_bytes("second.deck") == packed(report_json)
+  })
+}
+
+table Mistake     | right: Str                    | wrong: Str                  | message: Str {
+  unknown_layout  | `"layout": "Text"`            | `"layout": "Txet"`          | "slide 2: there's no layout Txet"
+  unknown_field   | `"notes": "Sign`              | `"ntoes": "Sign`            | "ntoes"
+  off_the_slide   | `"x": 630`                    | `"x": 730`                  | "must lie within the slide"
+  clear_color     | `"#c00000"`                   | `"#c0000080"`               | "must be opaque"
+  missing_value   | `41.5, 43`                    | `41.5`                      | "needs a value for each category"
+  repeated_role   | `{"role": "caption", "style"` | `{"role": "title", "style"` | "has a role twice"
+  repeated_layout | `"Text": {`                   | `"Cover": {`                | `line 23": appears twice`
+}
+
+test "pack says what's wrong, and writes nothing" with scenarios {
+  mistake = each(Mistake.all)
+  with_tool(() => {
+    write_file("bad.json", report_json.replace(mistake.right, mistake.wrong))
+    outcome = run_command("pack bad.json --out new.deck")
+    expect outcome.exit_code == 1 and outcome.stderr.contains(mistake.message)
+    expect read_file_bytes("new.deck") is none
+  })
+}
+
+test "each kind of failure has its exit code" with scenarios {
+  with_tool(() => {
+    expect run_command("unpack report.json") == refusal(1, "report.json: this isn't a deck")
+    expect run_command("unpack gone") == refusal(2, "gone: no such file or folder")
+    expect run_command("pack report.json").exit_code == 2
+    expect run_command("pack report.json --out gone/new.deck").exit_code == 3
+  })
+}
+
+test "pack doesn't overwrite its input" with scenarios {
+  with_tool(() => {
+    expect run_command("pack report.json --out ./report.json")
+      == refusal(2, "--out is one of the inputs")
+    expect read_file_bytes("report.json") == report_json
+  })
+}
+
+test "whatever fails, pack writes the whole deck or nothing" with scenarios {
+  with_tool(() => check_all_or_nothing("pack report.json --out new.deck"))
+}
