@@ -16,6 +16,10 @@ pub data Chart { kind: ChartKind, title: Text = "", categories: List<Text>, seri
 
 pub type Content = text(List<Run>) | chart(Chart)
 
+pub fn Content.is_blank(self) -> Bool {
+  self is :text(runs) and runs.all(run => run.text.is_blank())
+}
+
 // A shape either fills one of its layout's placeholders, or is loose. A loose shape has a position
 // of its own, and inherits the master's look for its role.
 pub type Place = placeholder(Binding) | loose(Loose)

@@ -12,6 +12,9 @@ pub type Extent = Int where 0 < it <= full_extent
 pub data Frame { x: Offset, y: Offset, width: Extent, height: Extent }
   where x + width <= full_extent and y + height <= full_extent, "must lie within the slide"
 
+pub fn Frame.right(self) -> Int { @x + @width }
+pub fn Frame.bottom(self) -> Int { @y + @height }
+
 // What a placeholder is for. `content` is for either body text or a chart.
 pub type Role = title | subtitle | body | caption | footer | chart | content
 

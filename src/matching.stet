@@ -1,0 +1,159 @@
+// Chooses a slide's new layout, and a placeholder in it for each of the slide's old ones.
+
+import graph
+import ./deck { Content, Slide }
+import ./theme { Frame, Layout, Master, Role, Theme, full_extent }
+
+// One of the old layout's placeholders, and the use that a slide makes of it.
+pub data Slot { name: Text, role: Role, frame: Frame, has_chart: Bool, is_filled: Bool }
+
+// Includes the placeholders that the slide leaves empty, since they're part of its design too.
+pub fn slots_of(slide: Slide, theme: Theme) -> List<Slot> {
+  var contents = Map<Text, read Content>()
+  for shape in slide.shapes {
+    if shape.placeholder_name() is some(name) { contents[name] = shape.content }
+  }
+
+  slide.layout_in(theme).placeholders.map((name, placeholder) => {
+    content = contents.get(name)
+    Slot {
+      name,
+      role: placeholder.role,
+      frame: placeholder.format(theme.master).frame,
+      has_chart: placeholder.role == :chart or content is some(:chart(_)),
+      is_filled: content is some(held) and not held.is_blank(),
+    }
+  })
+}
+
+// How well a new placeholder's role suits an old one's content. The costs here and below are in the
+// units of `distance`, in which moving a box by a tenth of the slide costs 200.
+pub table Fit | cost: Int {
+  same        | 0
+  compatible  | 100
+  substitute  | 8000
+}
+
+const spare_placeholder_cost = 4000  // A new placeholder that nothing corresponds to.
+const dropped_slot_cost = 1000       // An old placeholder that was empty, and has no counterpart.
+const renaming_cost = 1              // This only settles ties.
+const max_distance = 4 * full_extent * full_extent / 100
+
+// Returns none if the content can't go there.
+pub table fit(from: Role, has_chart: Bool, to: Role) -> Fit? {
+  :title                | _                          | :title                         => :same
+  :subtitle             | _                          | :subtitle                      => :same
+  :body                 | _                          | :body                          => :same
+  :caption              | _                          | :caption                       => :same
+  :footer               | _                          | :footer                        => :same
+  :chart                | _                          | :chart                         => :same
+  :content              | _                          | :content                       => :same
+  :body or :chart       | _                          | :content                       => :compatible
+  :content              | true                       | :chart                         => :compatible
+  :content              | false                      | :body                          => :compatible
+  :subtitle or :caption | _                          | :content                       => :substitute
+  :subtitle or :body or :caption or :content | false | :subtitle or :body or :caption => :substitute
+  _                     | _                          | _                              => none
+}
+
+// Compares both position and proportions, by how far each edge moves. The moves are squared so that
+// columns keep their order: swapping two of them always costs more than shifting both.
+fn distance(from: Frame, to: Frame) -> Int {
+  moves = [from.x - to.x, from.y - to.y, from.right() - to.right(), from.bottom() - to.bottom()]
+  moves.sum(move => move * move).ceil_div(100)
+}
+
+// One of a new layout's placeholders.
+data Opening { name: Str, role: Role, frame: Frame }
+
+// A footer with nothing in it leaves no hole in the slide.
+fn Opening.spare_cost(self) -> Int {
+  if @role == :footer { 0 } else { spare_placeholder_cost }
+}
+
+// Returns none if the slot can't go there.
+fn pairing_cost(slot: Slot, opening: Opening) -> Int? {
+  how = try fit(slot.role, slot.has_chart, opening.role)
+  renaming = if slot.name == opening.name { 0 } else { renaming_cost }
+  how.cost + distance(slot.frame, opening.frame) + renaming
+}
+
+// The solver's costs have 32 bits, which is too few if an old layout and a new one both have tens
+// of thousands of placeholders.
+pub data TooManyPlaceholders {}
+
+// Returns each slot's opening. It places as many filled slots as possible, at the least cost.
+fn assign(slots: [Slot], openings: [Opening]) -> List<Int?> {
+  // Placing one more filled slot has to outweigh all that it could cost the other pairs.
+  most_for_a_pair =
+    max_distance + Fit.substitute.cost + renaming_cost + spare_placeholder_cost + dropped_slot_cost
+  unplaced_cost = (min(slots.size, openings.size) + 1) * most_for_a_pair
+
+  // The solver pairs all that it can, so a pair that's forbidden or saves nothing gets the highest
+  // cost, and is left out afterward.
+  no_saving = u32.of(unplaced_cost + spare_placeholder_cost) else fail TooManyPlaceholders {}
+  var costs = List<u32>()
+  for slot in slots {
+    for opening in openings {
+      apart = opening.spare_cost() + if slot.is_filled { unplaced_cost } else { dropped_slot_cost }
+      saving = if pairing_cost(slot, opening) is some(cost) { max(apart - cost, 0) } else { 0 }
+      costs.push(u32(no_saving - saving))
+    }
+  }
+
+  var assigned = List<Int?>()
+  for row, column in graph.min_cost_assignment(slots.size, openings.size, costs) {
+    assigned.push(
+      if column is some(at) and costs[row * openings.size + at] < no_saving {
+        Int(at)
+      } else {
+        none
+      }
+    )
+  }
+
+  assigned
+}
+
+// The way that a slide fits one of the new layouts.
+pub data Matching {
+  layout: Text,
+  targets: Map<Text, Text> = Map(),  // The new placeholder for each old one that has a counterpart.
+  unplaced: Int = 0,                 // How many filled slots have none.
+  cost: Int = 0,
+}
+
+fn match_layout(slots: [Slot], name: Str, layout: Layout, master: Master) -> Matching {
+  var openings = List<Opening>()
+  for key, placeholder in layout.placeholders {
+    openings.push(Opening {
+      name: key,
+      role: placeholder.role,
+      frame: placeholder.format(master).frame,
+    })
+  }
+
+  var matching = Matching { layout: name, cost: openings.sum(opening => opening.spare_cost()) }
+  for row, column in assign(slots, openings) {
+    slot = slots[row]
+    if column is some(at) {
+      opening = openings[at]
+      cost = pairing_cost(slot, opening) else panic("a forbidden pair is never assigned")
+      matching.targets[slot.name] = opening.name
+      matching.cost += cost - opening.spare_cost()
+    } else if slot.is_filled {
+      matching.unplaced += 1
+    } else {
+      matching.cost += dropped_slot_cost
+    }
+  }
+
+  matching
+}
+
+// A tie goes to the layout that has the old one's name, and then to the first in the theme.
+pub fn best_matching(slots: [Slot], old_layout: Str, theme: Theme) -> Matching {
+  candidates = theme.layouts.map((name, layout) => match_layout(slots, name, layout, theme.master))
+  candidates.min_by(each => (each.unplaced, each.cost, each.layout != old_layout))
+    else panic("a theme has a layout")
+}

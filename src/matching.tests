@@ -1,0 +1,125 @@
+import ./deck { Shape }
+import ./fixtures {
+  bottom, layout_of, left, middle, right, sales_chart, shape_in, theme_of, top, words,
+}
+
+fn best_for(before: Layout, shapes: List<Shape>, layouts: [(Str, Layout)]) -> Matching {
+  slots = slots_of(Slide { layout: "Old", shapes }, theme_of("Arial", [("Old", before)]))
+  best_matching(slots, "Old", theme_of("Georgia", layouts))
+}
+
+fn text_in(names: [Str]) -> List<Shape> { names.map(name => shape_in(name, words("Text"))) }
+
+fn one_column() -> Layout { layout_of([("head", :title, top), ("main", :body, middle)]) }
+
+fn two_columns() -> Layout {
+  layout_of([("head", :title, top), ("b", :body, right), ("a", :body, left)])
+}
+
+test "columns are matched by where they are, and not by name or order" {
+  before = layout_of([("t", :title, top), ("b", :body, left), ("a", :body, right)])
+  best = best_for(before, text_in(["t", "a", "b"]), [("One", one_column()), ("Two", two_columns())])
+  expect best.layout == "Two"
+  expect best.targets == Map.of_pairs([("t", "head"), ("b", "a"), ("a", "b")])
+}
+
+test "a layout with a placeholder to spare loses to one without" {
+  before = layout_of([("t", :title, top), ("text", :body, left)])
+  layouts = [("Two", two_columns()), ("One", one_column())]
+  expect best_for(before, text_in(["t", "text"]), layouts).layout == "One"
+}
+
+test "of two layouts with the same roles, the one with the nearer shapes wins" {
+  upper = Frame { x: 50, y: 200, width: 900, height: 330 }
+  lower = Frame { x: 50, y: 570, width: 900, height: 330 }
+  rows = layout_of([("head", :title, top), ("a", :body, upper), ("b", :body, lower)])
+  layouts = [("Rows", rows), ("Columns", two_columns())]
+  expect best_for(two_columns(), text_in(["head", "a", "b"]), layouts).layout == "Columns"
+  expect best_for(rows, text_in(["head", "a", "b"]), layouts).layout == "Rows"
+}
+
+test "a general placeholder's content decides where it can go" {
+  before = layout_of([("any", :content, middle)])
+  layouts = [
+    ("Text", layout_of([("a", :body, middle)])),
+    ("Chart", layout_of([("a", :chart, left)])),
+  ]
+  expect best_for(before, [shape_in("any", sales_chart())], layouts).layout == "Chart"
+  expect best_for(before, text_in(["any"]), layouts).layout == "Text"
+}
+
+test "a blank shape never takes the place of one with text" {
+  before = layout_of([("blank", :body, middle), ("source", :caption, bottom)])
+  shapes = [shape_in("blank", words(" \n")), shape_in("source", words("Site logs"))]
+  expect best_for(before, shapes, [("One", one_column())]).targets
+    == Map.of_pairs([("source", "main")])
+}
+
+test "a tie goes to the same name, and then to the first layout" {
+  shapes = text_in(["head"])
+  expect best_for(one_column(), shapes, [("A", one_column()), ("Old", one_column())]).layout
+    == "Old"
+  expect best_for(one_column(), shapes, [("B", one_column()), ("A", one_column())]).layout == "B"
+}
+
+test "a layout may have no placeholders" {
+  expect best_for(one_column(), text_in(["head"]), [("Blank", Layout {})]).unplaced == 1
+  expect best_for(Layout {}, [], [("One", one_column()), ("Blank", Layout {})]).layout == "Blank"
+}
+
+// Tries every way to place the slots, and returns the best (unplaced, cost). It shares the cost of
+// one pair with the code, so it checks the search and not the weights.
+fn search(slots: [Slot], free: [Opening]) -> (Int, Int) {
+  slot = slots.first() else return (0, free.sum(opening => opening.spare_cost()))
+  (unplaced, cost) = search(slots[1..], free)
+  var best = if slot.is_filled {
+    (unplaced + 1, cost)
+  } else {
+    (unplaced, cost + dropped_slot_cost)
+  }
+
+  for at, opening in free {
+    pair = pairing_cost(slot, opening) else continue
+    rest = search(slots[1..], free[..at] + free[at + 1..])
+    if (rest.0, rest.1 + pair) < best { best = (rest.0, rest.1 + pair) }
+  }
+
+  best
+}
+
+type Few<T> = List<T> where it.size <= 5
+
+test "the choice is as good as the best of all layouts and pairings" (
+  old: Few<(Role, Frame, Bool, Bool)>,
+  first: Few<(Role, Frame)>,
+  second: Few<(Role, Frame)>,
+) {
+  names = ["a", "b", "c", "d", "e"]
+  var slots = List<Slot>()
+  for at, (role, frame, has_chart, is_filled) in old {
+    slots.push(Slot {
+      name: names[at],
+      role,
+      frame,
+      has_chart: role == :chart or (role == :content and has_chart),
+      is_filled,
+    })
+  }
+
+  var layouts = List<(Str, Layout)>(), scores = List<(Int, Int)>()
+  for index, drawn in [first, second] {
+    openings = List.filled_by(drawn.size, at => Opening {
+      name: names[at],
+      role: drawn[at].0,
+      frame: drawn[at].1,
+    })
+
+    layouts.push(
+      (names[index], layout_of(openings.map(each => (each.name, each.role, each.frame))))
+    )
+    scores.push(search(slots, openings))
+  }
+
+  best = best_matching(slots, "Old", theme_of("Georgia", layouts))
+  expect (best.unplaced, best.cost) == scores.min()
+}
