@@ -106,11 +106,7 @@ pub fn Slide.background_in(self, theme: Theme) -> Color {
 // Returns what a shape in this place has where it doesn't override anything.
 pub fn Place.inherited(self, layout: Layout, master: Master) -> Format {
   match self {
-    :placeholder(binding) => {
-      placeholder =
-        layout.placeholders.get(binding.name) else panic("a checked shape's placeholder exists")
-      placeholder.format(master)
-    }
+    :placeholder(binding) => layout.placeholder(binding.name).format(master)
     :loose(loose) => Format { frame: loose.frame, look: master.role_format(loose.role).look }
   }
 }

@@ -49,3 +49,7 @@ pub fn Master.role_format(self, role: Role) -> Format {
 pub fn Placeholder.format(self, master: Master) -> Format { @over(master.role_format(@role)) }
 
 pub fn Layout.background_on(self, master: Master) -> Color { @background else master.background }
+
+pub fn Layout.placeholder(self, name: Str) -> read Placeholder {
+  @placeholders.get(name) else panic("a checked shape's placeholder exists")
+}

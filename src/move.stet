@@ -1,0 +1,60 @@
+// Moves a deck onto another theme. Each slide and each shape keeps its index, so the two decks can
+// be compared side by side.
+
+import ./deck { Binding, Content, Deck, Loose, Place, Run, Shape, Slide }
+import ./matching { Matching }
+import ./style { Look, unless_repeat }
+import ./theme { Layout, Master, Theme }
+
+// A run inherits from its shape, and not straight from the placeholder. So a black word in a shape
+// that was made red is deliberate, even if the placeholder is black.
+fn move_content(content: Content, shape_look: Look) -> Content {
+  match content {
+    :text(runs) =>
+      :text(runs.map(run => Run { ..run, style: run.style.without_repeats(shape_look) }))
+    :chart(_) => content
+  }
+}
+
+// A shape that gets no placeholder becomes loose, at the position that it had.
+fn move_place(place: Place, layout: Layout, master: Master, best: Matching) -> Place {
+  :placeholder(binding) = place else return place
+  placeholder = layout.placeholder(binding.name)
+  inherited = placeholder.format(master).frame
+  if best.targets.get(binding.name) is some(name) {
+    :placeholder(Binding { name, frame: unless_repeat(binding.frame, inherited) })
+  } else {
+    :loose(Loose { role: placeholder.role, frame: binding.frame else inherited })
+  }
+}
+
+fn move_shape(shape: Shape, layout: Layout, master: Master, best: Matching) -> Shape {
+  inherited = shape.place.inherited(layout, master).look
+  Shape {
+    place: move_place(shape.place, layout, master, best),
+    style: shape.style.without_repeats(inherited),
+    content: move_content(shape.content, shape.style.over(inherited)),
+  }
+}
+
+fn move_slide(slide: Slide, from: Theme, to: Theme) -> Slide {
+  layout = slide.layout_in(from)
+  best = matching.best_matching(matching.slots_of(slide, from), slide.layout, to)
+  Slide {
+    ..slide,
+    layout: best.layout,
+    background: unless_repeat(slide.background, layout.background_on(from.master)),
+    shapes: slide.shapes.map(shape => move_shape(shape, layout, from.master, best)),
+  }
+}
+
+pub fn move_deck(deck: Deck, to: Theme) -> Deck {
+  moved = Deck { theme: to, slides: deck.slides.map(slide => move_slide(slide, deck.theme, to)) }
+
+  // The solver that pairs the placeholders has no proof.
+  moved.check() catch _ {
+    panic("each shape gets a suitable placeholder to itself, or none")
+  }
+
+  moved
+}

@@ -1,0 +1,81 @@
+import ./fixtures {
+  black, bottom, layout_of, left, loose_shape, middle, red, right, sales_chart, shape_in, theme_of,
+  top, white, words,
+}
+import ./style { Style }
+
+fn old_theme() -> Theme {
+  layout = layout_of([("title", :title, top), ("text", :body, left), ("graph", :chart, right)])
+  theme_of("Arial", [("Old", layout)])
+}
+
+// It has no placeholder for a chart.
+fn new_theme() -> Theme {
+  theme_of("Georgia", [("New", layout_of([("head", :title, top), ("main", :body, middle)]))])
+}
+
+fn moved_slide(slide: Slide) -> Slide {
+  move_deck(Deck { theme: old_theme(), slides: [slide] }, new_theme()).slides[0]
+}
+
+fn moved_shape(shape: Shape) -> Shape {
+  moved_slide(Slide { layout: "Old", shapes: [shape] }).shapes[0]
+}
+
+test "overrides that repeat the old style are removed" {
+  shape = Shape {
+    place: :placeholder(Binding { name: "text", frame: left }),
+    style: Style { font: "Arial", size: 18 },
+    content: :text([Run { text: "Up", style: Style { color: black, bold: false } }]),
+  }
+
+  expect moved_shape(shape) == shape_in("main", words("Up"))
+}
+
+test "deliberate changes are kept, even those that equal the new style" {
+  shape = Shape {
+    place: :placeholder(Binding { name: "text", frame: middle }),
+    style: Style { font: "Georgia" },
+    content: :text([Run { text: "Up", style: Style { color: red } }]),
+  }
+
+  expect moved_shape(shape)
+    == Shape { ..shape, place: :placeholder(Binding { name: "main", frame: middle }) }
+}
+
+test "a run is compared with its shape, and not with the placeholder" {
+  black_run = Run { text: "black", style: Style { color: black } }
+  shape = Shape {
+    ..shape_in("text", :text([black_run, Run { text: "red", style: Style { color: red } }])),
+    style: Style { color: red },
+  }
+
+  expect moved_shape(shape).content == :text([black_run, Run { text: "red" }])
+}
+
+test "a chart that no placeholder fits stays where it was" {
+  expect moved_shape(shape_in("graph", sales_chart()))
+    == Shape { place: :loose(Loose { role: :chart, frame: right }), content: sales_chart() }
+
+  dragged = Shape {
+    place: :placeholder(Binding { name: "graph", frame: bottom }),
+    content: sales_chart(),
+  }
+
+  expect moved_shape(dragged).place == :loose(Loose { role: :chart, frame: bottom })
+}
+
+test "a loose shape keeps its position, and loses its repeats" {
+  plain = loose_shape(middle, words("Draft"))
+  expect moved_shape(Shape { ..plain, style: Style { font: "Arial" } }) == plain
+}
+
+test "a slide keeps its notes, and its background if that was deliberate" {
+  expect moved_slide(Slide { layout: "Old", background: white, shapes: [], notes: "Pause" })
+    == Slide { layout: "New", shapes: [], notes: "Pause" }
+  expect moved_slide(Slide { layout: "Old", background: red, shapes: [] }).background == red
+}
+
+test "the new deck has the new theme and nothing of the old one" {
+  expect move_deck(Deck { theme: old_theme() }, new_theme()) == Deck { theme: new_theme() }
+}
