@@ -5,17 +5,27 @@ import io
 import json
 import ./deck { Deck, Flaw }
 import ./deck_file
+import ./matching
+import ./move
 
 // Moves a slide deck onto another client's layouts.
 type Command =
+  | move(deck: cli.File, Move)  // move a deck onto another deck's layouts
   | pack(json: cli.File, Pack)  // make a deck from JSON
   | unpack(deck: cli.File)      // print a deck as JSON
+
+data Move {
+  theme: cli.File,            // a deck in the new style, whose slides are ignored
+  out: cli.File,              // where to write the new deck
+  drop_unused_layouts: Bool,  // leave out the new layouts that no slide uses
+}
 
 data Pack {
   out: cli.File,  // where to write the deck
 }
 
 Command is cli.Cli
+Move is cli.Cli { theme as "-t --theme FILE", out as "-o --out FILE" }
 Pack is cli.Cli { out as "-o --out FILE" }
 
 type Failure { exit_code: u8, message: LogLine }
@@ -64,6 +74,24 @@ fn print(text: Str) {
   }
 }
 
+fn move_file(source: cli.File, options: Move) {
+  deck = read_deck(source)
+  theme = read_deck(options.theme).theme
+  out = options.out.path()
+  refuse_to_overwrite(source.path(), out)
+  refuse_to_overwrite(options.theme.path(), out)
+
+  var moved = move.move_deck(deck, theme) catch matching.TooManyPlaceholders(_) {
+    fail Failure {
+      exit_code: invalid_input,
+      message: "a layout has too many placeholders to match",
+    }
+  }
+
+  if options.drop_unused_layouts { move.drop_unused_layouts(edit moved) }
+  write_deck(out, moved)
+}
+
 fn pack(source: cli.File, out: Path) {
   contents = read_file(source)
   refuse_to_overwrite(source.path(), out)
@@ -84,6 +112,7 @@ fn main() -> u8 {
   command = cli.read<Command>("deckmove") catch e { return cli.report(e) }
   {
     match command {
+      :move(source, options) => move_file(source, options)
       :pack(source, options) => pack(source, options.out.path())
       :unpack(source) => unpack(source)
     }

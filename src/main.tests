@@ -1,15 +1,21 @@
 // These tests run the real main on a simulated machine.
 import server/scenarios {
-  CommandResult, check_all_or_nothing, read_file_bytes, run_command, write_file,
+  CommandResult, check_all_or_nothing, check_concurrent, read_file_bytes, run_command, write_file,
 }
 
 const report_json: [u8] = embed "../samples/report.json"
+const harbor_json: [u8] = embed "../samples/harbor.json"
 
 fn packed(source: [u8]) -> List<u8> { deck_file.encode(json.decode_strict<Deck>(source)) }
 
 fn with_tool(scene: fn()) {
   report = packed(report_json)
-  files: [(Str, [u8])] = [("report.json", report_json), ("report.deck", report)]
+  harbor = packed(harbor_json)
+  files: [(Str, [u8])] = [
+    ("report.json", report_json),
+    ("report.deck", report),
+    ("harbor.deck", harbor),
+  ]
   scenarios.run(main, autostart: false, files: files, scene)
 }
 
@@ -66,4 +72,64 @@ test "pack doesn't overwrite its input" with scenarios {
 
 test "whatever fails, pack writes the whole deck or nothing" with scenarios {
   with_tool(() => check_all_or_nothing("pack report.json --out new.deck"))
+}
+
+fn saved_deck(name: Str) -> Deck {
+  deck_file.decode(read_file_bytes(name) else panic("{name} wasn't written"))
+}
+
+test "move puts the report on the client's layouts" with scenarios {
+  with_tool(() => {
+    expect run_command("move report.deck --theme harbor.deck --out new.deck").exit_code == 0
+    moved = saved_deck("new.deck")
+    expect moved.theme == saved_deck("harbor.deck").theme
+    expect moved.slides.map(slide => slide.layout) == ["Opening", "One column", "Two columns"]
+    expect moved.slides[2].shapes.map(shape => shape.placeholder_name() else "loose")
+      == ["heading", "left", "right", "loose"]
+  })
+}
+
+test "--drop-unused-layouts keeps the layouts in use, or all if there are no slides"
+    with scenarios {
+  with_tool(() => {
+    expect run_command("move report.deck -t harbor.deck -o a --drop-unused-layouts").exit_code == 0
+    expect saved_deck("a").theme.layouts.keys() == ["Opening", "One column", "Two columns"]
+    expect run_command("move harbor.deck -t report.deck -o b --drop-unused-layouts").exit_code == 0
+    expect saved_deck("b") == Deck { theme: saved_deck("report.deck").theme }
+  })
+}
+
+test "move doesn't overwrite the deck or the theme" with scenarios {
+  with_tool(() => {
+    expect run_command("move report.deck -t harbor.deck -o ./{each("report", "harbor")}.deck")
+      == refusal(2, "--out is one of the inputs")
+    expect read_file_bytes("report.deck") == packed(report_json)
+    expect read_file_bytes("harbor.deck") == packed(harbor_json)
+  })
+}
+
+test "a damaged theme is refused, and an earlier output is left alone" with scenarios {
+  with_tool(() => {
+    write_file("cut.deck", packed(harbor_json)[..100])
+    write_file("new.deck", "last month")
+    expect run_command("move report.deck -t cut.deck -o new.deck")
+      == refusal(1, "cut.deck: this deck is damaged")
+    expect read_file_bytes("new.deck") == "last month".bytes
+  })
+}
+
+test "whatever fails, move leaves the earlier output or the whole new one" with scenarios {
+  with_tool(() => {
+    write_file("new.deck", "last month")
+    check_all_or_nothing("move report.deck -t harbor.deck -o new.deck")
+  })
+}
+
+test "two moves to one file act as if one ran after the other" with scenarios {
+  with_tool(
+    () => check_concurrent(
+      "move report.deck -t harbor.deck -o new.deck",
+      "move report.deck -t report.deck -o new.deck",
+    )
+  )
 }

@@ -58,3 +58,10 @@ pub fn move_deck(deck: Deck, to: Theme) -> Deck {
 
   moved
 }
+
+// A theme has to have a layout, so a deck with no slides keeps them all.
+pub fn drop_unused_layouts(edit deck: Deck) {
+  used = Set.of(deck.slides.map(slide => slide.layout))
+  kept = deck.theme.layouts.filter((name, _) => used.has(name))
+  if not kept.is_empty() { deck.theme.layouts = kept }
+}
