@@ -7,6 +7,7 @@ import ./deck { Deck, Flaw }
 import ./deck_file
 import ./matching
 import ./move
+import ./report
 
 // Moves a slide deck onto another client's layouts.
 type Command =
@@ -90,6 +91,7 @@ fn move_file(source: cli.File, options: Move) {
 
   if options.drop_unused_layouts { move.drop_unused_layouts(edit moved) }
   write_deck(out, moved)
+  print(report.report(deck, moved))
 }
 
 fn pack(source: cli.File, out: Path) {

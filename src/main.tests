@@ -78,9 +78,17 @@ fn saved_deck(name: Str) -> Deck {
   deck_file.decode(read_file_bytes(name) else panic("{name} wasn't written"))
 }
 
-test "move puts the report on the client's layouts" with scenarios {
+test "move puts the report on the client's layouts, and lists what needs attention" with scenarios {
   with_tool(() => {
-    expect run_command("move report.deck --theme harbor.deck --out new.deck").exit_code == 0
+    expect run_command("move report.deck --theme harbor.deck --out new.deck") == CommandResult {
+      stdout: """
+        Slide 3: "Chart and notes" -> "Two columns"
+          shape 4 ("Source: site logs") has no placeholder, and stays where it was
+        Moved 3 slides. 1 needs attention.
+
+        """,
+    }
+
     moved = saved_deck("new.deck")
     expect moved.theme == saved_deck("harbor.deck").theme
     expect moved.slides.map(slide => slide.layout) == ["Opening", "One column", "Two columns"]
