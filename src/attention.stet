@@ -1,6 +1,7 @@
 // Finds what a person should look at after a move, by comparing each slide with what it was.
 
 import ./deck { Deck, Shape, Slide }
+import ./legibility
 import ./matching
 import ./theme { Layout, Role, Theme }
 
@@ -8,6 +9,10 @@ import ./theme { Layout, Role, Theme }
 pub type Concern =
   | unplaced(shape: Int)
   | role_changed(shape: Int, from: Role, to: Role)
+  | overlap(shape: Int, behind: Int)
+  | low_contrast(shape: Int)
+  | text_overflows(shape: Int)
+  | chart_shrank(shape: Int)
   | left_empty(placeholder: Text)
 
 fn placement_concern(
@@ -40,6 +45,45 @@ fn empty_placeholders(slide: Slide, theme: Theme) -> List<Text> {
     .keys()
 }
 
+// Only what the move made worse is listed, since the rest was there in the original.
+fn appearance_concerns(was: Slide, from: Theme, now: Slide, to: Theme) -> List<Concern> {
+  old_formats = was.shapes.map(shape => shape.format(was.layout_in(from), from.master))
+  new_formats = now.shapes.map(shape => shape.format(now.layout_in(to), to.master))
+  var concerns = List<Concern>(), visible = List<Int>()
+  for at, shape in now.shapes {
+    old_content = was.shapes[at].content
+    old_format = old_formats[at]
+    new_format = new_formats[at]
+    if shape.content.is_blank() { continue }
+
+    newly_behind = visible.first_where(
+      other => new_format.frame.overlaps(new_formats[other].frame)
+        and not old_format.frame.overlaps(old_formats[other].frame)
+    )
+    if newly_behind is some(other) { concerns.push(:overlap(at, other)) }
+    visible.push(at)
+
+    old_contrast = legibility.lowest_contrast(old_content, old_format.look, was.background_in(from))
+    new_contrast = legibility.lowest_contrast(shape.content, new_format.look, now.background_in(to))
+    if (old_contrast, new_contrast) is (some(old_ratio), some(ratio))
+        and ratio < legibility.min_contrast
+        and ratio < old_ratio {
+      concerns.push(:low_contrast(at))
+    }
+
+    if (old_content, shape.content) is (:text(old_runs), :text(runs)) {
+      fullness = legibility.fullness(runs, new_format)
+      if fullness > 1.0 and fullness > legibility.fullness(old_runs, old_format) {
+        concerns.push(:text_overflows(at))
+      }
+    } else if new_format.frame.area() * 2 < old_format.frame.area() {
+      concerns.push(:chart_shrank(at))
+    }
+  }
+
+  concerns
+}
+
 fn slide_concerns(was: Slide, from: Theme, now: Slide, to: Theme) -> List<Concern> {
   var concerns = List<Concern>()
   for at, shape in was.shapes {
@@ -49,6 +93,7 @@ fn slide_concerns(was: Slide, from: Theme, now: Slide, to: Theme) -> List<Concer
     }
   }
 
+  concerns.append(appearance_concerns(was, from, now, to))
   empty = empty_placeholders(now, to)
   if empty.size > empty_placeholders(was, from).size {
     for name in empty { concerns.push(:left_empty(name)) }

@@ -1,7 +1,10 @@
 import ./fixtures {
-  bottom, layout_of, left, middle, right, sales_chart, shape_in, theme_of, top, words,
+  black, bottom, loose_shape, white, layout_of, left, middle, right, sales_chart, shape_in,
+  theme_of, top, words,
 }
 import ./move
+import ./style { Style }
+import ./theme { Frame }
 
 fn concerns_of(old_layout: Layout, shapes: List<Shape>, new_layout: Layout) -> List<Concern> {
   before = Deck {
@@ -42,4 +45,31 @@ test "an empty placeholder is listed unless the slide had one before" {
   shapes = [shape_in("text", words("Up"))]
   expect concerns_of(layout_of([("text", :body, left)]), shapes, columns) == [:left_empty("more")]
   expect concerns_of(columns, shapes, columns) == []
+}
+
+test "an overlap is listed only if it's new" {
+  shapes = [shape_in("text", words("Up")), loose_shape(right, sales_chart())]
+  narrow = layout_of([("text", :body, left)])
+  touching = layout_of([("text", :body, Frame { ..left, width: right.x - left.x })])
+  expect concerns_of(narrow, shapes, only_body()) == [:overlap(1, 0)]
+  expect concerns_of(narrow, shapes, touching) == []
+  expect concerns_of(only_body(), shapes, only_body()) == []
+}
+
+test "text that has faded into its background is listed, unless it was as faint before" {
+  dark = Layout { ..only_body(), background: black }
+  expect concerns_of(only_body(), [shape_in("text", words("Up"))], dark) == [:low_contrast(0)]
+
+  hidden = Shape { ..shape_in("text", words("Up")), style: Style { color: white } }
+  expect concerns_of(only_body(), [hidden], only_body()) == []
+}
+
+test "a smaller frame is listed if the text overflows, or the chart loses over half its room" {
+  large = layout_of([("any", :content, middle)])
+  small = layout_of([("any", :content, top)])
+  long = [shape_in("any", words("Up\n".repeat(8)))]
+  expect concerns_of(large, long, small) == [:text_overflows(0)]
+  expect concerns_of(small, long, small) == []
+  expect concerns_of(large, [shape_in("any", words("Up"))], small) == []
+  expect concerns_of(large, [shape_in("any", sales_chart())], small) == [:chart_shrank(0)]
 }

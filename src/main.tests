@@ -82,9 +82,11 @@ test "move puts the report on the client's layouts, and lists what needs attenti
   with_tool(() => {
     expect run_command("move report.deck --theme harbor.deck --out new.deck") == CommandResult {
       stdout: """
+        Slide 1: "Cover" -> "Opening"
+          shape 2 ("December") is hard to read on its background
         Slide 3: "Chart and notes" -> "Two columns"
           shape 4 ("Source: site logs") has no placeholder, and stays where it was
-        Moved 3 slides. 1 needs attention.
+        Moved 3 slides. 2 need attention.
 
         """,
     }

@@ -14,6 +14,11 @@ pub data Frame { x: Offset, y: Offset, width: Extent, height: Extent }
 
 pub fn Frame.right(self) -> Int { @x + @width }
 pub fn Frame.bottom(self) -> Int { @y + @height }
+pub fn Frame.area(self) -> Int { @width * @height }
+
+pub fn Frame.overlaps(self, other: Frame) -> Bool {
+  @x < other.right() and other.x < @right() and @y < other.bottom() and other.y < @bottom()
+}
 
 // What a placeholder is for. `content` is for either body text or a chart.
 pub type Role = title | subtitle | body | caption | footer | chart | content

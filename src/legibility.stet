@@ -1,0 +1,78 @@
+// Estimates whether a shape can still be read.
+
+import arrays
+import colors
+import ./deck { Content, Run }
+import ./style { Color, Look }
+import ./theme { Format, full_extent }
+
+// WCAG's minimum for large text.
+pub const min_contrast = 3.0
+
+fn luminance(color: Color) -> F64 {
+  [red, green, blue] = arrays.map(
+    [color.red(), color.green(), color.blue()],
+    channel => colors.srgb_to_linear(F64(channel) / 255.0),
+  )
+  0.2126 * red + 0.7152 * green + 0.0722 * blue
+}
+
+// Returns WCAG's contrast ratio, from 1 to 21.
+fn contrast(first: Color, second: Color) -> F64 {
+  a = luminance(first) + 0.05
+  b = luminance(second) + 0.05
+  if a > b { a / b } else { b / a }
+}
+
+// Returns the contrast of the shape's faintest text, or none if it's blank. A chart's labels have
+// the shape's look.
+pub fn lowest_contrast(content: Content, look: Look, background: Color) -> F64? {
+  :text(runs) = content else return contrast(look.color, background)
+  runs
+    .filter_map(run => if run.text.is_blank() {
+      none
+    } else {
+      contrast(run.style.over(look).color, background)
+    })
+    .min_by(ratio => ratio)
+}
+
+// A deck has no fonts in it, so text is measured with typical proportions, on a standard wide
+// slide.
+const slide_width_points = 960.0
+const slide_height_points = 540.0
+const char_width_per_point = 0.5
+const line_height_per_point = 1.2
+
+// A paragraph as it would be on one line, in points.
+type Paragraph { width: F64 = 0.0, font_size: F64 = 0.0 }
+
+fn paragraphs(runs: [Run], look: Look) -> List<Paragraph> {
+  var finished = List<Paragraph>(), current = Paragraph {}
+  for run in runs {
+    size = F64(run.style.over(look).size)
+    for char in run.text.chars {
+      current.font_size = max(current.font_size, size)
+      if char == '\n' {
+        finished.push(replace(edit current, Paragraph {}))
+      } else {
+        current.width += size * char_width_per_point
+      }
+    }
+  }
+
+  finished + [current]
+}
+
+// Returns the share of its frame's height that the text needs, which is over 1 if it overflows.
+pub fn fullness(runs: [Run], format: Format) -> F64 {
+  width = F64(format.frame.width) / F64(full_extent) * slide_width_points
+  height = F64(format.frame.height) / F64(full_extent) * slide_height_points
+  var needed = 0.0
+  for paragraph in paragraphs(runs, format.look) {
+    lines = max((paragraph.width / width).ceil(), 1.0)
+    needed += lines * paragraph.font_size * line_height_per_point
+  }
+
+  needed / height
+}

@@ -1,0 +1,30 @@
+import ./fixtures { black, white }
+import ./style { Style }
+import ./theme { Frame }
+
+const look = Look { font: "Arial", size: 20, color: black }
+
+test "contrast agrees with WCAG's published ratios" {
+  expect contrast(black, white).to_fixed(2) == "21.00"
+  expect contrast(white, colors.rgb(0x76, 0x76, 0x76)).to_fixed(2) == "4.54"
+  expect contrast(colors.rgb(255, 0, 0), white).to_fixed(2) == "4.00"
+  expect contrast(colors.rgb(0, 0, 255), white).to_fixed(2) == "8.59"
+}
+
+test "the faintest run counts, unless it's blank" {
+  faint = Style { color: white }
+  expect lowest_contrast(:text([Run { text: "a" }, Run { text: "b", style: faint }]), look, white)
+    == 1.0
+  expect lowest_contrast(:text([Run { text: " ", style: faint }]), look, white) is none
+}
+
+test "text wraps, and a paragraph is as tall as its largest run" {
+  // This is 480 by 54 points, so a line holds 48 characters, and takes 24 points.
+  format = Format { frame: Frame { x: 0, y: 0, width: 500, height: 100 }, look }
+  large = Run { text: "b", style: Style { size: 45 } }
+  expect fullness([], format) == 0.0
+  expect fullness([Run { text: "é".repeat(48) }], format).to_fixed(2) == "0.44"
+  expect fullness([Run { text: "é".repeat(49) }], format).to_fixed(2) == "0.89"
+  expect fullness([Run { text: "a\n\nb" }], format).to_fixed(2) == "1.33"
+  expect fullness([Run { text: "a" }, large], format).to_fixed(2) == "1.00"
+}
