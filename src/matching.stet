@@ -124,6 +124,8 @@ pub data Matching {
 }
 
 fn match_layout(slots: [Slot], name: Str, layout: Layout, master: Master) -> Matching {
+  claim if succeeds { result.layout == name }
+
   var openings = List<Opening>()
   for key, placeholder in layout.placeholders {
     openings.push(Opening {
@@ -153,6 +155,8 @@ fn match_layout(slots: [Slot], name: Str, layout: Layout, master: Master) -> Mat
 
 // A tie goes to the layout that has the old one's name, and then to the first in the theme.
 pub fn best_matching(slots: [Slot], old_layout: Str, theme: Theme) -> Matching {
+  claim if succeeds { theme.layouts.has(result.layout) }
+
   candidates = theme.layouts.map((name, layout) => match_layout(slots, name, layout, theme.master))
   candidates.min_by(each => (each.unplaced, each.cost, each.layout != old_layout))
     else panic("a theme has a layout")

@@ -3,12 +3,15 @@
 
 import ./deck { Binding, Content, Deck, Loose, Place, Run, Shape, Slide }
 import ./matching { Matching }
+import ./promises
 import ./style { Look, unless_repeat }
 import ./theme { Layout, Master, Theme }
 
 // A run inherits from its shape, and not straight from the placeholder. So a black word in a shape
 // that was made red is deliberate, even if the placeholder is black.
 fn move_content(content: Content, shape_look: Look) -> Content {
+  claim promises.same_content(content, result)
+
   match content {
     :text(runs) =>
       :text(runs.map(run => Run { ..run, style: run.style.without_repeats(shape_look) }))
@@ -38,6 +41,9 @@ fn move_shape(shape: Shape, layout: Layout, master: Master, best: Matching) -> S
 }
 
 fn move_slide(slide: Slide, from: Theme, to: Theme) -> Slide {
+  claim if succeeds { promises.slide_keeps_content(slide, result) }
+  claim if succeeds { to.layouts.has(result.layout) }
+
   layout = slide.layout_in(from)
   best = matching.best_matching(matching.slots_of(slide, from), slide.layout, to)
   Slide {
@@ -49,6 +55,11 @@ fn move_slide(slide: Slide, from: Theme, to: Theme) -> Slide {
 }
 
 pub fn move_deck(deck: Deck, to: Theme) -> Deck {
+  claim if succeeds { promises.keeps_content(deck, result) }
+  claim if succeeds {
+    identical(result.theme, to) and promises.has_every_used_layout(result)
+  }
+
   moved = Deck { theme: to, slides: deck.slides.map(slide => move_slide(slide, deck.theme, to)) }
 
   // The solver that pairs the placeholders has no proof.
@@ -61,6 +72,11 @@ pub fn move_deck(deck: Deck, to: Theme) -> Deck {
 
 // A theme has to have a layout, so a deck with no slides keeps them all.
 pub fn drop_unused_layouts(edit deck: Deck) {
+  claim identical(deck.slides, old deck.slides) and deck.theme.master == old deck.theme.master
+  claim every slide in deck.slides {
+    identical(deck.theme.layouts.get(slide.layout), (old deck).theme.layouts.get(slide.layout))
+  }
+
   used = Set.of(deck.slides.map(slide => slide.layout))
   kept = deck.theme.layouts.filter((name, _) => used.has(name))
   if not kept.is_empty() { deck.theme.layouts = kept }
