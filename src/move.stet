@@ -11,6 +11,7 @@ import ./theme { Layout, Master, Theme }
 // that was made red is deliberate, even if the placeholder is black.
 fn move_content(content: Content, shape_look: Look) -> Content {
   claim promises.same_content(content, result)
+  claim promises.runs_moved(content, shape_look, result)
 
   match content {
     :text(runs) =>
@@ -32,6 +33,8 @@ fn move_place(place: Place, layout: Layout, master: Master, best: Matching) -> P
 }
 
 fn move_shape(shape: Shape, layout: Layout, master: Master, best: Matching) -> Shape {
+  claim promises.shape_moved(shape, layout, master, result)
+
   inherited = shape.place.inherited(layout, master).look
   Shape {
     place: move_place(shape.place, layout, master, best),
@@ -42,6 +45,7 @@ fn move_shape(shape: Shape, layout: Layout, master: Master, best: Matching) -> S
 
 fn move_slide(slide: Slide, from: Theme, to: Theme) -> Slide {
   claim if succeeds { promises.slide_keeps_content(slide, result) }
+  claim if succeeds { promises.slide_keeps_only_changes(slide, from, result) }
   claim if succeeds { to.layouts.has(result.layout) }
 
   layout = slide.layout_in(from)
@@ -56,6 +60,7 @@ fn move_slide(slide: Slide, from: Theme, to: Theme) -> Slide {
 
 pub fn move_deck(deck: Deck, to: Theme) -> Deck {
   claim if succeeds { promises.keeps_content(deck, result) }
+  claim if succeeds { promises.keeps_only_changes(deck, result) }
   claim if succeeds {
     identical(result.theme, to) and promises.has_every_used_layout(result)
   }

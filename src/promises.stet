@@ -2,6 +2,8 @@
 // of the program's code, so that one slip can't change both.
 
 import ./deck { Content, Deck, Shape, Slide }
+import ./style { Look, Style }
+import ./theme { Frame, Layout, Master, Role, Theme }
 
 pub spec fn same_content(was: Content, now: Content) -> Bool {
   match was {
@@ -27,4 +29,82 @@ pub spec fn keeps_content(before: Deck, after: Deck) -> Bool {
 
 pub spec fn has_every_used_layout(deck: Deck) -> Bool {
   every slide in deck.slides { deck.theme.layouts.has(slide.layout) }
+}
+
+spec fn overridden(look: Look, style: Style) -> Look {
+  Look {
+    font: style.font else look.font,
+    size: style.size else look.size,
+    color: style.color else look.color,
+    bold: style.bold else look.bold,
+    italic: style.italic else look.italic,
+  }
+}
+
+spec fn master_look(master: Master, role: Role) -> Look {
+  entry = master.roles.first_where(each => each.role == role) else return master.text
+  overridden(master.text, entry.style)
+}
+
+spec fn master_frame(master: Master, role: Role) -> Frame {
+  entry = master.roles.first_where(each => each.role == role) else return master.frame
+  entry.frame else master.frame
+}
+
+// An override that differs from the inherited value is kept. Otherwise there's none afterward, so
+// the new style shows.
+spec fn only_change_kept<T: Exact + Equal>(was: T?, inherited: T, now: T?) -> Bool {
+  if was is some(value) and value != inherited { now == was } else { now is none }
+}
+
+spec fn style_moved(was: Style, inherited: Look, now: Style) -> Bool {
+  only_change_kept(was.font, inherited.font, now.font)
+    and only_change_kept(was.size, inherited.size, now.size)
+    and only_change_kept(was.color, inherited.color, now.color)
+    and only_change_kept(was.bold, inherited.bold, now.bold)
+    and only_change_kept(was.italic, inherited.italic, now.italic)
+}
+
+pub spec fn runs_moved(was: Content, shape_look: Look, now: Content) -> Bool {
+  :text(old_runs) = was else return true
+  now is :text(runs)
+    and runs.size == old_runs.size
+    and every at in 0..runs.size { style_moved(old_runs[at].style, shape_look, runs[at].style) }
+}
+
+spec fn looks_moved(was: Shape, inherited: Look, now: Shape) -> Bool {
+  style_moved(was.style, inherited, now.style)
+    and runs_moved(was.content, overridden(inherited, was.style), now.content)
+}
+
+pub spec fn shape_moved(was: Shape, layout: Layout, master: Master, now: Shape) -> Bool {
+  match was.place {
+    :loose(loose) =>
+      now.place == was.place and looks_moved(was, master_look(master, loose.role), now)
+    :placeholder(binding) => {
+      placeholder = layout.placeholders.get(binding.name) else return false
+      look = overridden(master_look(master, placeholder.role), placeholder.style)
+      frame = placeholder.frame else master_frame(master, placeholder.role)
+      looks_moved(was, look, now) and match now.place {
+        :placeholder(new_binding) => only_change_kept(binding.frame, frame, new_binding.frame)
+        :loose(loose) =>
+          loose.frame == (binding.frame else frame) and loose.role == placeholder.role
+      }
+    }
+  }
+}
+
+pub spec fn slide_keeps_only_changes(was: Slide, theme: Theme, now: Slide) -> Bool {
+  layout = theme.layouts.get(was.layout) else return false
+  only_change_kept(was.background, layout.background else theme.master.background, now.background)
+    and now.shapes.size == was.shapes.size
+    and every at in 0..was.shapes.size {
+      shape_moved(was.shapes[at], layout, theme.master, now.shapes[at])
+    }
+}
+
+pub spec fn keeps_only_changes(before: Deck, after: Deck) -> Bool {
+  after.slides.size == before.slides.size and every at in 0..before.slides.size {
+    slide_keeps_only_changes(before.slides[at], before.theme, after.slides[at])
+  }
 }
