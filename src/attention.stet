@@ -84,7 +84,17 @@ fn appearance_concerns(was: Slide, from: Theme, now: Slide, to: Theme) -> List<C
   concerns
 }
 
+spec fn lists_unplaced(was: Slide, now: Slide, concerns: [Concern]) -> Bool {
+  every at in 0..min(was.shapes.size, now.shapes.size) {
+    if was.shapes[at].place is :placeholder(_) and now.shapes[at].place is :loose(_) {
+      was.shapes[at].content.is_blank() or concerns.has(:unplaced(at))
+    }
+  }
+}
+
 fn slide_concerns(was: Slide, from: Theme, now: Slide, to: Theme) -> List<Concern> {
+  claim lists_unplaced(was, now, result)
+
   var concerns = List<Concern>()
   for at, shape in was.shapes {
     if placement_concern(at, shape, was.layout_in(from), now.shapes[at], now.layout_in(to))
@@ -104,6 +114,11 @@ fn slide_concerns(was: Slide, from: Theme, now: Slide, to: Theme) -> List<Concer
 
 // Returns each slide's concerns. `after` is what the move made of `before`.
 pub fn review(before: Deck, after: Deck) -> List<List<Concern>> {
+  require after.slides.size == before.slides.size
+  claim result.size == before.slides.size and every at in 0..result.size {
+    lists_unplaced(before.slides[at], after.slides[at], result[at])
+  }
+
   List.filled_by(
     before.slides.size,
     at => slide_concerns(before.slides[at], before.theme, after.slides[at], after.theme),

@@ -2,7 +2,7 @@
 
 import bytes
 import crc
-import ./deck { Deck }
+import ./deck { Deck, Flaw }
 
 const signature: [u8] = "DECK"
 const version: u8 = 1
@@ -15,7 +15,18 @@ pub table Unreadable | message: LogLine {
   damaged            | "this deck is damaged"
 }
 
+spec fn is_file_of(file: [u8], deck: Deck) -> Bool {
+  end = file.size - checksum_size
+  end >= header_size
+    and file.starts_with(signature)
+    and file[signature.size] == version
+    and bytes.spells(file[header_size..end], deck)
+    and file.le32(end) == crc.crc32_of(0, file[..end])
+}
+
 pub fn encode(deck: Deck) -> List<u8> {
+  claim is_file_of(result, deck)
+
   var file = copy signature
   file.push(version)
   bytes.encode_to(deck, edit file)
@@ -25,6 +36,12 @@ pub fn encode(deck: Deck) -> List<u8> {
 
 // Returns a deck that has passed `Deck.check`.
 pub fn decode(file: [u8]) -> Deck {
+  // What `encode` wrote reads back, unless it has a flaw.
+  claim every written: Deck {
+    if is_file_of(file, written) { fails Flaw or (succeeds and identical(result, written)) }
+  }
+
+  proof maps_go_by_entries()
   if not file.starts_with(signature) { fail Unreadable.not_a_deck }
   if file.size < header_size + checksum_size { fail Unreadable.damaged }
   if file[signature.size] != version { fail Unreadable.unknown_version }

@@ -1,4 +1,4 @@
-import ./deck { Flaw, Slide }
+import ./deck { Slide }
 import ./fixtures { layout_of, left, loose_shape, sales_chart, shape_in, theme_of, top, words }
 
 fn sample_deck() -> Deck {

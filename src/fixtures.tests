@@ -1,13 +1,12 @@
 // Small themes and slides that several modules' tests share.
 
-import colors
 import ./deck { Binding, Chart, Content, Loose, Run, Series, Shape }
-import ./style { Look, Style }
+import ./style { Color, Look, Style }
 import ./theme { Frame, Layout, Master, Placeholder, Role, Theme }
 
-pub const white = colors.rgb(255, 255, 255)
-pub const black = colors.rgb(0, 0, 0)
-pub const red = colors.rgb(200, 0, 0)
+pub const white = Color { red: 255, green: 255, blue: 255 }
+pub const black = Color { red: 0, green: 0, blue: 0 }
+pub const red = Color { red: 200, green: 0, blue: 0 }
 
 pub const top = Frame { x: 50, y: 50, width: 900, height: 100 }
 pub const middle = Frame { x: 50, y: 200, width: 900, height: 700 }

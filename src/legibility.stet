@@ -11,7 +11,7 @@ pub const min_contrast = 3.0
 
 fn luminance(color: Color) -> F64 {
   [red, green, blue] = arrays.map(
-    [color.red(), color.green(), color.blue()],
+    [color.red, color.green, color.blue],
     channel => colors.srgb_to_linear(F64(channel) / 255.0),
   )
   0.2126 * red + 0.7152 * green + 0.0722 * blue

@@ -6,9 +6,9 @@ const look = Look { font: "Arial", size: 20, color: black }
 
 test "contrast agrees with WCAG's published ratios" {
   expect contrast(black, white).to_fixed(2) == "21.00"
-  expect contrast(white, colors.rgb(0x76, 0x76, 0x76)).to_fixed(2) == "4.54"
-  expect contrast(colors.rgb(255, 0, 0), white).to_fixed(2) == "4.00"
-  expect contrast(colors.rgb(0, 0, 255), white).to_fixed(2) == "8.59"
+  expect contrast(white, Color { red: 0x76, green: 0x76, blue: 0x76 }).to_fixed(2) == "4.54"
+  expect contrast(Color { red: 255, green: 0, blue: 0 }, white).to_fixed(2) == "4.00"
+  expect contrast(Color { red: 0, green: 0, blue: 255 }, white).to_fixed(2) == "8.59"
 }
 
 test "the faintest run counts, unless it's blank" {

@@ -7,7 +7,10 @@ import ./deck { Deck, Flaw }
 import ./deck_file
 import ./matching
 import ./move
+import ./promises
 import ./report
+
+claim never uses files except [files.read, write_deck]
 
 // Moves a slide deck onto another client's layouts.
 type Command =
@@ -54,6 +57,8 @@ fn read_deck(file: cli.File) -> Deck {
 }
 
 fn refuse_to_overwrite(input: Path, out: Path) {
+  claim if succeeds { io.is_same_file(input, out) returned false }
+
   is_input = io.is_same_file(input, out) catch e {
     fail Failure { exit_code: bad_command, message: "{e}" }
   }
@@ -64,6 +69,8 @@ fn refuse_to_overwrite(input: Path, out: Path) {
 }
 
 fn write_deck(out: Path, deck: Deck) {
+  claim before io.save(path, _, _) { path == out }
+
   io.save(out, deck_file.encode(deck)) catch e {
     fail Failure { exit_code: output_lost, message: "the deck may not have been saved: {e}" }
   }
@@ -76,6 +83,17 @@ fn print(text: Str) {
 }
 
 fn move_file(source: cli.File, options: Move) {
+  claim before write_deck(path, _) {
+    refuse_to_overwrite(source.path(), path) returned _
+      and refuse_to_overwrite(options.theme.path(), path) returned _
+  }
+
+  claim before write_deck(_, written) {
+    any move.move_deck(given, _) returned _ {
+      promises.keeps_content(given, written) and promises.keeps_only_changes(given, written)
+    } and promises.has_every_used_layout(written)
+  }
+
   deck = read_deck(source)
   theme = read_deck(options.theme).theme
   out = options.out.path()
@@ -95,6 +113,8 @@ fn move_file(source: cli.File, options: Move) {
 }
 
 fn pack(source: cli.File, out: Path) {
+  claim before write_deck(path, _) { refuse_to_overwrite(source.path(), path) returned _ }
+
   contents = read_file(source)
   refuse_to_overwrite(source.path(), out)
   deck = json.decode_strict<Deck>(contents) catch e {

@@ -37,7 +37,7 @@ table Mistake     | right: Str                    | wrong: Str                  
   unknown_layout  | `"layout": "Text"`            | `"layout": "Txet"`          | "slide 2: there's no layout Txet"
   unknown_field   | `"notes": "Sign`              | `"ntoes": "Sign`            | "ntoes"
   off_the_slide   | `"x": 630`                    | `"x": 730`                  | "must lie within the slide"
-  clear_color     | `"#c00000"`                   | `"#c0000080"`               | "must be opaque"
+  clear_color     | `"#c00000"`                   | `"#c0000080"`               | "must be an opaque color"
   missing_value   | `41.5, 43`                    | `41.5`                      | "needs a value for each category"
   repeated_role   | `{"role": "caption", "style"` | `{"role": "title", "style"` | "has a role twice"
   repeated_layout | `"Text": {`                   | `"Cover": {`                | `line 23": appears twice`

@@ -2,7 +2,28 @@
 
 import colors
 
-pub type Color = colors.Color where it.alpha() == 255, "must be opaque"
+pub data Color { red: u8, green: u8, blue: u8 }
+
+// A deck holds a color's three bytes, and JSON spells it as CSS does.
+pub Color is StandIn {
+  fn stand_in(self) -> (u8, u8, u8) { (@red, @green, @blue) }
+  fn from_stand_in(take rgb: (u8, u8, u8)) -> Color? {
+    Color { red: rgb.0, green: rgb.1, blue: rgb.2 }
+  }
+}
+
+pub Color is Shown, FromText {
+  misfit = "must be an opaque color"
+
+  fn text(self) -> Text { "#{@red.hex(2)}{@green.hex(2)}{@blue.hex(2)}" }
+
+  fn read(text: Str) -> Color? {
+    color = try colors.parse(text)
+    if color.alpha() < 255 { return none }
+    Color { red: color.red(), green: color.green(), blue: color.blue() }
+  }
+}
+
 pub type Points = Decimal(1) where it > 0
 
 // How a piece of text ends up looking, once everything has been inherited.

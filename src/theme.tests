@@ -1,7 +1,5 @@
-import colors
-
-const white = colors.rgb(255, 255, 255)
-const black = colors.rgb(0, 0, 0)
+const white = Color { red: 255, green: 255, blue: 255 }
+const black = Color { red: 0, green: 0, blue: 0 }
 const middle = Frame { x: 50, y: 200, width: 900, height: 700 }
 const top = Frame { x: 50, y: 50, width: 900, height: 100 }
 
