@@ -1,0 +1,49 @@
+#!/bin/sh
+# Moves 10,000 slides onto a theme of 40 layouts, and a slide of 500 placeholders onto another such
+# layout, and checks that each piece of text is there exactly once.
+set -eu
+
+# Arguments: the numbers of layouts and slides, the fewest placeholders in a layout, and a seed.
+make_deck() {
+  awk -v layouts="$1" -v slides="$2" -v fewest="$3" -v seed="$4" 'BEGIN {
+    srand(seed)
+    split("title body content caption subtitle footer", roles)
+    printf "{\"theme\":{\"master\":{\"background\":\"white\","
+    printf "\"frame\":{\"x\":0,\"y\":0,\"width\":1000,\"height\":1000},"
+    printf "\"text\":{\"font\":\"Font %d\",\"size\":18,\"color\":\"black\"}},\"layouts\":{", seed
+    for (l = 0; l < layouts; l++) {
+      printf "%s\"L%d\":{\"placeholders\":{", l ? "," : "", l
+      for (p = 0; p < fewest + l % 8; p++) {
+        printf "%s\"p%d\":{\"role\":\"%s\",", p ? "," : "", p, roles[1 + int(rand() * 6)]
+        printf "\"frame\":{\"x\":%d,\"y\":%d,\"width\":200,\"height\":100}}", rand() * 800, rand() * 900
+      }
+      printf "}}"
+    }
+    printf "}},\"slides\":["
+    for (s = 0; s < slides; s++) {
+      printf "%s{\"layout\":\"L%d\",\"shapes\":[", s ? "," : "", s % layouts
+      for (p = 0; p < fewest + s % layouts % 8; p++) {
+        printf "%s{\"place\":{\"placeholder\":{\"name\":\"p%d\"}},", p ? "," : "", p
+        printf "\"content\":{\"text\":[{\"text\":\"piece-%d-%d\"}]}}\n", s, p
+      }
+      printf "]}"
+    }
+    print "]}"
+  }'
+}
+
+check_move() {
+  make_deck "$1" "$2" "$3" 1 > old.json
+  make_deck "$1" 0 "$3" 2 > theme.json
+  "$PROGRAM" pack old.json --out old.deck
+  "$PROGRAM" pack theme.json --out theme.deck
+  start=$(date +%s)
+  "$PROGRAM" move old.deck --theme theme.deck --out new.deck > report
+  echo "$(tail -n 1 report) It took $(( $(date +%s) - start )) s."
+  "$PROGRAM" unpack new.deck > new.json
+  grep -o 'piece-[0-9-]*' old.json > before
+  grep -o 'piece-[0-9-]*' new.json | cmp - before
+}
+
+check_move 40 10000 1
+check_move 1 1 500
