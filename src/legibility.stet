@@ -1,6 +1,5 @@
 // Estimates whether a shape can still be read.
 
-import arrays
 import colors
 import ./deck { Content, Run }
 import ./style { Color, Look }
@@ -9,12 +8,10 @@ import ./theme { Format, full_extent }
 // WCAG's minimum for large text.
 pub const min_contrast = 3.0
 
+fn light(channel: u8) -> F64 { colors.srgb_to_linear(F64(channel) / 255.0) }
+
 fn luminance(color: Color) -> F64 {
-  [red, green, blue] = arrays.map(
-    [color.red, color.green, color.blue],
-    channel => colors.srgb_to_linear(F64(channel) / 255.0),
-  )
-  0.2126 * red + 0.7152 * green + 0.0722 * blue
+  0.2126 * light(color.red) + 0.7152 * light(color.green) + 0.0722 * light(color.blue)
 }
 
 // Returns WCAG's contrast ratio, from 1 to 21.
