@@ -31,29 +31,30 @@ pub fn slots_of(slide: Slide, theme: Theme) -> List<Slot> {
 pub table Fit | cost: Int {
   same        | 0
   compatible  | 100
-  substitute  | 8000
+  substitute  | 50_000  // This is more than any distance, so role comes before position.
 }
 
-const spare_placeholder_cost = 4000  // A new placeholder that nothing corresponds to.
-const dropped_slot_cost = 1000       // An old placeholder that was empty, and has no counterpart.
-const renaming_cost = 1              // This only settles ties.
+const spare_placeholder_cost = 15_000  // A new placeholder that nothing corresponds to.
+const dropped_slot_cost = 1000         // An old placeholder that was empty, and has no counterpart.
+const renaming_cost = 1                // This only settles ties.
 const max_distance = 4 * full_extent * full_extent / 100
 
 // Returns none if the content can't go there.
 pub table fit(from: Role, has_chart: Bool, to: Role) -> Fit? {
-  :title                | _                          | :title                         => :same
-  :subtitle             | _                          | :subtitle                      => :same
-  :body                 | _                          | :body                          => :same
-  :caption              | _                          | :caption                       => :same
-  :footer               | _                          | :footer                        => :same
-  :chart                | _                          | :chart                         => :same
-  :content              | _                          | :content                       => :same
-  :body or :chart       | _                          | :content                       => :compatible
-  :content              | true                       | :chart                         => :compatible
-  :content              | false                      | :body                          => :compatible
-  :subtitle or :caption | _                          | :content                       => :substitute
-  :subtitle or :body or :caption or :content | false | :subtitle or :body or :caption => :substitute
-  _                     | _                          | _                              => none
+  :title                         | _     | :title            => :same
+  :subtitle                      | _     | :subtitle         => :same
+  :body                          | _     | :body             => :same
+  :caption                       | _     | :caption          => :same
+  :footer                        | _     | :footer           => :same
+  :chart                         | _     | :chart            => :same
+  :content                       | _     | :content          => :same
+  :body or :chart                | _     | :content          => :compatible
+  :content                       | true  | :chart            => :compatible
+  :content                       | false | :body             => :compatible
+  :subtitle or :caption          | _     | :body or :content => :substitute
+  :subtitle or :body or :content | false | :caption          => :substitute
+  :caption or :body or :content  | false | :subtitle         => :substitute
+  _                              | _     | _                 => none
 }
 
 // Compares both position and proportions, by how far each edge moves. The moves are squared so that

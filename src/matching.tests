@@ -38,6 +38,22 @@ test "of two layouts with the same roles, the one with the nearer shapes wins" {
   expect best_for(rows, text_in(["head", "a", "b"]), layouts).layout == "Rows"
 }
 
+test "text follows its role to the other end of the slide" {
+  before = layout_of([("sub", :subtitle, top), ("source", :caption, bottom)])
+  flipped = layout_of([("a", :caption, top), ("b", :subtitle, bottom)])
+  expect best_for(before, text_in(["sub", "source"]), [("Flipped", flipped)]).targets
+    == Map.of_pairs([("sub", "b"), ("source", "a")])
+}
+
+test "a mirrored layout is better than one that leaves a hole" {
+  before = layout_of([("graph", :chart, left), ("text", :body, right)])
+  mirrored = layout_of([("a", :body, left), ("b", :chart, right)])
+  with_hole = layout_of([("a", :chart, left), ("b", :body, right), ("c", :body, top)])
+  shapes = [shape_in("graph", sales_chart()), shape_in("text", words("Up"))]
+  expect best_for(before, shapes, [("Hole", with_hole), ("Mirrored", mirrored)]).layout
+    == "Mirrored"
+}
+
 test "a general placeholder's content decides where it can go" {
   before = layout_of([("any", :content, middle)])
   layouts = [
@@ -65,6 +81,15 @@ test "a tie goes to the same name, and then to the first layout" {
 test "a layout may have no placeholders" {
   expect best_for(one_column(), text_in(["head"]), [("Blank", Layout {})]).unplaced == 1
   expect best_for(Layout {}, [], [("One", one_column()), ("Blank", Layout {})]).layout == "Blank"
+}
+
+test "layouts that are too large for the solver are refused" {
+  slot = Slot { name: "a", role: :body, frame: middle, has_chart: false, is_filled: true }
+  opening = Opening { name: "a", role: :body, frame: middle }
+  expect assign(
+    List.filled(100_000, slot),
+    List.filled(100_000, opening),
+  ) fails TooManyPlaceholders {}
 }
 
 // Tries every way to place the slots, and returns the best (unplaced, cost). It shares the cost of
