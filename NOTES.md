@@ -20,3 +20,29 @@
    no placeholder.
 6. My input files are never overwritten, and the new deck is written whole or not at all.
 7. A deck reads back as it was written, and a damaged one is refused.
+
+## Other rules
+- The best layout leaves the least text and the fewest charts without a placeholder, counted in
+  shapes. After that it has the least total cost: most for a change of role, less for each spare
+  placeholder other than a footer, and some for how far the placeholders' edges move. Placeholders'
+  names settle near ties, then the old layout's name, and then the theme's order.
+- Shapes are matched by their old placeholders' frames, and not by where someone dragged them. An
+  old placeholder that's empty or blank counts too, but never at the expense of a filled one.
+- A title only goes in a title, and a footer in a footer. Body text and charts move freely to and
+  from `content`. A subtitle or a caption can trade roles with the other or with body text, which
+  gets the slide listed.
+- A shape with no placeholder becomes loose, and has the new master's look for its role. A loose
+  shape stays loose in later moves.
+- A blank shape is kept, and never listed.
+- A position is one override: if any edge differs from the inherited frame, all four are kept.
+- A run's override is compared with its shape's look, including the shape's own overrides.
+- Font names are compared exactly, and colors by value.
+- Text is hard to read if its WCAG contrast with the slide's background is under 3, and lower than
+  it was.
+- Text may not fit if it's estimated to overflow, and by more than it did. The estimate takes a
+  slide to be 960 by 540 points.
+- A chart is listed if it has less than half its old area.
+- A shape is listed with just the first shape behind it that it newly overlaps.
+- `--drop-unused-layouts` keeps every layout if the deck has no slides.
+- `--out` replaces any file that isn't an input.
+- A move is refused if an old layout and a new one both have over about 40,000 placeholders.
