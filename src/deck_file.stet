@@ -15,7 +15,7 @@ pub table Unreadable | message: LogLine {
   damaged            | "this deck is damaged"
 }
 
-spec fn is_file_of(file: [u8], deck: Deck) -> Bool {
+pub spec fn is_file_of(file: [u8], deck: Deck) -> Bool {
   end = file.size - checksum_size
   end >= header_size
     and file.starts_with(signature)

@@ -69,7 +69,7 @@ fn refuse_to_overwrite(input: Path, out: Path) {
 }
 
 fn write_deck(out: Path, deck: Deck) {
-  claim before io.save(path, _, _) { path == out }
+  claim before io.save(path, contents, _) { path == out and deck_file.is_file_of(contents, deck) }
 
   io.save(out, deck_file.encode(deck)) catch e {
     fail Failure { exit_code: output_lost, message: "the deck may not have been saved: {e}" }
@@ -89,8 +89,10 @@ fn move_file(source: cli.File, options: Move) {
   }
 
   claim before write_deck(_, written) {
-    any move.move_deck(given, _) returned _ {
-      promises.keeps_content(given, written) and promises.keeps_only_changes(given, written)
+    any read_deck(file) returned given {
+      identical(file, source)
+        and promises.keeps_content(given, written)
+        and promises.keeps_only_changes(given, written)
     } and promises.has_every_used_layout(written)
   }
 
