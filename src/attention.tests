@@ -3,13 +3,18 @@ import ./fixtures {
   theme_of, top, words,
 }
 import ./move
-import ./style { Style }
-import ./theme { Frame }
+import ./style { Color, Style }
+import ./theme { Frame, Placeholder }
 
-fn concerns_of(old_layout: Layout, shapes: List<Shape>, new_layout: Layout) -> List<Concern> {
+fn concerns_of(
+  old_layout: Layout,
+  shapes: List<Shape>,
+  new_layout: Layout,
+  background: Color? = none,
+) -> List<Concern> {
   before = Deck {
     theme: theme_of("Arial", [("Old", old_layout)]),
-    slides: [Slide { layout: "Old", shapes }],
+    slides: [Slide { layout: "Old", background, shapes }],
   }
 
   review(before, move.move_deck(before, theme_of("Georgia", [("New", new_layout)])))[0]
@@ -64,6 +69,30 @@ test "text that has faded into its background is listed, unless it was as faint 
   expect concerns_of(only_body(), [hidden], only_body()) == []
 }
 
+fn gray(level: u8) -> Color { Color { red: level, green: level, blue: level } }
+
+fn only_content(color: Color) -> Layout {
+  placeholder = Placeholder { role: :content, style: Style { color } }
+  Layout { placeholders: Map.of_pairs([("any", placeholder)]) }
+}
+
+test "text and charts are faint from just under a contrast of 3" {
+  shapes = [shape_in("any", each(words("Up"), sales_chart()))]
+
+  // On white, these grays have contrasts of 3.03 and 2.995.
+  expect concerns_of(only_content(black), shapes, only_content(gray(0x94))) == []
+  expect concerns_of(only_content(black), shapes, only_content(gray(0x95))) == [:low_contrast(0)]
+}
+
+test "contrast is measured against the slide's own background, before and after" {
+  shapes = [shape_in("any", words("Up"))]
+  light_text = only_content(white)
+  dark_text = only_content(black)
+  expect concerns_of(light_text, shapes, dark_text, background: gray(0x20)) == [:low_contrast(0)]
+  expect concerns_of(dark_text, shapes, light_text, background: gray(0x20)) == []
+  expect concerns_of(dark_text, shapes, dark_text, background: gray(0x20)) == []
+}
+
 test "a smaller frame is listed if the text overflows, or the chart loses over half its room" {
   large = layout_of([("any", :content, middle)])
   small = layout_of([("any", :content, top)])
@@ -72,4 +101,13 @@ test "a smaller frame is listed if the text overflows, or the chart loses over h
   expect concerns_of(small, long, small) == []
   expect concerns_of(large, [shape_in("any", words("Up"))], small) == []
   expect concerns_of(large, [shape_in("any", sales_chart())], small) == [:chart_shrank(0)]
+}
+
+test "a chart is listed from just under half its old area" {
+  shapes = [shape_in("graph", sales_chart())]
+  whole = layout_of([("graph", :chart, middle)])
+  half = layout_of([("graph", :chart, Frame { ..middle, width: 450 })])
+  less = layout_of([("graph", :chart, Frame { ..middle, width: 449 })])
+  expect concerns_of(whole, shapes, half) == []
+  expect concerns_of(whole, shapes, less) == [:chart_shrank(0)]
 }

@@ -64,6 +64,25 @@ test "a general placeholder's content decides where it can go" {
   expect best_for(before, text_in(["any"]), layouts).layout == "Text"
 }
 
+// Returns the roles that can take this content, when each is all that the new theme offers.
+fn destinations(from: Role, content: Content) -> List<Role> {
+  Role.all.filter(to => {
+    offer = [("New", layout_of([("b", to, middle)]))]
+    best_for(layout_of([("a", from, middle)]), [shape_in("a", content)], offer).targets.has("a")
+  })
+}
+
+test destinations {
+  :title, words("Up")     => [:title]
+  :footer, words("Up")    => [:footer]
+  :subtitle, words("Up")  => [:subtitle, :body, :caption, :content]
+  :caption, words("Up")   => [:subtitle, :body, :caption, :content]
+  :body, words("Up")      => [:subtitle, :body, :caption, :content]
+  :content, words("Up")   => [:subtitle, :body, :caption, :content]
+  :content, sales_chart() => [:chart, :content]
+  :chart, sales_chart()   => [:chart, :content]
+}
+
 test "a blank shape never takes the place of one with text" {
   before = layout_of([("blank", :body, middle), ("source", :caption, bottom)])
   shapes = [shape_in("blank", words(" \n")), shape_in("source", words("Site logs"))]
