@@ -37,8 +37,8 @@
 - A position is one override: if any edge differs from the inherited frame, all four are kept.
 - A run's override is compared with its shape's look, including the shape's own overrides.
 - Font names are compared exactly, and colors by value.
-- Text is hard to read if its WCAG contrast with the slide's background is under 3, and lower than
-  it was.
+- A shape is hard to read if any run of its text has a WCAG contrast with the slide's background
+  that's under 3, and lower than that run had. A chart's labels have its shape's color.
 - Text may not fit if it's estimated to overflow, and by more than it did. The estimate takes a
   slide to be 960 by 540 points.
 - A chart is listed if it has less than half its old area.

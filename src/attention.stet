@@ -63,13 +63,9 @@ fn appearance_concerns(was: Slide, from: Theme, now: Slide, to: Theme) -> List<C
     if newly_behind is some(other) { concerns.push(:overlap(at, other)) }
     visible.push(at)
 
-    old_contrast = legibility.lowest_contrast(old_content, old_format.look, was.background_in(from))
-    new_contrast = legibility.lowest_contrast(shape.content, new_format.look, now.background_in(to))
-    if (old_contrast, new_contrast) is (some(old_ratio), some(ratio))
-        and ratio < legibility.min_contrast
-        and ratio < old_ratio {
-      concerns.push(:low_contrast(at))
-    }
+    old_contrasts = legibility.contrasts(old_content, old_format.look, was.background_in(from))
+    contrasts = legibility.contrasts(shape.content, new_format.look, now.background_in(to))
+    if legibility.has_faded(old_contrasts, contrasts) { concerns.push(:low_contrast(at)) }
 
     if (old_content, shape.content) is (:text(old_runs), :text(runs)) {
       fullness = legibility.fullness(runs, new_format)

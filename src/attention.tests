@@ -1,3 +1,4 @@
+import ./deck { Run }
 import ./fixtures {
   black, bottom, loose_shape, white, layout_of, left, middle, right, sales_chart, shape_in,
   theme_of, top, words,
@@ -91,6 +92,12 @@ test "contrast is measured against the slide's own background, before and after"
   expect concerns_of(light_text, shapes, dark_text, background: gray(0x20)) == [:low_contrast(0)]
   expect concerns_of(dark_text, shapes, light_text, background: gray(0x20)) == []
   expect concerns_of(dark_text, shapes, dark_text, background: gray(0x20)) == []
+}
+
+test "a run that was fainter before doesn't hide that another has faded" {
+  runs = [Run { text: "Sales " }, Run { text: "draft", style: Style { color: gray(0xf0) } }]
+  dark = Layout { ..only_body(), background: gray(0x30) }
+  expect concerns_of(only_body(), [shape_in("text", :text(runs))], dark) == [:low_contrast(0)]
 }
 
 test "a smaller frame is listed if the text overflows, or the chart loses over half its room" {

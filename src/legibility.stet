@@ -6,7 +6,7 @@ import ./style { Color, Look }
 import ./theme { Format, full_extent }
 
 // WCAG's minimum for large text.
-pub const min_contrast = 3.0
+const min_contrast = 3.0
 
 fn light(channel: u8) -> F64 { colors.srgb_to_linear(F64(channel) / 255.0) }
 
@@ -21,17 +21,22 @@ fn contrast(first: Color, second: Color) -> F64 {
   if a > b { a / b } else { b / a }
 }
 
-// Returns the contrast of the shape's faintest text, or none if it's blank. A chart's labels have
-// the shape's look.
-pub fn lowest_contrast(content: Content, look: Look, background: Color) -> F64? {
-  :text(runs) = content else return contrast(look.color, background)
-  runs
-    .filter_map(run => if run.text.is_blank() {
-      none
-    } else {
-      contrast(run.style.over(look).color, background)
-    })
-    .min_by(ratio => ratio)
+// Returns each run's contrast, or none where it's blank. A chart's labels count as one run, which
+// has the shape's look.
+pub fn contrasts(content: Content, look: Look, background: Color) -> List<F64?> {
+  :text(runs) = content else return [contrast(look.color, background)]
+  runs.map(run => if run.text.is_blank() {
+    none
+  } else {
+    contrast(run.style.color else look.color, background)
+  })
+}
+
+// Each run is compared with itself, so one that was always faint can't hide that another has faded.
+pub fn has_faded(before: [F64?], after: [F64?]) -> Bool {
+  any at in 0..after.size {
+    (before[at], after[at]) is (some(was), some(now)) and now < min_contrast and now < was
+  }
 }
 
 // A deck has no fonts in it, so text is measured with typical proportions, on a standard wide

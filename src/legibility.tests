@@ -11,11 +11,11 @@ test "contrast agrees with WCAG's published ratios" {
   expect contrast(Color { red: 0, green: 0, blue: 255 }, white).to_fixed(2) == "8.59"
 }
 
-test "the faintest run counts, unless it's blank" {
+test "each run has its own contrast, unless it's blank" {
   faint = Style { color: white }
-  expect lowest_contrast(:text([Run { text: "a" }, Run { text: "b", style: faint }]), look, white)
-    == 1.0
-  expect lowest_contrast(:text([Run { text: " ", style: faint }]), look, white) is none
+  expect contrasts(:text([Run { text: "a" }, Run { text: "b", style: faint }]), look, white)
+    == [contrast(black, white), 1.0]
+  expect contrasts(:text([Run { text: " ", style: faint }]), look, white) == [none]
 }
 
 test "text wraps, and a paragraph is as tall as its largest run" {
