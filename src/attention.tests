@@ -1,6 +1,6 @@
 import ./deck { Run }
 import ./fixtures {
-  black, bottom, loose_shape, white, layout_of, left, middle, right, sales_chart, shape_in,
+  black, bottom, gray, loose_shape, white, layout_of, left, middle, right, sales_chart, shape_in,
   theme_of, top, words,
 }
 import ./move
@@ -69,8 +69,6 @@ test "text that has faded into its background is listed, unless it was as faint 
   hidden = Shape { ..shape_in("text", words("Up")), style: Style { color: white } }
   expect concerns_of(only_body(), [hidden], only_body()) == []
 }
-
-fn gray(level: u8) -> Color { Color { red: level, green: level, blue: level } }
 
 fn only_content(color: Color) -> Layout {
   placeholder = Placeholder { role: :content, style: Style { color } }

@@ -1,4 +1,6 @@
+import json
 import ./deck { Slide }
+import ./drawn { DrawnDeck }
 import ./fixtures { layout_of, left, loose_shape, sales_chart, shape_in, theme_of, top, words }
 
 fn sample_deck() -> Deck {
@@ -15,6 +17,12 @@ fn sample_deck() -> Deck {
 }
 
 test "a deck reads back as it was written" { expect decode(encode(sample_deck())) == sample_deck() }
+
+test "any deck reads back, from its bytes and from its JSON" (drawn: DrawnDeck) {
+  deck = drawn.deck()
+  expect decode(encode(deck)) == deck
+  expect encode(json.decode_strict<Deck>(json.encode(deck))) == encode(deck)
+}
 
 test "a file with any one byte changed is refused" {
   file = encode(sample_deck())

@@ -8,6 +8,8 @@ pub const white = Color { red: 255, green: 255, blue: 255 }
 pub const black = Color { red: 0, green: 0, blue: 0 }
 pub const red = Color { red: 200, green: 0, blue: 0 }
 
+pub fn gray(level: u8) -> Color { Color { red: level, green: level, blue: level } }
+
 pub const top = Frame { x: 50, y: 50, width: 900, height: 100 }
 pub const middle = Frame { x: 50, y: 200, width: 900, height: 700 }
 pub const left = Frame { x: 50, y: 200, width: 430, height: 700 }

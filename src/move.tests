@@ -1,10 +1,10 @@
 import ./attention
-import ./deck { can_hold }
+import ./drawn { DrawnDeck, DrawnTheme }
 import ./fixtures {
   black, bottom, layout_of, left, loose_shape, middle, red, right, sales_chart, shape_in, theme_of,
   top, white, words,
 }
-import ./style { Style }
+import ./style { Color, Style }
 import ./theme { Format, Frame, Placeholder, Role }
 
 fn old_theme() -> Theme {
@@ -83,74 +83,6 @@ test "the new deck has the new theme and nothing of the old one" {
   expect move_deck(Deck { theme: old_theme() }, new_theme()) == Deck { theme: new_theme() }
 }
 
-// Generated decks are made of a few values, so that overrides often equal what they inherit.
-data DrawnStyle { is_arial: Bool?, is_large: Bool?, is_red: Bool?, bold: Bool?, italic: Bool? }
-
-table Spot    | frame: Frame {
-  upper       | top
-  whole       | middle
-  first_half  | left
-  second_half | right
-}
-
-data DrawnShape {
-  spot: Spot?,
-  style: DrawnStyle,
-  run_style: DrawnStyle,
-  is_chart: Bool,
-  is_blank: Bool,
-}
-
-data DrawnPlaceholder { role: Role, spot: Spot?, style: DrawnStyle, shape: DrawnShape? }
-type DrawnLayout = List<DrawnPlaceholder> where it.size <= 6
-type DrawnDeck = List<DrawnLayout> where 1 <= it.size <= 4
-
-fn DrawnStyle.style(self) -> Style {
-  Style {
-    font: @is_arial.map(is_arial => if is_arial { "Arial" } else { "Georgia" }),
-    size: @is_large.map(is_large => if is_large { 32 } else { 18 }),
-    color: @is_red.map(is_red => if is_red { red } else { black }),
-    bold: @bold,
-    italic: @italic,
-  }
-}
-
-fn DrawnShape.shape(self, name: Str, role: Role) -> Shape {
-  text = if @is_blank { "" } else { "Text of {name}" }
-  is_chart = role == :chart or (@is_chart and can_hold(role, sales_chart()))
-  Shape {
-    place: :placeholder(Binding { name, frame: @spot?.frame }),
-    style: @style.style(),
-    content: if is_chart {
-      sales_chart()
-    } else {
-      :text([Run { text, style: @run_style.style() }])
-    },
-  }
-}
-
-// Makes a deck with one slide for each layout.
-fn deck_of(drawn: DrawnDeck, font: Str) -> Deck {
-  var layouts = Map<Text, Layout>(), slides = List<Slide>()
-  for number, placeholders in drawn {
-    var layout = Layout {}, shapes = List<Shape>()
-    for at, each in placeholders {
-      layout.placeholders["p{at}"] = Placeholder {
-        role: each.role,
-        frame: each.spot?.frame,
-        style: each.style.style(),
-      }
-
-      if each.shape is some(shape) { shapes.push(shape.shape("p{at}", each.role)) }
-    }
-
-    layouts["layout {number}"] = layout
-    slides.push(Slide { layout: "layout {number}", shapes })
-  }
-
-  Deck { theme: Theme { layouts, master: theme_of(font, [("Any", Layout {})]).master }, slides }
-}
-
 // What a viewer would draw: each shape's frame and look, and the looks of its runs.
 fn appearance(deck: Deck) -> List<List<(Format, List<Look>)>> {
   deck.slides.map(slide => slide.shapes.map(shape => {
@@ -162,23 +94,41 @@ fn appearance(deck: Deck) -> List<List<(Format, List<Look>)>> {
   }))
 }
 
+fn backgrounds(deck: Deck) -> List<Color> {
+  deck.slides.map(slide => slide.background_in(deck.theme))
+}
+
 test "a deck that's moved onto its own theme looks the same, and needs no attention" (
   drawn: DrawnDeck,
 ) {
-  before = deck_of(drawn, "Arial")
+  before = drawn.deck()
   after = move_deck(before, before.theme)
   expect appearance(after) == appearance(before)
+  expect backgrounds(after) == backgrounds(before)
   expect after.slides.map(slide => slide.layout) == before.slides.map(slide => slide.layout)
   expect attention.review(before, after).all(concerns => concerns.is_empty())
 }
 
 test "any deck moves onto any theme, and a second move leaves it looking the same" (
   drawn: DrawnDeck,
-  other: DrawnDeck,
+  other: DrawnTheme,
 ) {
-  before = deck_of(drawn, "Arial")
-  theme = deck_of(other, "Georgia").theme
+  before = drawn.deck()
+  theme = other.theme()
   after = move_deck(before, theme)
   expect attention.review(before, after).size == before.slides.size
-  expect appearance(move_deck(after, theme)) == appearance(after)
+
+  again = move_deck(after, theme)
+  expect appearance(again) == appearance(after)
+  expect backgrounds(again) == backgrounds(after)
+}
+
+test "a slide moves just as it would without the others" (drawn: DrawnDeck, other: DrawnTheme) {
+  before = drawn.deck()
+  theme = other.theme()
+  alone = before.slides.flat_map(
+    slide => move_deck(Deck { theme: before.theme, slides: [slide] }, theme).slides
+  )
+
+  expect move_deck(before, theme).slides == alone
 }
