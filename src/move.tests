@@ -4,6 +4,7 @@ import ./fixtures {
   black, bottom, layout_of, left, loose_shape, middle, red, right, sales_chart, shape_in, theme_of,
   top, white, words,
 }
+import ./ranking
 import ./style { Color, Style }
 import ./theme { Format, Frame, Placeholder, Role }
 
@@ -131,4 +132,26 @@ test "a slide moves just as it would without the others" (drawn: DrawnDeck, othe
   )
 
   expect move_deck(before, theme).slides == alone
+}
+
+test "each slide gets the layout and the placeholders that the model ranks first" (
+  drawn: DrawnDeck,
+  other: DrawnTheme,
+) {
+  before = drawn.deck()
+  from = before.theme
+  to = other.theme()
+  for at, now in move_deck(before, to).slides {
+    was = before.slides[at]
+    expect now.layout == ranking.best_layout(was, from, to)
+
+    // Pairings can tie, so this one only has to score as well as the model's best.
+    targets = matching.best_matching(matching.slots_of(was, from), was.layout, to).targets
+    expect ranking.score(was, from, now.layout, to, only: targets)
+      == ranking.score(was, from, now.layout, to)
+    for index, shape in was.shapes {
+      name = shape.placeholder_name() else continue
+      expect now.shapes[index].placeholder_name() == targets.get(name)
+    }
+  }
 }

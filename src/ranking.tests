@@ -1,0 +1,95 @@
+// A slow model of how NOTES.md ranks layouts. It calls nothing in matching.stet and has its own
+// copy of the weights, so that one slip can't change both.
+
+import ./deck { Slide }
+import ./theme { Frame, Layout, Master, Role, Theme }
+
+// The number of filled placeholders that are left out, and then the cost. Less is better.
+pub type Score = (Int, Int)
+
+data Area { name: Text, role: Role, frame: Frame }
+data Usage { area: Area, has_chart: Bool, is_filled: Bool }
+
+fn areas(layout: Layout, master: Master) -> List<Area> {
+  layout.placeholders.map((name, placeholder) => {
+    for_role = master.roles.first_where(each => each.role == placeholder.role)
+    Area {
+      name,
+      role: placeholder.role,
+      frame: placeholder.frame else for_role?.frame else master.frame,
+    }
+  })
+}
+
+fn usages(slide: Slide, theme: Theme) -> List<Usage> {
+  areas(theme.layouts[slide.layout], theme.master).map(area => {
+    held = slide.shapes.filter(shape => shape.place is :placeholder(it) and it.name == area.name)
+    Usage {
+      area,
+      has_chart: area.role == :chart or held.any(shape => shape.content is :chart(_)),
+      is_filled: held.any(shape => match shape.content {
+        :text(runs) => runs.any(run => not run.text.trim().is_empty())
+        :chart(_) => true
+      }),
+    }
+  })
+}
+
+fn role_cost(usage: Usage, to: Role) -> Int? {
+  from = usage.area.role
+  if from == to { return 0 }
+  if from is :title | :footer or to is :title | :footer { return none }
+  if usage.has_chart {
+    return if to is :chart | :content { 100 } else { none }
+  }
+
+  if to == :chart { return none }
+  if from is :body | :content and to is :body | :content { 100 } else { 50_000 }
+}
+
+fn pair_cost(usage: Usage, to: Area) -> Int? {
+  a = usage.area.frame
+  b = to.frame
+  across = (a.x - b.x).pow(2) + (a.x + a.width - b.x - b.width).pow(2)
+  down = (a.y - b.y).pow(2) + (a.y + a.height - b.y - b.height).pow(2)
+  renaming = if usage.area.name == to.name { 0 } else { 1 }
+  (try role_cost(usage, to.role)) + (across + down + 99) / 100 + renaming
+}
+
+// Tries every way to pair them, or `only` one.
+fn search(left: [Usage], free: [Area], only: Map<Text, Text>?) -> Score? {
+  usage = left.first() else return (0, 15_000 * free.count(area => area.role != :footer))
+  target = only?.get(usage.area.name)
+  var scores = List<Score>()
+  if target is none and search(left[1..], free, only) is some((unplaced, cost)) {
+    scores.push(if usage.is_filled { (unplaced + 1, cost) } else { (unplaced, cost + 1000) })
+  }
+
+  for at, area in free {
+    if only is not none and target != area.name { continue }
+    pair = pair_cost(usage, area) else continue
+    (unplaced, cost) = search(left[1..], free[..at] + free[at + 1..], only) else continue
+    scores.push((unplaced, cost + pair))
+  }
+
+  scores.min()
+}
+
+// Returns the best score that the slide can have on this layout of `to`. With `only`, it's the
+// score of just that pairing, or none if it's forbidden.
+pub fn score(
+  slide: Slide,
+  from: Theme,
+  layout: Str,
+  to: Theme,
+  only: Map<Text, Text>? = none,
+) -> Score? {
+  search(usages(slide, from), areas(to.layouts[layout], to.master), only)
+}
+
+pub fn best_layout(slide: Slide, from: Theme, to: Theme) -> Text {
+  names = to.layouts.keys()
+  best = names.filter_map(name => score(slide, from, name, to)).min()
+  tied = names.filter(name => score(slide, from, name, to) == best)
+  if tied.has(slide.layout) { slide.layout } else { tied[0] }
+}
