@@ -2,6 +2,7 @@
 
 import bytes { Bytes }
 import json { Json }
+import ./promises
 import ./style { Color, Style }
 import ./theme { Format, Frame, Layout, Master, Role, Theme }
 
@@ -74,9 +75,15 @@ pub Flaw is Shown {
 }
 
 fn Slide.problem(self, theme: Theme) -> Problem? {
+  claim (result is none) == promises.slide_is_sound(self, theme)
+
   layout = theme.layouts.get(@layout) else return :no_such_layout(@layout)
   var used = Set<Text>()
-  for shape in @shapes {
+  for at, shape in @shapes {
+    invariant every name: Text {
+      used.has(name) == any earlier in 0..at { @shapes[earlier].placeholder_name() == name }
+    }
+
     name = shape.placeholder_name() else continue
     placeholder = layout.placeholders.get(name) else return :no_such_placeholder(name)
     if not can_hold(placeholder.role, shape.content) { return :wrong_content(name) }
@@ -90,6 +97,8 @@ fn Slide.problem(self, theme: Theme) -> Problem? {
 // Fails unless every slide's layout exists, and every shape that isn't loose has a suitable
 // placeholder to itself. The functions below need a deck that has passed.
 pub fn Deck.check(self) {
+  claim succeeds == promises.is_sound(self)
+
   for index, slide in @slides {
     if slide.problem(@theme) is some(problem) { fail Flaw { slide_number: index + 1, problem } }
   }

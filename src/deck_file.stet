@@ -3,6 +3,7 @@
 import bytes
 import crc
 import ./deck { Deck, Flaw }
+import ./promises
 
 const signature: [u8] = "DECK"
 const version: u8 = 1
@@ -15,13 +16,16 @@ pub table Unreadable | message: LogLine {
   damaged            | "this deck is damaged"
 }
 
-pub spec fn is_file_of(file: [u8], deck: Deck) -> Bool {
+spec fn is_intact(file: [u8]) -> Bool {
   end = file.size - checksum_size
   end >= header_size
     and file.starts_with(signature)
     and file[signature.size] == version
-    and bytes.spells(file[header_size..end], deck)
     and file.le32(end) == crc.crc32_of(0, file[..end])
+}
+
+pub spec fn is_file_of(file: [u8], deck: Deck) -> Bool {
+  is_intact(file) and bytes.spells(file[header_size..file.size - checksum_size], deck)
 }
 
 pub fn encode(deck: Deck) -> List<u8> {
@@ -38,8 +42,12 @@ pub fn encode(deck: Deck) -> List<u8> {
 pub fn decode(file: [u8]) -> Deck {
   // What `encode` wrote reads back, unless it has a flaw.
   claim every written: Deck {
-    if is_file_of(file, written) { fails Flaw or (succeeds and identical(result, written)) }
+    if is_file_of(file, written) {
+      if promises.is_sound(written) { succeeds and identical(result, written) } else { fails Flaw }
+    }
   }
+
+  claim if succeeds { is_intact(file) and promises.is_sound(result) }
 
   proof maps_go_by_entries()
   if not file.starts_with(signature) { fail Unreadable.not_a_deck }

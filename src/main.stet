@@ -12,6 +12,9 @@ import ./report
 
 claim never uses files except [files.read, write_deck]
 
+// Whatever is written can be read back.
+claim before write_deck(_, deck) { promises.is_sound(deck) }
+
 // Moves a slide deck onto another client's layouts.
 type Command =
   | move(deck: cli.File, Move)  // move a deck onto another deck's layouts

@@ -65,6 +65,8 @@ pub fn move_deck(deck: Deck, to: Theme) -> Deck {
     identical(result.theme, to) and promises.has_every_used_layout(result)
   }
 
+  claim if succeeds { promises.is_sound(result) }
+
   moved = Deck { theme: to, slides: deck.slides.map(slide => move_slide(slide, deck.theme, to)) }
 
   // The solver that pairs the placeholders has no proof.
@@ -81,6 +83,8 @@ pub fn drop_unused_layouts(edit deck: Deck) {
   claim every slide in deck.slides {
     identical(deck.theme.layouts.get(slide.layout), (old deck).theme.layouts.get(slide.layout))
   }
+
+  claim if promises.is_sound(old deck) { promises.is_sound(deck) }
 
   used = Set.of(deck.slides.map(slide => slide.layout))
   kept = deck.theme.layouts.filter((name, _) => used.has(name))

@@ -1,5 +1,5 @@
-// What a move promises, for the claims in move.stet. This is written from the spec, and calls none
-// of the program's code, so that one slip can't change both.
+// What the program promises, for the other modules' claims. This is written from the spec and
+// NOTES.md, and calls none of the program's code, so that one slip can't change both.
 
 import ./deck { Content, Deck, Shape, Slide }
 import ./style { Look, Style }
@@ -29,6 +29,33 @@ pub spec fn keeps_content(before: Deck, after: Deck) -> Bool {
 
 pub spec fn has_every_used_layout(deck: Deck) -> Bool {
   every slide in deck.slides { deck.theme.layouts.has(slide.layout) }
+}
+
+// A chart needs a placeholder for a chart or for any content, and text can be in any but a chart's.
+pub spec fn has_suitable_place(shape: Shape, layout: Layout) -> Bool {
+  :placeholder(binding) = shape.place else return true
+  placeholder = layout.placeholders.get(binding.name) else return false
+  placeholder.role == :content or (placeholder.role == :chart) == (shape.content is :chart(_))
+}
+
+pub spec fn share_placeholder(first: Shape, second: Shape) -> Bool {
+  first.place is :placeholder(one)
+    and second.place is :placeholder(other)
+    and one.name == other.name
+}
+
+pub spec fn slide_is_sound(slide: Slide, theme: Theme) -> Bool {
+  layout = theme.layouts.get(slide.layout) else return false
+  every at in 0..slide.shapes.size {
+    has_suitable_place(slide.shapes[at], layout) and every earlier in 0..at {
+      not share_placeholder(slide.shapes[earlier], slide.shapes[at])
+    }
+  }
+}
+
+// Each slide's layout exists, and each shape that isn't loose has a suitable placeholder to itself.
+pub spec fn is_sound(deck: Deck) -> Bool {
+  every slide in deck.slides { slide_is_sound(slide, deck.theme) }
 }
 
 spec fn overridden(look: Look, style: Style) -> Look {
