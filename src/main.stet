@@ -96,6 +96,7 @@ fn move_file(source: cli.File, options: Move) {
       identical(file, source)
         and promises.keeps_content(given, written)
         and promises.keeps_only_changes(given, written)
+        and promises.keeps_roles(given, written)
     } and promises.has_every_used_layout(written)
   }
 

@@ -2,6 +2,7 @@
 
 import graph
 import ./deck { Content, Slide }
+import ./promises
 import ./theme { Frame, Layout, Master, Role, Theme, full_extent }
 
 // One of the old layout's placeholders, and the use that a slide makes of it.
@@ -9,6 +10,9 @@ pub data Slot { name: Text, role: Role, frame: Frame, has_chart: Bool, is_filled
 
 // Includes the placeholders that the slide leaves empty, since they're part of its design too.
 pub fn slots_of(slide: Slide, theme: Theme) -> List<Slot> {
+  claim theme.layouts.get(slide.layout) is some(layout)
+    and every slot in result { layout.placeholders.get(slot.name)?.role == slot.role }
+
   var contents = Map<Text, read Content>()
   for shape in slide.shapes {
     if shape.placeholder_name() is some(name) { contents[name] = shape.content }
@@ -124,11 +128,26 @@ pub data Matching {
   cost: Int = 0,
 }
 
+// Each target is one of the layout's placeholders, in a role that its slot may take.
+pub spec fn suits(targets: Map<Text, Text>, slots: [Slot], layout: Layout) -> Bool {
+  every source, target in targets {
+    layout.placeholders.get(target) is some(placeholder) and any slot in slots {
+      slot.name == source and promises.may_become(slot.role, placeholder.role)
+    }
+  }
+}
+
 fn match_layout(slots: [Slot], name: Str, layout: Layout, master: Master) -> Matching {
-  claim if succeeds { result.layout == name }
+  claim if succeeds {
+    result.layout == name and suits(result.targets, slots, layout)
+  }
 
   var openings = List<Opening>()
   for key, placeholder in layout.placeholders {
+    invariant every opening in openings {
+      layout.placeholders.get(opening.name)?.role == opening.role
+    }
+
     openings.push(Opening {
       name: key,
       role: placeholder.role,
@@ -138,6 +157,8 @@ fn match_layout(slots: [Slot], name: Str, layout: Layout, master: Master) -> Mat
 
   var matching = Matching { layout: name, cost: openings.sum(opening => opening.spare_cost()) }
   for row, column in assign(slots, openings) {
+    invariant suits(matching.targets, slots, layout)
+
     slot = slots[row]
     if column is some(at) {
       opening = openings[at]
@@ -156,9 +177,19 @@ fn match_layout(slots: [Slot], name: Str, layout: Layout, master: Master) -> Mat
 
 // A tie goes to the layout that has the old one's name, and then to the first in the theme.
 pub fn best_matching(slots: [Slot], old_layout: Str, theme: Theme) -> Matching {
-  claim if succeeds { theme.layouts.has(result.layout) }
+  claim if succeeds {
+    theme.layouts.get(result.layout) is some(layout) and suits(result.targets, slots, layout)
+  }
 
-  candidates = theme.layouts.map((name, layout) => match_layout(slots, name, layout, theme.master))
+  var candidates = List<Matching>()
+  for name, layout in theme.layouts {
+    invariant every each in candidates {
+      theme.layouts.get(each.layout) is some(its) and suits(each.targets, slots, its)
+    }
+
+    candidates.push(match_layout(slots, name, layout, theme.master))
+  }
+
   candidates.min_by(each => (each.unplaced, each.cost, each.layout != old_layout))
     else panic("a theme has a layout")
 }

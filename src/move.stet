@@ -46,6 +46,7 @@ fn move_shape(shape: Shape, layout: Layout, master: Master, best: Matching) -> S
 fn move_slide(slide: Slide, from: Theme, to: Theme) -> Slide {
   claim if succeeds { promises.slide_keeps_content(slide, result) }
   claim if succeeds { promises.slide_keeps_only_changes(slide, from, result) }
+  claim if succeeds { promises.slide_keeps_roles(slide, from, result, to) }
   claim if succeeds { to.layouts.has(result.layout) }
 
   layout = slide.layout_in(from)
@@ -61,6 +62,7 @@ fn move_slide(slide: Slide, from: Theme, to: Theme) -> Slide {
 pub fn move_deck(deck: Deck, to: Theme) -> Deck {
   claim if succeeds { promises.keeps_content(deck, result) }
   claim if succeeds { promises.keeps_only_changes(deck, result) }
+  claim if succeeds { promises.keeps_roles(deck, result) }
   claim if succeeds {
     identical(result.theme, to) and promises.has_every_used_layout(result)
   }

@@ -135,3 +135,38 @@ pub spec fn keeps_only_changes(before: Deck, after: Deck) -> Bool {
     slide_keeps_only_changes(before.slides[at], before.theme, after.slides[at])
   }
 }
+
+// Only a title goes in a title and only a footer in a footer, and neither goes anywhere else.
+pub spec fn may_become(from: Role, to: Role) -> Bool {
+  (from == :title) == (to == :title) and (from == :footer) == (to == :footer)
+}
+
+// The role of the placeholder that the shape fills, or none if it's loose.
+pub spec fn role_of(shape: Shape, layout: Layout) -> Role? {
+  :placeholder(binding) = shape.place else return none
+  layout.placeholders.get(binding.name)?.role
+}
+
+pub spec fn shape_keeps_role(
+  was: Shape,
+  old_layout: Layout,
+  now: Shape,
+  new_layout: Layout,
+) -> Bool {
+  to = role_of(now, new_layout) else return true
+  role_of(was, old_layout) is some(from) and may_become(from, to)
+}
+
+pub spec fn slide_keeps_roles(was: Slide, from: Theme, now: Slide, to: Theme) -> Bool {
+  old_layout = from.layouts.get(was.layout) else return false
+  new_layout = to.layouts.get(now.layout) else return false
+  now.shapes.size == was.shapes.size and every at in 0..was.shapes.size {
+    shape_keeps_role(was.shapes[at], old_layout, now.shapes[at], new_layout)
+  }
+}
+
+pub spec fn keeps_roles(before: Deck, after: Deck) -> Bool {
+  after.slides.size == before.slides.size and every at in 0..before.slides.size {
+    slide_keeps_roles(before.slides[at], before.theme, after.slides[at], after.theme)
+  }
+}
