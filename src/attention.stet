@@ -3,7 +3,9 @@
 import ./deck { Deck, Shape, Slide }
 import ./legibility
 import ./matching
-import ./theme { Layout, Role, Theme }
+import ./promises
+import ./reasons
+import ./theme { Format, Layout, Role, Theme }
 
 // A shape is given by its index on the slide.
 pub type Concern =
@@ -14,6 +16,23 @@ pub type Concern =
   | text_overflows(shape: Int)
   | chart_shrank(shape: Int)
   | left_empty(placeholder: Text)
+
+// For loops over the shapes: the concern is about one that comes before `end`.
+spec fn is_before(concern: Concern, end: Int) -> Bool {
+  match concern {
+    :unplaced(at) | :role_changed(at, _, _) | :overlap(at, _) => at < end
+    :low_contrast(at) | :text_overflows(at) | :chart_shrank(at) => at < end
+    :left_empty(_) => false
+  }
+}
+
+spec fn lists_unplaced(was: Slide, now: Slide, concerns: [Concern]) -> Bool {
+  every at in 0..min(was.shapes.size, now.shapes.size) {
+    if was.shapes[at].place is :placeholder(_) and now.shapes[at].place is :loose(_) {
+      was.shapes[at].content.is_blank() or concerns.has(:unplaced(at))
+    }
+  }
+}
 
 fn placement_concern(
   at: Int,
@@ -33,10 +52,42 @@ fn placement_concern(
   }
 }
 
+fn placement_concerns(was: Slide, from: Theme, now: Slide, to: Theme) -> List<Concern> {
+  claim lists_unplaced(was, now, result)
+  claim if promises.slides_are_comparable(was, from, now, to) {
+    every concern: Concern {
+      result.has(concern) == reasons.is_misplaced(concern, was, from, now, to)
+    }
+  }
+
+  var concerns = List<Concern>()
+  for at, shape in was.shapes {
+    invariant if promises.slides_are_comparable(was, from, now, to) {
+      every concern: Concern {
+        concerns.has(concern)
+          == (is_before(concern, at) and reasons.is_misplaced(concern, was, from, now, to))
+      }
+    }
+
+    if placement_concern(at, shape, was.layout_in(from), now.shapes[at], now.layout_in(to))
+        is some(concern) {
+      concerns.push(concern)
+    }
+  }
+
+  concerns
+}
+
 // Footers aren't counted, since an empty one leaves no hole.
 fn empty_placeholders(slide: Slide, theme: Theme) -> List<Text> {
+  claim result == reasons.holes(slide, theme)
+
   var filled = Set<Text>()
-  for shape in slide.shapes {
+  for at, shape in slide.shapes {
+    invariant every name: Text {
+      filled.has(name) == any index in 0..at { reasons.fills(slide.shapes[index], name) }
+    }
+
     if shape.placeholder_name() is some(name) and not shape.content.is_blank() { filled.add(name) }
   }
 
@@ -45,12 +96,43 @@ fn empty_placeholders(slide: Slide, theme: Theme) -> List<Text> {
     .keys()
 }
 
+fn emptiness_concerns(was: Slide, from: Theme, now: Slide, to: Theme) -> List<Concern> {
+  claim every concern: Concern {
+    result.has(concern) == reasons.is_left_empty(concern, was, from, now, to)
+  }
+
+  empty = empty_placeholders(now, to)
+  if empty.size <= empty_placeholders(was, from).size { return [] }
+  empty.map(name => :left_empty(name))
+}
+
+fn formats(slide: Slide, theme: Theme) -> List<Format> {
+  claim result.size == slide.shapes.size
+    and every at in 0..result.size { result[at] == reasons.format_at(slide, theme, at) }
+
+  slide.shapes.map(shape => shape.format(slide.layout_in(theme), theme.master))
+}
+
 // Only what the move made worse is listed, since the rest was there in the original.
 fn appearance_concerns(was: Slide, from: Theme, now: Slide, to: Theme) -> List<Concern> {
-  old_formats = was.shapes.map(shape => shape.format(was.layout_in(from), from.master))
-  new_formats = now.shapes.map(shape => shape.format(now.layout_in(to), to.master))
+  claim if promises.slide_keeps_content(was, now) {
+    every concern: Concern {
+      result.has(concern) == reasons.looks_worse(concern, was, from, now, to)
+    }
+  }
+
+  old_formats = formats(was, from)
+  new_formats = formats(now, to)
   var concerns = List<Concern>(), visible = List<Int>()
   for at, shape in now.shapes {
+    invariant visible == range_list(0, at).filter(index => reasons.shows(was, now, index))
+    invariant if promises.slide_keeps_content(was, now) {
+      every concern: Concern {
+        concerns.has(concern)
+          == (is_before(concern, at) and reasons.looks_worse(concern, was, from, now, to))
+      }
+    }
+
     old_content = was.shapes[at].content
     old_format = old_formats[at]
     new_format = new_formats[at]
@@ -60,19 +142,33 @@ fn appearance_concerns(was: Slide, from: Theme, now: Slide, to: Theme) -> List<C
       other => new_format.frame.overlaps(new_formats[other].frame)
         and not old_format.frame.overlaps(old_formats[other].frame)
     )
+    prove every behind: Int {
+      (newly_behind == behind) == reasons.looks_worse(:overlap(at, behind), was, from, now, to)
+    }
+
     if newly_behind is some(other) { concerns.push(:overlap(at, other)) }
     visible.push(at)
 
     old_contrasts = legibility.contrasts(old_content, old_format.look, was.background_in(from))
     contrasts = legibility.contrasts(shape.content, new_format.look, now.background_in(to))
+    prove if promises.slide_keeps_content(was, now) {
+      legibility.has_faded(old_contrasts, contrasts)
+        == reasons.looks_worse(:low_contrast(at), was, from, now, to)
+    }
+
     if legibility.has_faded(old_contrasts, contrasts) { concerns.push(:low_contrast(at)) }
 
     if (old_content, shape.content) is (:text(old_runs), :text(runs)) {
       fullness = legibility.fullness(runs, new_format)
       if fullness > 1.0 and fullness > legibility.fullness(old_runs, old_format) {
+        prove reasons.looks_worse(:text_overflows(at), was, from, now, to)
         concerns.push(:text_overflows(at))
       }
     } else if new_format.frame.area() * 2 < old_format.frame.area() {
+      prove if promises.slide_keeps_content(was, now) {
+        reasons.looks_worse(:chart_shrank(at), was, from, now, to)
+      }
+
       concerns.push(:chart_shrank(at))
     }
   }
@@ -80,37 +176,21 @@ fn appearance_concerns(was: Slide, from: Theme, now: Slide, to: Theme) -> List<C
   concerns
 }
 
-spec fn lists_unplaced(was: Slide, now: Slide, concerns: [Concern]) -> Bool {
-  every at in 0..min(was.shapes.size, now.shapes.size) {
-    if was.shapes[at].place is :placeholder(_) and now.shapes[at].place is :loose(_) {
-      was.shapes[at].content.is_blank() or concerns.has(:unplaced(at))
-    }
-  }
-}
-
 fn slide_concerns(was: Slide, from: Theme, now: Slide, to: Theme) -> List<Concern> {
   claim lists_unplaced(was, now, result)
-
-  var concerns = List<Concern>()
-  for at, shape in was.shapes {
-    if placement_concern(at, shape, was.layout_in(from), now.shapes[at], now.layout_in(to))
-        is some(concern) {
-      concerns.push(concern)
-    }
+  claim if promises.slides_are_comparable(was, from, now, to) {
+    reasons.are_concerns_of(result, was, from, now, to)
   }
 
-  concerns.append(appearance_concerns(was, from, now, to))
-  empty = empty_placeholders(now, to)
-  if empty.size > empty_placeholders(was, from).size {
-    for name in empty { concerns.push(:left_empty(name)) }
-  }
-
-  concerns
+  placement_concerns(was, from, now, to)
+    + appearance_concerns(was, from, now, to)
+    + emptiness_concerns(was, from, now, to)
 }
 
 // Returns each slide's concerns. `after` is what the move made of `before`.
 pub fn review(before: Deck, after: Deck) -> List<List<Concern>> {
   require after.slides.size == before.slides.size
+  claim if promises.are_comparable(before, after) { reasons.is_review_of(result, before, after) }
   claim result.size == before.slides.size and every at in 0..result.size {
     lists_unplaced(before.slides[at], after.slides[at], result[at])
   }

@@ -122,6 +122,8 @@ pub fn Place.inherited(self, layout: Layout, master: Master) -> Format {
 
 // Returns where the shape ends up and how it looks, with its overrides.
 pub fn Shape.format(self, layout: Layout, master: Master) -> Format {
+  claim result == promises.format_of(self, layout, master)
+
   inherited = @place.inherited(layout, master)
   frame = match @place {
     :placeholder(binding) => binding.frame else inherited.frame

@@ -15,7 +15,7 @@ fn luminance(color: Color) -> F64 {
 }
 
 // Returns WCAG's contrast ratio, from 1 to 21.
-fn contrast(first: Color, second: Color) -> F64 {
+pub fn contrast(first: Color, second: Color) -> F64 {
   a = luminance(first) + 0.05
   b = luminance(second) + 0.05
   if a > b { a / b } else { b / a }

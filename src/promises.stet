@@ -3,7 +3,7 @@
 
 import ./deck { Content, Deck, Shape, Slide }
 import ./style { Look, Style }
-import ./theme { Frame, Layout, Master, Role, Theme }
+import ./theme { Format, Frame, Layout, Master, Placeholder, Role, Theme }
 
 pub spec fn same_content(was: Content, now: Content) -> Bool {
   match was {
@@ -76,6 +76,24 @@ spec fn master_look(master: Master, role: Role) -> Look {
 spec fn master_frame(master: Master, role: Role) -> Frame {
   entry = master.roles.first_where(each => each.role == role) else return master.frame
   entry.frame else master.frame
+}
+
+// Where a shape is and how it looks. This is only meant for one whose placeholder exists.
+pub spec fn format_of(shape: Shape, layout: Layout, master: Master) -> Format {
+  match shape.place {
+    :loose(loose) => Format {
+      frame: loose.frame,
+      look: overridden(master_look(master, loose.role), shape.style),
+    }
+    :placeholder(binding) => {
+      placeholder = layout.placeholders.get(binding.name) else Placeholder { role: :body }
+      inherited = overridden(master_look(master, placeholder.role), placeholder.style)
+      Format {
+        frame: binding.frame else placeholder.frame else master_frame(master, placeholder.role),
+        look: overridden(inherited, shape.style),
+      }
+    }
+  }
 }
 
 // An override that differs from the inherited value is kept. Otherwise there's none afterward, so
@@ -169,4 +187,19 @@ pub spec fn keeps_roles(before: Deck, after: Deck) -> Bool {
   after.slides.size == before.slides.size and every at in 0..before.slides.size {
     slide_keeps_roles(before.slides[at], before.theme, after.slides[at], after.theme)
   }
+}
+
+// What a review relies on, which is true of any slide that was read and what a move made of it.
+pub spec fn slides_are_comparable(was: Slide, from: Theme, now: Slide, to: Theme) -> Bool {
+  slide_is_sound(was, from)
+    and slide_is_sound(now, to)
+    and slide_keeps_content(was, now)
+    and slide_keeps_roles(was, from, now, to)
+}
+
+pub spec fn are_comparable(before: Deck, after: Deck) -> Bool {
+  is_sound(before)
+    and is_sound(after)
+    and keeps_content(before, after)
+    and keeps_roles(before, after)
 }

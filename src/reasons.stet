@@ -1,0 +1,181 @@
+// When a slide needs attention, for the claims in attention.stet. This is written from NOTES.md. Of
+// the program's code it calls just the two measures, `contrast` and `fullness`, which are tested.
+
+import ./attention { Concern }
+import ./deck { Content, Deck, Shape, Slide }
+import ./legibility { contrast, fullness }
+import ./promises { format_of, role_of }
+import ./style { Color, Look }
+import ./theme { Format, Frame, Layout, Placeholder, Role, Theme }
+
+pub spec fn layout_of(slide: Slide, theme: Theme) -> Layout {
+  theme.layouts.get(slide.layout) else Layout {}
+}
+
+pub spec fn format_at(slide: Slide, theme: Theme, at: Int) -> Format {
+  require 0 <= at < slide.shapes.size
+
+  format_of(slide.shapes[at], layout_of(slide, theme), theme.master)
+}
+
+pub spec fn background_of(slide: Slide, theme: Theme) -> Color {
+  slide.background else layout_of(slide, theme).background else theme.master.background
+}
+
+spec fn is_blank(content: Content) -> Bool {
+  content is :text(runs) and every run in runs { run.text.is_blank() }
+}
+
+// There's a shape `at`, and it has something to see.
+pub spec fn shows(was: Slide, now: Slide, at: Int) -> Bool {
+  0 <= at < min(was.shapes.size, now.shapes.size) and not is_blank(now.shapes[at].content)
+}
+
+spec fn trades_role(from: Role, to: Role) -> Bool {
+  from != to and (from is :subtitle | :caption or to is :subtitle | :caption)
+}
+
+pub spec fn is_misplaced(concern: Concern, was: Slide, from: Theme, now: Slide, to: Theme) -> Bool {
+  match concern {
+    :unplaced(at) => shows(was, now, at)
+      and was.shapes[at].place is :placeholder(_)
+      and now.shapes[at].place is :loose(_)
+    :role_changed(at, old_role, new_role) => shows(was, now, at)
+      and role_of(was.shapes[at], layout_of(was, from)) == old_role
+      and role_of(now.shapes[at], layout_of(now, to)) == new_role
+      and trades_role(old_role, new_role)
+    else => false
+  }
+}
+
+spec fn share_area(a: Frame, b: Frame) -> Bool {
+  max(a.x, b.x) < min(a.x + a.width, b.x + b.width)
+    and max(a.y, b.y) < min(a.y + a.height, b.y + b.height)
+}
+
+pub spec fn newly_covers(
+  at: Int,
+  behind: Int,
+  was: Slide,
+  from: Theme,
+  now: Slide,
+  to: Theme,
+) -> Bool {
+  behind < at
+    and shows(was, now, at)
+    and shows(was, now, behind)
+    and share_area(format_at(now, to, at).frame, format_at(now, to, behind).frame)
+    and not share_area(format_at(was, from, at).frame, format_at(was, from, behind).frame)
+}
+
+spec fn is_fainter(old_ratio: F64, ratio: F64) -> Bool { ratio < 3.0 and ratio < old_ratio }
+
+pub spec fn fades(
+  was: Content,
+  old_look: Look,
+  old_background: Color,
+  now: Content,
+  look: Look,
+  background: Color,
+) -> Bool {
+  (:text(old_runs), :text(runs)) = (was, now) else return is_fainter(
+    contrast(old_look.color, old_background),
+    contrast(look.color, background),
+  )
+
+  any at in 0..min(old_runs.size, runs.size) {
+    not runs[at].text.is_blank()
+      and is_fainter(
+        contrast(old_runs[at].style.color else old_look.color, old_background),
+        contrast(runs[at].style.color else look.color, background),
+      )
+  }
+}
+
+spec fn overflows(was: Content, old_format: Format, now: Content, format: Format) -> Bool {
+  was is :text(old_runs)
+    and now is :text(runs)
+    and fullness(runs, format) > 1.0
+    and fullness(runs, format) > fullness(old_runs, old_format)
+}
+
+spec fn is_under_half(was: Frame, now: Frame) -> Bool {
+  2 * now.width * now.height < was.width * was.height
+}
+
+// Whether the concern is true of how its shape looks.
+pub spec fn looks_worse(concern: Concern, was: Slide, from: Theme, now: Slide, to: Theme) -> Bool {
+  match concern {
+    :overlap(at, behind) => newly_covers(at, behind, was, from, now, to)
+      and every other in 0..behind { not newly_covers(at, other, was, from, now, to) }
+    :low_contrast(at) => shows(was, now, at)
+      and fades(
+        was.shapes[at].content,
+        format_at(was, from, at).look,
+        background_of(was, from),
+        now.shapes[at].content,
+        format_at(now, to, at).look,
+        background_of(now, to),
+      )
+    :text_overflows(at) => shows(was, now, at)
+      and overflows(
+        was.shapes[at].content,
+        format_at(was, from, at),
+        now.shapes[at].content,
+        format_at(now, to, at),
+      )
+    :chart_shrank(at) => shows(was, now, at)
+      and now.shapes[at].content is :chart(_)
+      and is_under_half(format_at(was, from, at).frame, format_at(now, to, at).frame)
+    else => false
+  }
+}
+
+pub spec fn fills(shape: Shape, name: Text) -> Bool {
+  shape.place is :placeholder(binding) and binding.name == name and not is_blank(shape.content)
+}
+
+spec fn is_hole(name: Text, placeholder: Placeholder, slide: Slide) -> Bool {
+  placeholder.role != :footer and not any shape in slide.shapes { fills(shape, name) }
+}
+
+pub spec fn holes(slide: Slide, theme: Theme) -> [Text] {
+  layout_of(slide, theme).placeholders
+    .entry_list()
+    .filter(entry => is_hole(entry.key, entry.value, slide))
+    .map(entry => entry.key)
+}
+
+pub spec fn is_left_empty(
+  concern: Concern,
+  was: Slide,
+  from: Theme,
+  now: Slide,
+  to: Theme,
+) -> Bool {
+  concern is :left_empty(name)
+    and holes(now, to).has(name)
+    and holes(now, to).size > holes(was, from).size
+}
+
+// The list has every concern that's true of the slide, and no other.
+pub spec fn are_concerns_of(
+  concerns: [Concern],
+  was: Slide,
+  from: Theme,
+  now: Slide,
+  to: Theme,
+) -> Bool {
+  every concern: Concern {
+    concerns.has(concern)
+      == (is_misplaced(concern, was, from, now, to)
+        or looks_worse(concern, was, from, now, to)
+        or is_left_empty(concern, was, from, now, to))
+  }
+}
+
+pub spec fn is_review_of(review: [List<Concern>], before: Deck, after: Deck) -> Bool {
+  review.size == before.slides.size == after.slides.size and every at in 0..review.size {
+    are_concerns_of(review[at], before.slides[at], before.theme, after.slides[at], after.theme)
+  }
+}
