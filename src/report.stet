@@ -3,6 +3,8 @@
 import printf
 import ./attention { Concern }
 import ./deck { Deck, Slide }
+import ./promises
+import ./reasons
 
 const excerpt_bytes = 30
 
@@ -36,16 +38,73 @@ fn describe(concern: Concern, slide: Slide) -> Text {
   }
 }
 
+fn heading(at: Int, was: Slide, now: Slide) -> Text {
+  "Slide {at + 1}: {quoted(was.layout)} -> {quoted(now.layout)}"
+}
+
+// A slide with concerns gets its heading, and then a line for each. Any other gets nothing.
+spec fn entry(at: Int, was: Slide, now: Slide, concerns: [Concern]) -> [u8] {
+  if concerns.is_empty() { return [] }
+  heading(at, was, now).bytes + "\n".bytes + lines(concerns, now)
+}
+
+spec fn lines(concerns: [Concern], slide: Slide) -> [u8] {
+  concerns.flat_map(concern => "  ".bytes + describe(concern, slide).bytes + "\n".bytes)
+}
+
+spec fn entries(before: Deck, after: Deck, review: [List<Concern>], count: Int) -> [u8] {
+  require count <= min(review.size, min(before.slides.size, after.slides.size))
+
+  range_list(0, count).flat_map(at => entry(at, before.slides[at], after.slides[at], review[at]))
+}
+
+spec fn last_line(moved: Int, listed: Int) -> [u8] {
+  slides = if moved == 1 { " slide. " } else { " slides. " }
+  need = if listed == 1 { " needs attention.\n" } else { " need attention.\n" }
+  "Moved ".bytes
+    + decimal_with_commas(moved)
+    + slides.bytes
+    + decimal_with_commas(listed)
+    + need.bytes
+}
+
+spec fn lists(text: [u8], before: Deck, after: Deck, review: [List<Concern>]) -> Bool {
+  listed = review.count(concerns => not concerns.is_empty())
+  review.size == before.slides.size == after.slides.size
+    and text == entries(before, after, review, review.size) + last_line(review.size, listed)
+}
+
+// The text has each slide's true concerns, then the right counts, and nothing else. The wording of
+// a heading and of a concern is only tested.
+pub spec fn is_report_of(text: [u8], before: Deck, after: Deck) -> Bool {
+  any review: List<List<Concern>> {
+    reasons.is_review_of(review, before, after) and lists(text, before, after, review)
+  }
+}
+
 pub fn report(before: Deck, after: Deck) -> Text {
+  claim if promises.are_comparable(before, after) { is_report_of(result, before, after) }
+
   var text = "", flagged = 0
-  for at, concerns in attention.review(before, after) {
+  review = attention.review(before, after)
+  for at, concerns in review {
+    invariant text == entries(before, after, review, at)
+    invariant flagged == review[..at].count(each => not each.is_empty())
+
     if concerns.is_empty() { continue }
     flagged += 1
     slide = after.slides[at]
-    text.add("Slide {at + 1}: {quoted(before.slides[at].layout)} -> {quoted(slide.layout)}\n")
-    for concern in concerns { text.add("  {describe(concern, slide)}\n") }
+    text.add("{heading(at, before.slides[at], slide)}\n")
+    spec start = text
+    for index, concern in concerns {
+      invariant text == start + lines(concerns[..index], slide)
+
+      text.add("  {describe(concern, slide)}\n")
+    }
   }
 
   moved = after.slides.size.with_noun("slide", "slides")
-  text + "Moved {moved}. {flagged.with_noun("needs", "need")} attention.\n"
+  text.add("Moved {moved}. {flagged.with_noun("needs", "need")} attention.\n")
+  prove lists(text, before, after, review)
+  text
 }

@@ -1,4 +1,5 @@
-import ./fixtures { left, loose_shape, right, sales_chart, words }
+import ./fixtures { left, loose_shape, right, sales_chart, theme_of, words }
+import ./theme { Layout }
 
 test excerpt {
   "Up\n  and away"                     => `"Up and away"`
@@ -20,4 +21,19 @@ test "each concern names its shapes" {
   expect describe(:chart_shrank(1), slide)
     == "shape 2 (bar chart) has less than half the room that it had"
   expect describe(:left_empty("side"), slide) == `placeholder "side" is empty`
+}
+
+test "the names of layouts and placeholders can't forge a line" {
+  name = "a\nMoved 0 slides."
+  slide = Slide { layout: name, shapes: [] }
+  shown = "\"a\u{fffd}Moved 0 slides.\""
+  expect heading(0, slide, slide) == "Slide 1: {shown} -> {shown}"
+  expect describe(:left_empty(name), slide) == "placeholder {shown} is empty"
+}
+
+test "a deck that needs no attention gets just the last line" {
+  theme = theme_of("Arial", [("Main", Layout {})])
+  one = Deck { theme, slides: [Slide { layout: "Main", shapes: [] }] }
+  expect report(one, one) == "Moved 1 slide. 0 need attention.\n"
+  expect report(Deck { theme }, Deck { theme }) == "Moved 0 slides. 0 need attention.\n"
 }
