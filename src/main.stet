@@ -12,6 +12,9 @@ import ./report
 
 claim never uses files except [files.read, write_deck]
 
+// A new command that writes needs a claim like theirs, that it leaves its inputs alone.
+claim never uses write_deck except [move_file, pack]
+
 // Whatever is written can be read back.
 claim before write_deck(_, deck) { promises.is_sound(deck) }
 
@@ -42,12 +45,24 @@ const bad_command: u8 = 2
 const output_lost: u8 = 3
 
 fn read_file(file: cli.File) -> List<u8> {
+  claim if succeeds {
+    any io.read(path, _) returned contents { path == file.path() and contents == result }
+  }
+
   io.read(file.path()) catch e {
     fail Failure { exit_code: bad_command, message: "{file}: {e.reason}" }
   }
 }
 
 fn read_deck(file: cli.File) -> Deck {
+  claim if succeeds {
+    any io.read(path, _) returned contents {
+      path == file.path() and every saved: Deck {
+        if deck_file.is_file_of(contents, saved) { identical(result, saved) }
+      }
+    }
+  }
+
   contents = read_file(file)
   deck_file.decode(contents) catch e {
     reason: LogLine = match e {
@@ -73,6 +88,7 @@ fn refuse_to_overwrite(input: Path, out: Path) {
 
 fn write_deck(out: Path, deck: Deck) {
   claim before io.save(path, contents, _) { path == out and deck_file.is_file_of(contents, deck) }
+  claim if succeeds { io.save returned _ }
 
   io.save(out, deck_file.encode(deck)) catch e {
     fail Failure { exit_code: output_lost, message: "the deck may not have been saved: {e}" }
@@ -80,6 +96,8 @@ fn write_deck(out: Path, deck: Deck) {
 }
 
 fn print(text: Str) {
+  claim if succeeds { io.printed() == text.bytes }
+
   io.with_stdout(add => add(text)) catch e {
     fail Failure { exit_code: output_lost, message: "the output is incomplete: {e}" }
   }
@@ -100,6 +118,26 @@ fn move_file(source: cli.File, options: Move) {
     } and promises.has_every_used_layout(written)
   }
 
+  claim before write_deck(path, written) {
+    path == options.out.path() and any read_deck(file) returned client {
+      identical(file, options.theme)
+        and promises.has_theme(written, client.theme, options.drop_unused_layouts)
+    }
+  }
+
+  // One deck is saved, and then all that's printed is the report on how it differs from the source.
+  claim write_deck.calls.size <= 1
+  claim before print(_) { write_deck returned _ }
+  claim if succeeds {
+    any write_deck(_, written) returned _ {
+      any read_deck(file) returned given {
+        identical(file, source)
+          and io.printed() is some(text)
+          and report.is_report_of(text, given, written)
+      }
+    }
+  }
+
   deck = read_deck(source)
   theme = read_deck(options.theme).theme
   out = options.out.path()
@@ -115,7 +153,11 @@ fn move_file(source: cli.File, options: Move) {
 
   if options.drop_unused_layouts { move.drop_unused_layouts(edit moved) }
   write_deck(out, moved)
-  print(report.report(deck, moved))
+  prove promises.are_comparable(deck, moved)
+  listing = report.report(deck, moved)
+  prove report.is_report_of(listing, deck, moved)
+  print(listing)
+  prove io.printed() == listing.bytes
 }
 
 fn pack(source: cli.File, out: Path) {
@@ -137,6 +179,10 @@ fn pack(source: cli.File, out: Path) {
 fn unpack(source: cli.File) { print(json.pretty(json.encode(read_deck(source))) + "\n") }
 
 fn main() -> u8 {
+  claim if result == 0 {
+    move_file never failed and pack never failed and unpack never failed
+  }
+
   command = cli.read<Command>("deckmove") catch e { return cli.report(e) }
   {
     match command {

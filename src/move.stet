@@ -87,6 +87,9 @@ pub fn drop_unused_layouts(edit deck: Deck) {
   }
 
   claim if promises.is_sound(old deck) { promises.is_sound(deck) }
+  claim if promises.has_every_used_layout(old deck) {
+    promises.has_theme(deck, (old deck).theme, true)
+  }
 
   used = Set.of(deck.slides.map(slide => slide.layout))
   kept = deck.theme.layouts.filter((name, _) => used.has(name))

@@ -31,6 +31,19 @@ pub spec fn has_every_used_layout(deck: Deck) -> Bool {
   every slide in deck.slides { deck.theme.layouts.has(slide.layout) }
 }
 
+// The deck has this theme's master and layouts, and nothing of another's. With `only_used`, a deck
+// that has slides has just the layouts that they use.
+pub spec fn has_theme(deck: Deck, theme: Theme, only_used: Bool) -> Bool {
+  if not only_used or deck.slides.is_empty() { return identical(deck.theme, theme) }
+  deck.theme.master == theme.master and every name: Text {
+    if any slide in deck.slides { slide.layout == name } {
+      identical(deck.theme.layouts.get(name), theme.layouts.get(name))
+    } else {
+      not deck.theme.layouts.has(name)
+    }
+  }
+}
+
 // A chart needs a placeholder for a chart or for any content, and text can be in any but a chart's.
 pub spec fn has_suitable_place(shape: Shape, layout: Layout) -> Bool {
   :placeholder(binding) = shape.place else return true

@@ -77,6 +77,8 @@ spec fn lists(text: [u8], before: Deck, after: Deck, review: [List<Concern>]) ->
 // The text has each slide's true concerns, then the right counts, and nothing else. The wording of
 // a heading and of a concern is only tested.
 pub spec fn is_report_of(text: [u8], before: Deck, after: Deck) -> Bool {
+  opaque
+
   any review: List<List<Concern>> {
     reasons.is_review_of(review, before, after) and lists(text, before, after, review)
   }
