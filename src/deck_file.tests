@@ -24,6 +24,15 @@ test "any deck reads back, from its bytes and from its JSON" (drawn: DrawnDeck) 
   expect encode(json.decode_strict<Deck>(json.encode(deck))) == encode(deck)
 }
 
+// The first release packed this. Don't pack it again, since a round trip can't notice a change that
+// makes people's saved decks read differently.
+const old_file: [u8] = embed "../golden/version-1.deck"
+const old_json: [u8] = embed "../golden/version-1.json"
+
+test "a deck that was saved earlier still means the same" {
+  expect decode(old_file) == json.decode_strict<Deck>(old_json)
+}
+
 test "a file with any one byte changed is refused" {
   file = encode(sample_deck())
   for at in 0..file.size {

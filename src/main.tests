@@ -2,6 +2,7 @@
 import server/scenarios {
   CommandResult, check_all_or_nothing, check_concurrent, read_file_bytes, run_command, write_file,
 }
+import ./theme { Placeholder }
 
 const report_json: [u8] = embed "../samples/report.json"
 const harbor_json: [u8] = embed "../samples/harbor.json"
@@ -35,6 +36,8 @@ test "a deck that's unpacked and packed again is the same file" with scenarios {
 
 table Mistake     | right: Str                    | wrong: Str                  | message: Str {
   unknown_layout  | `"layout": "Text"`            | `"layout": "Txet"`          | "slide 2: there's no layout Txet"
+  unknown_name    | `{"name": "body"}`            | `{"name": "bdoy"}`          | "slide 2: its layout has no placeholder bdoy"
+  wrong_content   | `"body": {"role": "body"}`    | `"body": {"role": "chart"}` | "slide 2: placeholder body isn't for that kind of content"
   unknown_field   | `"notes": "Sign`              | `"ntoes": "Sign`            | "ntoes"
   off_the_slide   | `"x": 630`                    | `"x": 730`                  | "must lie within the slide"
   clear_color     | `"#c00000"`                   | `"#c0000080"`               | "must be an opaque color"
@@ -125,6 +128,39 @@ test "a damaged theme is refused, and an earlier output is left alone" with scen
     expect run_command("move report.deck -t cut.deck -o new.deck")
       == refusal(1, "cut.deck: this deck is damaged")
     expect read_file_bytes("new.deck") == "last month".bytes
+  })
+}
+
+test "a deck with a right checksum and a flaw is refused, as the deck or the theme" with scenarios {
+  var flawed = json.decode_strict<Deck>(report_json)
+  flawed.slides[1].shapes[1] = flawed.slides[1].shapes[0]
+  inputs = each("bad.deck -t harbor.deck", "report.deck -t bad.deck")
+  with_tool(() => {
+    write_file("bad.deck", deck_file.encode(flawed))
+    expect run_command("move {inputs} -o new.deck")
+      == refusal(1, "bad.deck: slide 2: two shapes are in placeholder title")
+    expect read_file_bytes("new.deck") is none
+  })
+}
+
+test "a move whose layouts are too large to match writes nothing" with scenarios {
+  var huge = json.decode_strict<Deck>(report_json)
+  for at in 0..100_000 {
+    huge.theme.layouts["Cover"].placeholders["{at}"] = Placeholder { role: :body }
+  }
+
+  with_tool(() => {
+    write_file("huge.deck", deck_file.encode(huge))
+    expect run_command("move huge.deck -t huge.deck -o new.deck")
+      == refusal(1, "a layout has too many placeholders to match")
+    expect read_file_bytes("new.deck") is none
+  })
+}
+
+test "no list is printed if the deck couldn't be saved" with scenarios {
+  with_tool(() => {
+    outcome = run_command("move report.deck -t harbor.deck -o gone/new.deck")
+    expect outcome.exit_code == 3 and outcome.stdout == ""
   })
 }
 
