@@ -62,6 +62,23 @@ test "an overlap is listed only if it's new" {
   expect concerns_of(only_body(), shapes, only_body()) == []
 }
 
+test "a shape is listed with just the first that it newly overlaps, and blank ones don't count" {
+  upper = Frame { ..right, height: 100 }
+  shapes = [
+    loose_shape(right, words(" ")),
+    loose_shape(upper, words("First")),
+    loose_shape(right, words("Second")),
+    shape_in("text", words("Up")),
+  ]
+  expect concerns_of(layout_of([("text", :body, left)]), shapes, only_body()) == [:overlap(3, 1)]
+}
+
+test "a placeholder that holds a blank shape is empty" {
+  shapes = [shape_in("text", words(" "))]
+  columns = layout_of([("text", :body, left), ("more", :body, right)])
+  expect concerns_of(only_body(), shapes, columns) == [:left_empty("text"), :left_empty("more")]
+}
+
 test "text that has faded into its background is listed, unless it was as faint before" {
   dark = Layout { ..only_body(), background: black }
   expect concerns_of(only_body(), [shape_in("text", words("Up"))], dark) == [:low_contrast(0)]
@@ -106,6 +123,15 @@ test "a smaller frame is listed if the text overflows, or the chart loses over h
   expect concerns_of(small, long, small) == []
   expect concerns_of(large, [shape_in("any", words("Up"))], small) == []
   expect concerns_of(large, [shape_in("any", sales_chart())], small) == [:chart_shrank(0)]
+}
+
+test "text is listed from when it just overflows" {
+  // Five lines of 18 points take 108 points, which is 200 thousandths of the slide.
+  shapes = [shape_in("text", words("a\nb\nc\nd\ne"))]
+  enough = layout_of([("text", :body, Frame { ..middle, height: 201 })])
+  less = layout_of([("text", :body, Frame { ..middle, height: 199 })])
+  expect concerns_of(only_body(), shapes, enough) == []
+  expect concerns_of(only_body(), shapes, less) == [:text_overflows(0)]
 }
 
 test "a chart is listed from just under half its old area" {

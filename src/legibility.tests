@@ -27,4 +27,6 @@ test "text wraps, and a paragraph is as tall as its largest run" {
   expect fullness([Run { text: "é".repeat(49) }], format).to_fixed(2) == "0.89"
   expect fullness([Run { text: "a\n\nb" }], format).to_fixed(2) == "1.33"
   expect fullness([Run { text: "a" }, large], format).to_fixed(2) == "1.00"
+  expect fullness([large, Run { text: "a" }], format).to_fixed(2) == "1.00"
+  expect fullness([large, Run { text: "\na" }], format).to_fixed(2) == "1.44"
 }

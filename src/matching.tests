@@ -90,6 +90,24 @@ test "a blank shape never takes the place of one with text" {
     == Map.of_pairs([("source", "main")])
 }
 
+test "text keeps its own role, if a general placeholder is no nearer" {
+  layouts = [
+    ("General", layout_of([("a", :content, middle)])),
+    ("Text", layout_of([("b", :body, middle)])),
+  ]
+  expect best_for(layout_of([("a", :body, middle)]), text_in(["a"]), layouts).layout == "Text"
+}
+
+test "one more shape is placed, however much that costs the others" {
+  near = Frame { x: 0, y: 0, width: 1, height: 1 }
+  far = Frame { x: 999, y: 999, width: 1, height: 1 }
+  before = layout_of([("graph", :chart, near), ("text", :body, far)])
+  crossed = layout_of([("sub", :subtitle, near), ("any", :content, far)])
+  shapes = [shape_in("graph", sales_chart()), shape_in("text", words("Up"))]
+  expect best_for(before, shapes, [("Crossed", crossed)]).targets
+    == Map.of_pairs([("graph", "any"), ("text", "sub")])
+}
+
 test "a tie goes to the same name, and then to the first layout" {
   shapes = text_in(["head"])
   expect best_for(one_column(), shapes, [("A", one_column()), ("Old", one_column())]).layout
