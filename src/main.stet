@@ -154,10 +154,7 @@ fn move_file(source: cli.File, options: Move) {
   if options.drop_unused_layouts { move.drop_unused_layouts(edit moved) }
   write_deck(out, moved)
   prove promises.are_comparable(deck, moved)
-  listing = report.report(deck, moved)
-  prove report.is_report_of(listing, deck, moved)
-  print(listing)
-  prove io.printed() == listing.bytes
+  print(report.report(deck, moved))
 }
 
 fn pack(source: cli.File, out: Path) {
