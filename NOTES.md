@@ -45,4 +45,4 @@
 - A shape is listed with just the first shape behind it that it newly overlaps.
 - `--drop-unused-layouts` keeps every layout if the deck has no slides.
 - `--out` replaces any file that isn't an input.
-- A move is refused if an old layout and a new one both have over about 40,000 placeholders.
+- A move is refused if an old layout and a new one both have over about 38,000 placeholders.

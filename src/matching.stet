@@ -35,13 +35,17 @@ pub fn slots_of(slide: Slide, theme: Theme) -> List<Slot> {
 pub table Fit | cost: Int {
   same        | 0
   compatible  | 100
-  substitute  | 50_000  // This is more than any distance, so role comes before position.
+  substitute  | 57_000
 }
 
 const spare_placeholder_cost = 15_000  // A new placeholder that nothing corresponds to.
 const dropped_slot_cost = 1000         // An old placeholder that was empty, and has no counterpart.
 const renaming_cost = 1                // This only settles ties.
 const max_distance = 4 * full_extent * full_extent / 100
+
+// Role comes before position, even if the text has to take an empty slot's place to keep its role.
+claim Fit.substitute.cost
+  > Fit.compatible.cost + max_distance + renaming_cost + dropped_slot_cost + spare_placeholder_cost
 
 // Returns none if the content can't go there.
 pub table fit(from: Role, has_chart: Bool, to: Role) -> Fit? {

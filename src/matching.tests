@@ -108,6 +108,15 @@ test "one more shape is placed, however much that costs the others" {
     == Map.of_pairs([("graph", "any"), ("text", "sub")])
 }
 
+test "an empty placeholder doesn't push text out of its role" {
+  near = Frame { x: 0, y: 0, width: 1, height: 1 }
+  far = Frame { x: 999, y: 999, width: 1, height: 1 }
+  before = layout_of([("empty", :caption, near), ("source", :caption, far)])
+  offered = layout_of([("note", :caption, near), ("main", :body, far)])
+  expect best_for(before, text_in(["source"]), [("New", offered)]).targets
+    == Map.of_pairs([("source", "note")])
+}
+
 test "a tie goes to the same name, and then to the first layout" {
   shapes = text_in(["head"])
   expect best_for(one_column(), shapes, [("A", one_column()), ("Old", one_column())]).layout

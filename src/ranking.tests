@@ -44,7 +44,7 @@ fn role_cost(usage: Usage, to: Role) -> Int? {
   }
 
   if to == :chart { return none }
-  if from is :body | :content and to is :body | :content { 100 } else { 50_000 }
+  if from is :body | :content and to is :body | :content { 100 } else { 57_000 }
 }
 
 fn pair_cost(usage: Usage, to: Area) -> Int? {
