@@ -89,6 +89,7 @@ fn refuse_to_overwrite(input: Path, out: Path) {
 fn write_deck(out: Path, deck: Deck) {
   claim before io.save(path, contents, _) { path == out and deck_file.is_file_of(contents, deck) }
   claim if succeeds { io.save returned _ }
+  claim never uses files except [io.save]
 
   io.save(out, deck_file.encode(deck)) catch e {
     fail Failure { exit_code: output_lost, message: "the deck may not have been saved: {e}" }
