@@ -33,7 +33,8 @@
   gets the slide listed.
 - A shape with no placeholder becomes loose, and has the new master's look for its role. A loose
   shape stays loose in later moves.
-- A blank shape is kept, and never listed.
+- A blank shape is kept, and never listed. Its placeholder counts as empty.
+- If a slide has more empty placeholders than before, they're all listed. Footers aren't counted.
 - A position is one override: if any edge differs from the inherited frame, all four are kept.
 - A run's override is compared with its shape's look, including the shape's own overrides.
 - Font names are compared exactly, and colors by value.
