@@ -117,6 +117,15 @@ test "an empty placeholder doesn't push text out of its role" {
     == Map.of_pairs([("source", "note")])
 }
 
+test "an empty placeholder doesn't push text out of the place that fits it" {
+  wide = Frame { x: 50, y: 200, width: 600, height: 700 }
+  narrow = Frame { x: 680, y: 200, width: 270, height: 700 }
+  before = layout_of([("text", :body, wide), ("graph", :chart, narrow)])
+  offered = layout_of([("main", :content, wide), ("side", :body, narrow)])
+  expect best_for(before, text_in(["text"]), [("New", offered)]).targets
+    == Map.of_pairs([("text", "main")])
+}
+
 test "a tie goes to the same name, and then to the first layout" {
   shapes = text_in(["head"])
   expect best_for(one_column(), shapes, [("A", one_column()), ("Old", one_column())]).layout
