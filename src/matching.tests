@@ -203,3 +203,26 @@ test "the choice is as good as the best of all layouts and pairings" (
   best = best_matching(slots, "Old", theme_of("Georgia", layouts))
   expect (best.unplaced, best.cost) == scores.min()
 }
+
+test "in any layout, text and charts go where they would if no placeholder had been left empty" (
+  filled: Few<(Role, Frame)>,
+  empty: Few<(Role, Frame)>,
+  offered: Few<(Role, Frame)>,
+) {
+  shapes = List.filled_by(
+    filled.size,
+    at => shape_in("p{at}", if filled[at].0 == :chart { sales_chart() } else { words("Up") }),
+  )
+
+  layouts = [("New", numbered(offered))]
+  with_empty = best_for(numbered(filled + empty), shapes, layouts).targets
+  alone = best_for(numbered(filled), shapes, layouts).targets
+  for at in 0..filled.size { expect with_empty.get("p{at}") == alone.get("p{at}") }
+}
+
+fn numbered(placeholders: [(Role, Frame)]) -> Layout {
+  names = List.filled_by(placeholders.size, at => "p{at}")
+  layout_of(
+    List.filled_by(names.size, at => (names[at][..], placeholders[at].0, placeholders[at].1))
+  )
+}
