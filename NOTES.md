@@ -26,8 +26,9 @@
   shapes. After that it has the least total cost: most for a change of role, less for each spare
   placeholder other than a footer, and some for how far the placeholders' edges move. Placeholders'
   names settle near ties, then the old layout's name, and then the theme's order.
-- Shapes are matched by their old placeholders' frames, and not by where someone dragged them. An
-  old placeholder that's empty or blank counts too, but never at the expense of a filled one.
+- Shapes are matched by their old placeholders' frames, and not by where someone dragged them.
+- An old placeholder that's empty or blank counts in the choice of layout. Within a layout it never
+  displaces a filled one, and only gets a placeholder that those leave over.
 - A title only goes in a title, and a footer in a footer. Body text and charts move freely to and
   from `content`. A subtitle or a caption can trade roles with the other or with body text, which
   gets the slide listed.

@@ -43,7 +43,8 @@ const dropped_slot_cost = 1000         // An old placeholder that was empty, and
 const renaming_cost = 1                // This only settles ties.
 const max_distance = 4 * full_extent * full_extent / 100
 
-// Role comes before position, even if the text has to take an empty slot's place to keep its role.
+// Role comes before position, even in a layout that has a spare placeholder and drops an empty
+// slot.
 claim Fit.substitute.cost
   > Fit.compatible.cost + max_distance + renaming_cost + dropped_slot_cost + spare_placeholder_cost
 
@@ -91,7 +92,8 @@ fn pairing_cost(slot: Slot, opening: Opening) -> Int? {
 // of thousands of placeholders.
 pub data TooManyPlaceholders {}
 
-// Returns each slot's opening. It places as many filled slots as possible, at the least cost.
+// Returns each slot's opening. It places as many filled slots as possible, at the least cost. The
+// empty slots then share the openings that are left, so they never displace a filled one.
 fn assign(slots: [Slot], openings: [Opening]) -> List<Int?> {
   // Placing one more filled slot has to outweigh all that it could cost the other pairs.
   most_for_a_pair =
@@ -101,27 +103,34 @@ fn assign(slots: [Slot], openings: [Opening]) -> List<Int?> {
   // The solver pairs all that it can, so a pair that's forbidden or saves nothing gets the highest
   // cost, and is left out afterward.
   no_saving = u32.of(unplaced_cost + spare_placeholder_cost) else fail TooManyPlaceholders {}
-  var costs = List<u32>()
-  for slot in slots {
-    for opening in openings {
-      apart = opening.spare_cost() + if slot.is_filled { unplaced_cost } else { dropped_slot_cost }
-      saving = if pairing_cost(slot, opening) is some(cost) { max(apart - cost, 0) } else { 0 }
-      costs.push(u32(no_saving - saving))
+  var assigned: List<Int?> = List.filled(slots.size, none)
+  var is_taken = List.filled(openings.size, false)
+  for (is_filled, left_out_cost) in [(true, unplaced_cost), (false, dropped_slot_cost)] {
+    rows = indexes_where(slots.size, at => slots[at].is_filled == is_filled)
+    if rows.is_empty() { continue }
+    columns = indexes_where(openings.size, at => not is_taken[at])
+    var costs = List<u32>()
+    for row in rows {
+      for column in columns {
+        apart = openings[column].spare_cost() + left_out_cost
+        together = pairing_cost(slots[row], openings[column]) else apart
+        costs.push(u32(no_saving - max(apart - together, 0)))
+      }
+    }
+
+    for row, column in graph.min_cost_assignment(rows.size, columns.size, costs) {
+      if column is some(at) and costs[row * columns.size + at] < no_saving {
+        assigned[rows[row]] = columns[at]
+        is_taken[columns[at]] = true
+      }
     }
   }
 
-  var assigned = List<Int?>()
-  for row, column in graph.min_cost_assignment(slots.size, openings.size, costs) {
-    assigned.push(
-      if column is some(at) and costs[row * openings.size + at] < no_saving {
-        Int(at)
-      } else {
-        none
-      }
-    )
-  }
-
   assigned
+}
+
+fn indexes_where(count: Size, is_wanted: fn(Int) -> Bool) -> List<Int> {
+  List.filled_by(count, at => at).filter(is_wanted)
 }
 
 // The way that a slide fits one of the new layouts.

@@ -194,10 +194,17 @@ test "the choice is as good as the best of all layouts and pairings" (
       frame: drawn[at].1,
     })
 
-    layouts.push(
-      (names[index], layout_of(openings.map(each => (each.name, each.role, each.frame))))
-    )
-    scores.push(search(slots, openings))
+    layout = layout_of(openings.map(each => (each.name, each.role, each.frame)))
+    layouts.push((names[index], layout))
+
+    // The filled slots' pairings can tie, so what's left for the empty ones depends on the choice.
+    master = theme_of("Georgia", layouts).master
+    targets = match_layout(slots, names[index], layout, master).targets
+    filled = slots.filter(slot => slot.is_filled)
+    free = openings.filter(each => filled.all(slot => targets.get(slot.name) != each.name))
+    (unplaced, filled_cost) = search(filled, openings)
+    (_, empty_cost) = search(slots.filter(slot => not slot.is_filled), free)
+    scores.push((unplaced, filled_cost - free.sum(each => each.spare_cost()) + empty_cost))
   }
 
   best = best_matching(slots, "Old", theme_of("Georgia", layouts))

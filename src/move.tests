@@ -143,15 +143,20 @@ test "each slide gets the layout and the placeholders that the model ranks first
   to = other.theme()
   for at, now in move_deck(before, to).slides {
     was = before.slides[at]
-    expect now.layout == ranking.best_layout(was, from, to)
 
-    // Pairings can tie, so this one only has to score as well as the model's best.
-    targets = matching.best_matching(matching.slots_of(was, from), was.layout, to).targets
-    expect ranking.score(was, from, now.layout, to, only: targets)
-      == ranking.score(was, from, now.layout, to)
+    // Pairings can tie, so the model checks the program's for each layout, and then ranks those.
+    var pairings = Map<Text, Map<Text, Text>>()
+    for name in to.layouts.keys() {
+      only = Theme { ..to, layouts: to.layouts.filter((each, _) => each == name) }
+      pairings[name] =
+        matching.best_matching(matching.slots_of(was, from), was.layout, only).targets
+      expect ranking.is_best_pairing(was, from, name, to, pairings[name])
+    }
+
+    expect now.layout == ranking.best_layout(was, from, to, pairings)
     for index, shape in was.shapes {
       name = shape.placeholder_name() else continue
-      expect now.shapes[index].placeholder_name() == targets.get(name)
+      expect now.shapes[index].placeholder_name() == pairings[now.layout].get(name)
     }
   }
 }

@@ -75,21 +75,37 @@ fn search(left: [Usage], free: [Area], only: Map<Text, Text>?) -> Score? {
   scores.min()
 }
 
-// Returns the best score that the slide can have on this layout of `to`. With `only`, it's the
-// score of just that pairing, or none if it's forbidden.
-pub fn score(
+// Whether these targets are a best pairing on this layout of `to`: first for the filled
+// placeholders alone, and then for the empty ones among what's left. There can be several, since
+// pairings tie.
+pub fn is_best_pairing(
   slide: Slide,
   from: Theme,
   layout: Str,
   to: Theme,
-  only: Map<Text, Text>? = none,
-) -> Score? {
-  search(usages(slide, from), areas(to.layouts[layout], to.master), only)
+  targets: Map<Text, Text>,
+) -> Bool {
+  filled = usages(slide, from).filter(usage => usage.is_filled)
+  empty = usages(slide, from).filter(usage => not usage.is_filled)
+  offered = areas(to.layouts[layout], to.master)
+  left = offered.filter(area => filled.all(usage => targets.get(usage.area.name) != area.name))
+  search(filled, offered, targets) == search(filled, offered, none)
+    and search(empty, left, targets) == search(empty, left, none)
 }
 
-pub fn best_layout(slide: Slide, from: Theme, to: Theme) -> Text {
-  names = to.layouts.keys()
-  best = names.filter_map(name => score(slide, from, name, to)).min()
-  tied = names.filter(name => score(slide, from, name, to) == best)
+// `pairings` has a best pairing for each layout of `to`.
+pub fn best_layout(
+  slide: Slide,
+  from: Theme,
+  to: Theme,
+  pairings: Map<Text, Map<Text, Text>>,
+) -> Text {
+  scores = to.layouts.map((name, layout) => {
+    score = search(usages(slide, from), areas(layout, to.master), pairings[name])
+    (name, score else panic("a best pairing isn't forbidden"))
+  })
+
+  best = scores.map(((_, score)) => score).min()
+  tied = scores.filter(((_, score)) => score == best).map(((name, _)) => name)
   if tied.has(slide.layout) { slide.layout } else { tied[0] }
 }
