@@ -29,6 +29,10 @@ expect_exit 2 "$PROGRAM" move report.deck --theme harbor.deck --out symbolic.dec
 expect_exit 2 "$PROGRAM" move report.deck --theme harbor.deck --out hard.deck
 cmp report.deck original.deck
 
+# The list isn't printed onto the end of the deck.
+expect_exit 2 "$PROGRAM" move report.deck --theme harbor.deck --out /dev/stdout
+[ ! -s out ]
+
 # A list that can't be printed isn't passed over in silence.
 if [ -c /dev/full ]; then
   expect_exit 3 sh -c '"$PROGRAM" move report.deck --theme harbor.deck --out new.deck > /dev/full'
