@@ -33,6 +33,35 @@ cmp report.deck original.deck
 expect_exit 2 "$PROGRAM" move report.deck --theme harbor.deck --out /dev/stdout
 [ ! -s out ]
 
+# Wherever the deck and the list are sent, both arrive whole, or the move is refused with nothing
+# written. The arguments are the exit code, --out, and where the list goes, which ends in `sent`.
+check_outputs() {
+  rm -f sent other
+  sh -c "{ \"\$PROGRAM\" move report.deck -t harbor.deck -o $2 2> err; echo \$? > code; } $3 sent"
+  [ "$(cat code)" = "$1" ] || { echo "-o $2 $3 sent: exited with $(cat code), not $1"; exit 1; }
+  if [ "$1" = 0 ]; then
+    cmp other new.deck
+    cmp sent list
+  else
+    grep -q 'is where the list is printed' err
+    [ ! -s sent ]
+  fi
+}
+
+"$PROGRAM" move report.deck --theme harbor.deck --out new.deck > list
+ln -s /dev/stdout to-stdout
+ln -s sent to-sent
+ln -s other to-other
+for route in '>' '>>' '| cat >'; do
+  for name in other to-other; do check_outputs 0 "$name" "$route"; done
+  for name in /dev/stdout /dev/fd/1 to-stdout; do check_outputs 2 "$name" "$route"; done
+done
+for name in sent to-sent; do check_outputs 2 "$name" '>'; done
+
+# Both can be thrown away, and pack, which prints nothing, can write to a pipe.
+"$PROGRAM" move report.deck --theme harbor.deck --out /dev/null > /dev/null
+"$PROGRAM" pack "$samples/report.json" --out /dev/stdout | cmp - report.deck
+
 # A list that can't be printed isn't passed over in silence.
 if [ -c /dev/full ]; then
   expect_exit 3 sh -c '"$PROGRAM" move report.deck --theme harbor.deck --out new.deck > /dev/full'
