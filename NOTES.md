@@ -46,5 +46,6 @@
 - A chart is listed if it has less than half its old area.
 - A shape is listed with just the first shape behind it that it newly overlaps.
 - `--drop-unused-layouts` keeps every layout if the deck has no slides.
-- `--out` replaces any file that isn't an input.
+- `--out` replaces any file that isn't an input. `move` refuses the file or pipe that its list is
+  printed to, such as /dev/stdout.
 - A move is refused if an old layout and a new one both have over about 38,000 placeholders.

@@ -86,6 +86,20 @@ fn refuse_to_overwrite(input: Path, out: Path) {
   }
 }
 
+// The list would otherwise be added to the deck, or be lost when the deck replaces its file. A
+// device such as /dev/null keeps neither, so it may take both.
+fn refuse_to_share_stdout(out: Path) {
+  is_shared = {
+    io.is_same_file(out, "/dev/stdout") and io.stat(out)?.kind != :char_device
+  } catch e {
+    fail Failure { exit_code: bad_command, message: "{e}" }
+  }
+
+  if is_shared {
+    fail Failure { exit_code: bad_command, message: "--out is where the list is printed" }
+  }
+}
+
 fn write_deck(out: Path, deck: Deck) {
   claim before io.save(path, contents, _) { path == out and deck_file.is_file_of(contents, deck) }
   claim if succeeds { io.save returned _ }
@@ -144,6 +158,7 @@ fn move_file(source: cli.File, options: Move) {
   out = options.out.path()
   refuse_to_overwrite(source.path(), out)
   refuse_to_overwrite(options.theme.path(), out)
+  refuse_to_share_stdout(out)
 
   var moved = move.move_deck(deck, theme) catch matching.TooManyPlaceholders(_) {
     fail Failure {
