@@ -134,6 +134,13 @@ test "text is listed from when it just overflows" {
   expect concerns_of(only_body(), shapes, less) == [:text_overflows(0)]
 }
 
+test "text overflows in any script, and with any kind of line break" {
+  // This holds four lines, each of 96 Latin letters or 48 Japanese characters.
+  short = layout_of([("text", :body, Frame { ..middle, height: 170 })])
+  text = each("売".repeat(300), "Up\r".repeat(12), "Up\u{b}".repeat(12), "Up\u{2028}".repeat(12))
+  expect concerns_of(only_body(), [shape_in("text", words(text))], short) == [:text_overflows(0)]
+}
+
 test "a chart is listed from just under half its old area" {
   shapes = [shape_in("graph", sales_chart())]
   whole = layout_of([("graph", :chart, middle)])
