@@ -30,3 +30,35 @@ test "text wraps, and a paragraph is as tall as its largest run" {
   expect fullness([large, Run { text: "a" }], format).to_fixed(2) == "1.00"
   expect fullness([large, Run { text: "\na" }], format).to_fixed(2) == "1.44"
 }
+
+// A piece of text, and plain letters and LFs that take the same room.
+table Spelling | text: Str   | plain: Str {
+  letter       | "a"         | "a"
+  space        | " "         | "a"
+  tab          | "\t"        | "a"
+  accented     | "\u{e9}"    | "a"
+  decomposed   | "e\u{301}"  | "a"
+  japanese     | "売"        | "aa"
+  korean       | "한"        | "aa"
+  emoji        | "\u{1f4c8}" | "aa"
+  zero_width   | "a\u{200b}" | "a"
+  lf           | "a\n"       | "a\n"
+  cr_lf        | "\r\n"      | "\n"
+  cr           | "\r"        | "\n"
+  vertical_tab | "\u{b}"     | "\n"
+  form_feed    | "\u{c}"     | "\n"
+  next_line    | "\u{85}"    | "\n"
+  line         | "\u{2028}"  | "\n"
+  paragraph    | "\u{2029}"  | "\n"
+}
+
+test "text needs the same room however it's spelled, and wherever its runs end" (
+  pieces: List<Spelling>,
+) {
+  // A line holds one letter, so that each letter's width shows in the height.
+  format = Format { frame: Frame { x: 0, y: 0, width: 11, height: 100 }, look }
+  text = pieces.map(piece => piece.text).join("")
+  expected = fullness([Run { text: pieces.map(piece => piece.plain).join("") }], format)
+  expect fullness([Run { text }], format) == expected
+  expect fullness(text.char_list().map(char => Run { text: "{char}" }), format) == expected
+}
