@@ -42,7 +42,8 @@
 - A shape is hard to read if any run of its text has a WCAG contrast with the slide's background
   that's under 3, and lower than that run had. A chart's labels have its shape's color.
 - Text may not fit if it's estimated to overflow, and by more than it did. The estimate takes a
-  slide to be 960 by 540 points.
+  slide to be 960 by 540 points, and a Chinese, Japanese or Korean character or an emoji to be as
+  wide as two letters. Any of Unicode's line breaks starts a line, and CR LF counts as one.
 - A chart is listed if it has less than half its old area.
 - A shape is listed with just the first shape behind it that it newly overlaps.
 - `--drop-unused-layouts` keeps every layout if the deck has no slides.

@@ -1,6 +1,7 @@
 // Estimates whether a shape can still be read.
 
 import colors
+import unicode
 import ./deck { Content, Run }
 import ./style { Color, Look }
 import ./theme { Format, full_extent }
@@ -49,16 +50,29 @@ const line_height_per_point = 1.2
 // A paragraph as it would be on one line, in points.
 type Paragraph { width: F64 = 0.0, font_size: F64 = 0.0 }
 
+fn is_line_break(char: Char) -> Bool {
+  char is '\n' | '\r' | '\u{b}' | '\u{c}' | '\u{85}' | '\u{2028}' | '\u{2029}'
+}
+
+// A Chinese character or an emoji is as wide as two letters, and an accent adds nothing.
+fn width_in_letters(char: Char) -> Int {
+  if char == '\t' { 1 } else { unicode.char_width(char) }
+}
+
 fn paragraphs(runs: [Run], look: Look) -> List<Paragraph> {
-  var finished = List<Paragraph>(), current = Paragraph {}
+  var finished = List<Paragraph>(), current = Paragraph {}, previous: Char = ' '
   for run in runs {
     size = F64(run.style.over(look).size)
     for char in run.text.chars {
+      is_end_of_cr_lf = previous == '\r' and char == '\n'
+      previous = char
+      if is_end_of_cr_lf { continue }
+
       current.font_size = max(current.font_size, size)
-      if char == '\n' {
+      if is_line_break(char) {
         finished.push(replace(edit current, Paragraph {}))
       } else {
-        current.width += size * char_width_per_point
+        current.width += F64(width_in_letters(char)) * size * char_width_per_point
       }
     }
   }

@@ -1,6 +1,7 @@
 // Words the list of slides that need attention.
 
 import printf
+import unicode
 import ./attention { Concern }
 import ./deck { Deck, Slide }
 import ./promises
@@ -12,7 +13,7 @@ const excerpt_bytes = 30
 fn quoted(text: Str) -> Text { "\"{printf.replace_control_chars(text)}\"" }
 
 fn excerpt(text: Str) -> Text {
-  line = text.words().list().join(" ")
+  line = unicode.words(text).join(" ")
   quoted(if line.size <= excerpt_bytes { line } else { line.first_bytes(excerpt_bytes) + "..." })
 }
 
