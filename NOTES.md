@@ -9,6 +9,21 @@
 - **Is a change still deliberate if it equals the new style?** It's kept, as the spec says. But the
   format doesn't record intent, so moving that new deck again removes it as a repeat. Move each
   client's deck from the original.
+- **Should a footer count as much as a chart?** Each counts as one shape. So a slide with a title, a
+  chart and two footers prefers a layout with both footers and no room for the chart, to a chart
+  layout with no footers. The slide is listed. Footers could count only after everything else.
+- **Should more slides be listed?** These aren't, and each could be, at the price of a longer list:
+  - Two shapes overlapped by a sliver, and now one covers the other.
+  - Text was hidden by having its background's color, and shows on the new background.
+  - An unused caption gave way to a whole empty column, since empty placeholders are only counted.
+  - Text overflows only because long words wrap early, since the estimate fills every line.
+- **Is a near miss a deliberate change?** A shape that's a thousandth off its placeholder keeps its
+  whole old position, and `arial` is kept where `Arial` was inherited. Neither is listed. A
+  tolerance would let the new style through, but would drop some changes that were meant.
+- **Should huge slides be refused sooner?** Two layouts of 4,000 placeholders can take 50 s a slide,
+  two of 37,000 take 5 GB, and a slide of 100,000 shapes takes 40 s. The spec gives no limit.
+- **Should `--out` follow a link?** It does. If another program points that link at an input during
+  a move, the input is overwritten. Refusing links would stop that, but also their ordinary use.
 
 ## Rules that must always hold
 1. Every piece of text and every chart is still on its slide, exactly once, even if no placeholder
