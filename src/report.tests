@@ -1,4 +1,9 @@
-import ./fixtures { left, loose_shape, right, sales_chart, theme_of, words }
+import ./deck { Run }
+import ./fixtures {
+  black, layout_of, left, loose_shape, right, sales_chart, shape_in, theme_of, top, white, words,
+}
+import ./move
+import ./style { Style }
 import ./theme { Layout }
 
 test excerpt {
@@ -37,4 +42,23 @@ test "a deck that needs no attention gets just the last line" {
   one = Deck { theme, slides: [Slide { layout: "Main", shapes: [] }] }
   expect report(one, one) == "Moved 1 slide. 0 need attention.\n"
   expect report(Deck { theme }, Deck { theme }) == "Moved 0 slides. 0 need attention.\n"
+}
+
+test "white text on a white slide is listed when it shows on a dark one" {
+  head = layout_of([("title", :title, top)])
+  runs = [Run { text: "Costs " }, Run { text: "margin 40%", style: Style { color: white } }]
+  before = Deck {
+    theme: theme_of("Arial", [("Head", head)]),
+    slides: [Slide { layout: "Head", shapes: [shape_in("title", :text(runs))] }],
+  }
+
+  var dark = theme_of("Arial", [("Heading", head)])
+  dark.master.background = black
+  dark.master.text.color = white
+  expect report(before, move.move_deck(before, dark)) == """
+    Slide 1: "Head" -> "Heading"
+      shape 1 ("Costs margin 40%") has hidden text that now shows
+    Moved 1 slide. 1 needs attention.
+
+    """
 }
