@@ -195,6 +195,15 @@ pub fn review(before: Deck, after: Deck) -> List<List<Concern>> {
     lists_unplaced(before.slides[at], after.slides[at], result[at])
   }
 
+  // A slide that isn't listed goes to the client unseen, so it mustn't give away hidden text.
+  claim if promises.are_comparable(before, after) {
+    every at in 0..result.size {
+      if result[at].is_empty() {
+        reasons.keeps_hidden(before.slides[at], before.theme, after.slides[at], after.theme)
+      }
+    }
+  }
+
   List.filled_by(
     before.slides.size,
     at => slide_concerns(before.slides[at], before.theme, after.slides[at], after.theme),

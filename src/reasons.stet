@@ -92,6 +92,24 @@ pub spec fn fades(
   }
 }
 
+// Shape `at` has this run, which isn't blank and has exactly its slide's background color. A
+// chart's labels are its run 0.
+spec fn is_hidden(slide: Slide, theme: Theme, at: Int, run: Int) -> Bool {
+  shape = slide.shapes.get(at) else return false
+  color = format_at(slide, theme, at).look.color
+  :text(runs) = shape.content else return run == 0 and color == background_of(slide, theme)
+  0 <= run < runs.size
+    and not runs[run].text.is_blank()
+    and (runs[run].style.color else color) == background_of(slide, theme)
+}
+
+// Whatever was hidden on the slide is hidden still.
+pub spec fn keeps_hidden(was: Slide, from: Theme, now: Slide, to: Theme) -> Bool {
+  every at: Int, run: Int {
+    if is_hidden(was, from, at, run) { is_hidden(now, to, at, run) }
+  }
+}
+
 spec fn overflows(was: Content, old_format: Format, now: Content, format: Format) -> Bool {
   was is :text(old_runs)
     and now is :text(runs)
