@@ -14,7 +14,6 @@
   layout with no footers. The slide is listed. Footers could count only after everything else.
 - **Should more slides be listed?** These aren't, and each could be, at the price of a longer list:
   - Two shapes overlapped by a sliver, and now one covers the other.
-  - Text was hidden by having its background's color, and shows on the new background.
   - An unused caption gave way to a whole empty column, since empty placeholders are only counted.
   - Text overflows only because long words wrap early, since the estimate fills every line.
 - **Is a near miss a deliberate change?** A shape that's a thousandth off its placeholder keeps its
@@ -35,6 +34,7 @@
    no placeholder.
 6. My input files are never overwritten, and the new deck is written whole or not at all.
 7. A deck reads back as it was written, and a damaged one is refused.
+8. Text that I hid by its background's color never comes to show without its slide being listed.
 
 ## Other rules
 - The best layout leaves the least text and the fewest charts without a placeholder, counted in
@@ -56,6 +56,9 @@
 - Font names are compared exactly, and colors by value.
 - A shape is hard to read if any run of its text has a WCAG contrast with the slide's background
   that's under 3, and lower than that run had. A chart's labels have its shape's color.
+- A run that isn't blank is hidden if its color is exactly its slide's background color, and a
+  chart's labels count as one run. A shape is listed, once, if any run was hidden and no longer is.
+  That line comes after its "hard to read" line, and before its line about fit or room.
 - Text may not fit if it's estimated to overflow, and by more than it did. The estimate takes a
   slide to be 960 by 540 points, and a Chinese, Japanese or Korean character or an emoji to be as
   wide as two letters. Any of Unicode's line breaks starts a line, and CR LF counts as one.

@@ -13,6 +13,7 @@ pub type Concern =
   | role_changed(shape: Int, from: Role, to: Role)
   | overlap(shape: Int, behind: Int)
   | low_contrast(shape: Int)
+  | hidden_text_shows(shape: Int)
   | text_overflows(shape: Int)
   | chart_shrank(shape: Int)
   | left_empty(placeholder: Text)
@@ -21,7 +22,8 @@ pub type Concern =
 spec fn is_before(concern: Concern, end: Int) -> Bool {
   match concern {
     :unplaced(at) | :role_changed(at, _, _) | :overlap(at, _) => at < end
-    :low_contrast(at) | :text_overflows(at) | :chart_shrank(at) => at < end
+    :low_contrast(at) | :hidden_text_shows(at) => at < end
+    :text_overflows(at) | :chart_shrank(at) => at < end
     :left_empty(_) => false
   }
 }
@@ -123,6 +125,8 @@ fn appearance_concerns(was: Slide, from: Theme, now: Slide, to: Theme) -> List<C
 
   old_formats = formats(was, from)
   new_formats = formats(now, to)
+  old_background = was.background_in(from)
+  background = now.background_in(to)
   var concerns = List<Concern>(), visible = List<Int>()
   for at, shape in now.shapes {
     invariant visible == range_list(0, at).filter(index => reasons.shows(was, now, index))
@@ -149,14 +153,23 @@ fn appearance_concerns(was: Slide, from: Theme, now: Slide, to: Theme) -> List<C
     if newly_behind is some(other) { concerns.push(:overlap(at, other)) }
     visible.push(at)
 
-    old_contrasts = legibility.contrasts(old_content, old_format.look, was.background_in(from))
-    contrasts = legibility.contrasts(shape.content, new_format.look, now.background_in(to))
+    old_contrasts = legibility.contrasts(old_content, old_format.look, old_background)
+    contrasts = legibility.contrasts(shape.content, new_format.look, background)
     prove if promises.slide_keeps_content(was, now) {
       legibility.has_faded(old_contrasts, contrasts)
         == reasons.looks_worse(:low_contrast(at), was, from, now, to)
     }
 
     if legibility.has_faded(old_contrasts, contrasts) { concerns.push(:low_contrast(at)) }
+
+    was_hidden = legibility.hidden_runs(old_content, old_format.look, old_background)
+    is_hidden = legibility.hidden_runs(shape.content, new_format.look, background)
+    prove if promises.slide_keeps_content(was, now) {
+      legibility.has_come_to_show(was_hidden, is_hidden)
+        == reasons.looks_worse(:hidden_text_shows(at), was, from, now, to)
+    }
+
+    if legibility.has_come_to_show(was_hidden, is_hidden) { concerns.push(:hidden_text_shows(at)) }
 
     if (old_content, shape.content) is (:text(old_runs), :text(runs)) {
       fullness = legibility.fullness(runs, new_format)
@@ -180,6 +193,14 @@ fn slide_concerns(was: Slide, from: Theme, now: Slide, to: Theme) -> List<Concer
   claim lists_unplaced(was, now, result)
   claim if promises.slides_are_comparable(was, from, now, to) {
     reasons.are_concerns_of(result, was, from, now, to)
+  }
+
+  claim if promises.slides_are_comparable(was, from, now, to) and result.is_empty() {
+    reasons.keeps_hidden(was, from, now, to)
+  } by {
+    prove every at: Int {
+      not reasons.looks_worse(:hidden_text_shows(at), was, from, now, to)
+    }
   }
 
   placement_concerns(was, from, now, to)

@@ -1,7 +1,7 @@
 import ./deck { Run }
 import ./fixtures {
-  black, bottom, gray, loose_shape, white, layout_of, left, middle, right, sales_chart, shape_in,
-  theme_of, top, words,
+  black, bottom, gray, loose_shape, white, layout_of, left, middle, red, right, sales_chart,
+  shape_in, theme_of, top, words,
 }
 import ./move
 import ./style { Color, Style }
@@ -113,6 +113,45 @@ test "a run that was fainter before doesn't hide that another has faded" {
   runs = [Run { text: "Sales " }, Run { text: "draft", style: Style { color: gray(0xf0) } }]
   dark = Layout { ..only_body(), background: gray(0x30) }
   expect concerns_of(only_body(), [shape_in("text", :text(runs))], dark) == [:low_contrast(0)]
+}
+
+fn colored(text: Str, color: Color) -> Run { Run { text, style: Style { color } } }
+
+test "hidden text is listed once if it shows, however faintly, and only an exact match is hidden" {
+  background = each(black, gray(0xfe))
+  old_layout = only_content(red)
+  new_layout = Layout { ..old_layout, background }
+  hidden = [shape_in("any", :text([colored("margin", white), colored("40%", white)]))]
+  expect concerns_of(old_layout, hidden, new_layout) == [:hidden_text_shows(0)]
+
+  dark = Layout { ..old_layout, background: black }
+  faint = [shape_in("any", :text([colored("margin", gray(0xfe))]))]
+  blank = [shape_in("any", :text([Run { text: "Costs" }, colored(" ", white)]))]
+  expect concerns_of(old_layout, each(faint, blank), dark) == []
+}
+
+test "text and a chart's labels are hidden by an inherited color too" {
+  shapes = [shape_in("any", each(words("Up"), sales_chart()))]
+  expect concerns_of(only_content(white), shapes, only_content(black)) == [:hidden_text_shows(0)]
+}
+
+test "text isn't listed while it stays hidden, on the slide's own background or in new colors" {
+  dark = Layout { ..only_content(black), background: black }
+  hidden = [shape_in("any", :text([colored("margin", red)]))]
+  expect concerns_of(only_content(black), hidden, dark, background: red) == []
+  expect concerns_of(only_content(white), [shape_in("any", words("Up"))], dark) == []
+}
+
+test "a run that shows is listed though another is now hidden, between contrast and fit" {
+  runs = [colored("Up\n".repeat(8), white), Run { text: "Sales" }]
+  small = Layout { ..layout_of([("text", :body, top)]), background: black }
+  expect concerns_of(only_body(), [shape_in("text", :text(runs))], small)
+    == [:low_contrast(0), :hidden_text_shows(0), :text_overflows(0)]
+
+  labels = Shape { ..shape_in("any", sales_chart()), style: Style { color: white } }
+  strip = Layout { ..layout_of([("any", :chart, top)]), background: black }
+  expect concerns_of(only_content(black), [labels], strip)
+    == [:hidden_text_shows(0), :chart_shrank(0)]
 }
 
 test "a smaller frame is listed if the text overflows, or the chart loses over half its room" {

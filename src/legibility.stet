@@ -1,4 +1,4 @@
-// Estimates whether a shape can still be read.
+// Estimates whether a shape can still be read, and finds the text that's meant not to be.
 
 import colors
 import unicode
@@ -38,6 +38,17 @@ pub fn has_faded(before: [F64?], after: [F64?]) -> Bool {
   any at in 0..after.size {
     (before[at], after[at]) is (some(was), some(now)) and now < min_contrast and now < was
   }
+}
+
+// Returns whether each run is hidden, by having exactly the background's color. A chart's labels
+// count as one run here too.
+pub fn hidden_runs(content: Content, look: Look, background: Color) -> List<Bool> {
+  :text(runs) = content else return [look.color == background]
+  runs.map(run => (run.style.color else look.color) == background and not run.text.is_blank())
+}
+
+pub fn has_come_to_show(was_hidden: [Bool], is_hidden: [Bool]) -> Bool {
+  any at in 0..is_hidden.size { was_hidden[at] and not is_hidden[at] }
 }
 
 // A deck has no fonts in it, so text is measured with typical proportions, on a standard wide

@@ -135,6 +135,9 @@ pub spec fn looks_worse(concern: Concern, was: Slide, from: Theme, now: Slide, t
         format_at(now, to, at).look,
         background_of(now, to),
       )
+    :hidden_text_shows(at) => any run: Int {
+      is_hidden(was, from, at, run) and not is_hidden(now, to, at, run)
+    }
     :text_overflows(at) => shows(was, now, at)
       and overflows(
         was.shapes[at].content,

@@ -33,6 +33,7 @@ fn describe(concern: Concern, slide: Slide) -> Text {
       "{shape_label(slide, at)} went from a {from.name} placeholder to a {to.name} placeholder"
     :overlap(at, behind) => "{shape_label(slide, at)} now overlaps {shape_label(slide, behind)}"
     :low_contrast(at) => "{shape_label(slide, at)} is hard to read on its background"
+    :hidden_text_shows(at) => "{shape_label(slide, at)} has hidden text that now shows"
     :text_overflows(at) => "{shape_label(slide, at)} may have more text than fits"
     :chart_shrank(at) => "{shape_label(slide, at)} has less than half the room that it had"
     :left_empty(name) => "placeholder {quoted(name)} is empty"
