@@ -6,6 +6,8 @@ import ./theme { Placeholder }
 
 const report_json: [u8] = embed "../samples/report.json"
 const harbor_json: [u8] = embed "../samples/harbor.json"
+const charts_json: [u8] = embed "../cases/charts.json"
+const north_json: [u8] = embed "../cases/north.json"
 
 fn packed(source: [u8]) -> List<u8> { deck_file.encode(json.decode_strict<Deck>(source)) }
 
@@ -99,6 +101,38 @@ test "move puts the report on the client's layouts, and lists what needs attenti
     expect moved.slides.map(slide => slide.layout) == ["Opening", "One column", "Two columns"]
     expect moved.slides[2].shapes.map(shape => shape.placeholder_name() else "loose")
       == ["heading", "left", "right", "loose"]
+  })
+}
+
+// Packs a deck and a theme, and moves the one onto the other as new.deck.
+fn pack_and_move(source: [u8], theme: [u8]) -> CommandResult {
+  write_file("source.json", source)
+  write_file("theme.json", theme)
+  expect run_command("pack source.json --out source.deck") == CommandResult {}
+  expect run_command("pack theme.json --out theme.deck") == CommandResult {}
+  run_command("move source.deck --theme theme.deck --out new.deck")
+}
+
+test "a chart keeps a placeholder, though other layouts have room for footers or captions"
+    with scenarios {
+  with_tool(() => {
+    expect pack_and_move(charts_json, north_json) == CommandResult {
+      stdout: """
+        Slide 1: "Chart" -> "Full chart"
+          shape 3 ("Monthly report") has no placeholder, and stays where it was
+        Slide 2: "Chart" -> "Full chart"
+          shape 3 ("Monthly report") has no placeholder, and stays where it was
+          shape 4 ("December") has no placeholder, and stays where it was
+        Slide 3: "Chart" -> "Full chart"
+          shape 3 ("Source: logs") has no placeholder, and stays where it was
+          shape 4 ("All users") has no placeholder, and stays where it was
+        Moved 4 slides. 3 need attention.
+
+        """,
+    }
+
+    // A footer still decides between layouts that both have room for the text.
+    expect saved_deck("new.deck").slides[3].layout == "Text and footer"
   })
 }
 
