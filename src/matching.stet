@@ -188,10 +188,27 @@ fn match_layout(slots: [Slot], name: Str, layout: Layout, master: Master) -> Mat
   matching
 }
 
+// How many titles, subtitles, pieces of body text and charts get no placeholder.
+spec fn essentials_left_out(slots: [Slot], targets: Map<Text, Text>) -> Int {
+  slots.count(
+    slot => slot.is_filled
+      and slot.role is :title | :subtitle | :body | :chart | :content
+      and not targets.has(slot.name)
+  )
+}
+
 // A tie goes to the layout that has the old one's name, and then to the first in the theme.
 pub fn best_matching(slots: [Slot], old_layout: Str, theme: Theme) -> Matching {
   claim if succeeds {
     theme.layouts.get(result.layout) is some(layout) and suits(result.targets, slots, layout)
+  }
+
+  // Whatever room the layouts have for captions and footers, no other would place more of the rest.
+  claim if succeeds {
+    every name, layout in theme.layouts {
+      essentials_left_out(slots, result.targets)
+        <= essentials_left_out(slots, match_layout(slots, name, layout, theme.master).targets)
+    }
   }
 
   var candidates = List<Matching>()

@@ -167,6 +167,12 @@ fn search(slots: [Slot], free: [Opening]) -> (Int, Int) {
   best
 }
 
+fn lost_essentials(slots: [Slot], targets: Map<Text, Text>) -> Int {
+  slots
+    .filter(slot => slot.is_filled and not targets.has(slot.name))
+    .count(slot => slot.role is :title | :subtitle | :body | :chart | :content)
+}
+
 type Few<T> = List<T> where it.size <= 5
 
 test "the choice is as good as the best of all layouts and pairings" (
@@ -186,7 +192,7 @@ test "the choice is as good as the best of all layouts and pairings" (
     })
   }
 
-  var layouts = List<(Str, Layout)>(), scores = List<(Int, Int)>()
+  var layouts = List<(Str, Layout)>(), scores = List<(Int, Int, Int)>()
   for index, drawn in [first, second] {
     openings = List.filled_by(drawn.size, at => Opening {
       name: names[at],
@@ -204,11 +210,12 @@ test "the choice is as good as the best of all layouts and pairings" (
     free = openings.filter(each => filled.all(slot => targets.get(slot.name) != each.name))
     (unplaced, filled_cost) = search(filled, openings)
     (_, empty_cost) = search(slots.filter(slot => not slot.is_filled), free)
-    scores.push((unplaced, filled_cost - free.sum(each => each.spare_cost()) + empty_cost))
+    cost = filled_cost - free.sum(each => each.spare_cost()) + empty_cost
+    scores.push((lost_essentials(slots, targets), unplaced, cost))
   }
 
   best = best_matching(slots, "Old", theme_of("Georgia", layouts))
-  expect (best.unplaced, best.cost) == scores.min()
+  expect (lost_essentials(slots, best.targets), best.unplaced, best.cost) == scores.min()
 }
 
 test "in any layout, text and charts go where they would if no placeholder had been left empty" (

@@ -4,7 +4,7 @@
 import ./deck { Slide }
 import ./theme { Frame, Layout, Master, Role, Theme }
 
-// The number of filled placeholders that are left out, and then the cost. Less is better.
+// A pairing's number of filled placeholders that are left out, and then its cost. Less is better.
 pub type Score = (Int, Int)
 
 data Area { name: Text, role: Role, frame: Frame }
@@ -93,7 +93,8 @@ pub fn is_best_pairing(
     and search(empty, left, targets) == search(empty, left, none)
 }
 
-// `pairings` has a best pairing for each layout of `to`.
+// `pairings` has a best pairing for each layout of `to`. Layouts are ranked first by what those
+// leave out apart from captions and footers, and then by their scores.
 pub fn best_layout(
   slide: Slide,
   from: Theme,
@@ -102,7 +103,10 @@ pub fn best_layout(
 ) -> Text {
   scores = to.layouts.map((name, layout) => {
     score = search(usages(slide, from), areas(layout, to.master), pairings[name])
-    (name, score else panic("a best pairing isn't forbidden"))
+    lost = usages(slide, from)
+      .filter(usage => usage.is_filled and not pairings[name].has(usage.area.name))
+      .count(usage => usage.area.role != :caption and usage.area.role != :footer)
+    (name, (lost, score else panic("a best pairing isn't forbidden")))
   })
 
   best = scores.map(((_, score)) => score).min()
