@@ -9,9 +9,13 @@
 - **Is a change still deliberate if it equals the new style?** It's kept, as the spec says. But the
   format doesn't record intent, so moving that new deck again removes it as a repeat. Move each
   client's deck from the original.
-- **Should a footer count as much as a chart?** Each counts as one shape. So a slide with a title, a
-  chart and two footers prefers a layout with both footers and no room for the chart, to a chart
-  layout with no footers. The slide is listed. Footers could count only after everything else.
+- **Should rule 9 go further than the choice of layout does?** The ticket fixes that order, and
+  leaves the pairing alone. So a caption or a footer still matters in two cases, and the slide is
+  listed in both:
+  - If one layout has room for just the chart, and another for just the text and the footer, each
+    leaves one out. The footer then decides, and the chart is loose.
+  - Within a layout, a caption can take the only placeholder that a subtitle or body text could have
+    had. That layout only wins if no other does better.
 - **Should more slides be listed?** These aren't, and each could be, at the price of a longer list:
   - Two shapes overlapped by a sliver, and now one covers the other.
   - An unused caption gave way to a whole empty column, since empty placeholders are only counted.
@@ -35,12 +39,15 @@
 6. My input files are never overwritten, and the new deck is written whole or not at all.
 7. A deck reads back as it was written, and a damaged one is refused.
 8. Text that I hid by its background's color never comes to show without its slide being listed.
+9. A title, a subtitle, body text or a chart never loses its placeholder because another layout has
+   room for more captions or footers.
 
 ## Other rules
-- The best layout leaves the least text and the fewest charts without a placeholder, counted in
-  shapes. After that it has the least total cost: most for a change of role, less for each spare
-  placeholder other than a footer, and some for how far the placeholders' edges move. Placeholders'
-  names settle near ties, then the old layout's name, and then the theme's order.
+- The best layout leaves the fewest filled shapes without a placeholder, not counting those whose
+  old placeholder was a caption or a footer. Among those layouts, it leaves the fewest of all filled
+  shapes without one. After that it has the least total cost: most for a change of role, less for
+  each spare placeholder other than a footer, and some for how far the placeholders' edges move.
+  Placeholders' names settle near ties, then the old layout's name, and then the theme's order.
 - Shapes are matched by their old placeholders' frames, and not by where someone dragged them.
 - An old placeholder that's empty or blank counts in the choice of layout. Within a layout it never
   displaces a filled one, and only gets a placeholder that those leave over.

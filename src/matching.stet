@@ -8,6 +8,9 @@ import ./theme { Frame, Layout, Master, Role, Theme, full_extent }
 // One of the old layout's placeholders, and the use that a slide makes of it.
 pub data Slot { name: Text, role: Role, frame: Frame, has_chart: Bool, is_filled: Bool }
 
+// A slide can better spare a caption or a footer than anything else that it holds.
+fn Slot.is_essential(self) -> Bool { @is_filled and @role is not :caption | :footer }
+
 // Includes the placeholders that the slide leaves empty, since they're part of its design too.
 pub fn slots_of(slide: Slide, theme: Theme) -> List<Slot> {
   claim theme.layouts.get(slide.layout) is some(layout)
@@ -138,6 +141,7 @@ pub data Matching {
   layout: Text,
   targets: Map<Text, Text> = Map(),  // The new placeholder for each old one that has a counterpart.
   unplaced: Int = 0,                 // How many filled slots have none.
+  unplaced_essentials: Int = 0,      // How many of those aren't captions or footers.
   cost: Int = 0,
 }
 
@@ -153,6 +157,10 @@ pub spec fn suits(targets: Map<Text, Text>, slots: [Slot], layout: Layout) -> Bo
 fn match_layout(slots: [Slot], name: Str, layout: Layout, master: Master) -> Matching {
   claim if succeeds {
     result.layout == name and suits(result.targets, slots, layout)
+  }
+
+  claim if succeeds {
+    result.unplaced_essentials == essentials_left_out(slots, result.targets)
   }
 
   var openings = List<Opening>()
@@ -185,6 +193,8 @@ fn match_layout(slots: [Slot], name: Str, layout: Layout, master: Master) -> Mat
     }
   }
 
+  matching.unplaced_essentials =
+    slots.count(slot => slot.is_essential() and not matching.targets.has(slot.name))
   matching
 }
 
@@ -217,9 +227,20 @@ pub fn best_matching(slots: [Slot], old_layout: Str, theme: Theme) -> Matching {
       theme.layouts.get(each.layout) is some(its) and suits(each.targets, slots, its)
     }
 
+    invariant every each in candidates {
+      each.unplaced_essentials == essentials_left_out(slots, each.targets)
+    }
+
+    invariant every key, its in theme.layouts {
+      if not _rest.has(key) {
+        any each in candidates { identical(each, match_layout(slots, key, its, theme.master)) }
+      }
+    }
+
     candidates.push(match_layout(slots, name, layout, theme.master))
   }
 
-  candidates.min_by(each => (each.unplaced, each.cost, each.layout != old_layout))
-    else panic("a theme has a layout")
+  candidates.min_by(
+    each => (each.unplaced_essentials, each.unplaced, each.cost, each.layout != old_layout)
+  ) else panic("a theme has a layout")
 }

@@ -126,6 +126,39 @@ test "an empty placeholder doesn't push text out of the place that fits it" {
     == Map.of_pairs([("text", "main")])
 }
 
+test "any other filled shape outranks two captions or footers" {
+  role: Role = each(:title, :subtitle, :body, :chart, :content)
+  minor: Role = each(:caption, :footer)
+  before = layout_of([("main", role, top), ("a", minor, left), ("b", minor, right)])
+  layouts = [
+    ("Minor", layout_of([("a", minor, left), ("b", minor, right)])),
+    ("Main", layout_of([("main", role, top)])),
+  ]
+  content = if role == :chart { sales_chart() } else { words("Up") }
+  expect best_for(before, [shape_in("main", content)] + text_in(["a", "b"]), layouts).layout
+    == "Main"
+  expect best_for(before, text_in(["a", "b"]), layouts).layout == "Minor"
+}
+
+test "a footer decides between layouts that each leave out a chart or text" {
+  before = layout_of([("graph", :chart, left), ("text", :body, right), ("foot", :footer, bottom)])
+  layouts = [
+    ("Chart", layout_of([("graph", :chart, left)])),
+    ("Text", layout_of([("text", :body, middle), ("foot", :footer, bottom)])),
+  ]
+  shapes = [shape_in("graph", sales_chart()), shape_in("text", words("Up"))]
+  expect best_for(before, shapes, layouts).layout == "Chart"
+  expect best_for(before, shapes + text_in(["foot"]), layouts).layout == "Text"
+}
+
+test "a caption can still take the one placeholder that body text could have had" {
+  before = layout_of([("text", :body, middle), ("source", :caption, bottom)])
+  note = ("Note", layout_of([("note", :caption, bottom)]))
+  shapes = text_in(["text", "source"])
+  expect best_for(before, shapes, [note]).targets == Map.of_pairs([("source", "note")])
+  expect best_for(before, shapes, [note, ("One", one_column())]).layout == "One"
+}
+
 test "a tie goes to the same name, and then to the first layout" {
   shapes = text_in(["head"])
   expect best_for(one_column(), shapes, [("A", one_column()), ("Old", one_column())]).layout
