@@ -62,6 +62,13 @@ test "an overlap is listed only if it's new" {
   expect concerns_of(only_body(), shapes, only_body()) == []
 }
 
+test "a box that touched the title is listed when a taller title covers it" {
+  box = Frame { x: 700, y: 149, width: 200, height: 50 }
+  shapes = [shape_in("title", words("Plans")), loose_shape(box, words("Draft"))]
+  taller = layout_of([("title", :title, Frame { ..top, height: 150 })])
+  expect concerns_of(layout_of([("title", :title, top)]), shapes, taller) == [:overlap(1, 0)]
+}
+
 test "a shape is listed with just the first that it newly overlaps, and blank ones don't count" {
   upper = Frame { ..right, height: 100 }
   shapes = [
