@@ -69,6 +69,49 @@ test "a box that touched the title is listed when a taller title covers it" {
   expect concerns_of(layout_of([("title", :title, top)]), shapes, taller) == [:overlap(1, 0)]
 }
 
+// A frame on a grid of five by five cells, by any two of its columns and any two of its rows.
+type Line = Int where 0 <= it < 5
+data Block { columns: (Line, Line), rows: (Line, Line) }
+
+fn Block.frame(self) -> Frame {
+  Frame {
+    x: 200 * min(@columns.0, @columns.1),
+    y: 200 * min(@rows.0, @rows.1),
+    width: 200 * ((@columns.0 - @columns.1).abs() + 1),
+    height: 200 * ((@rows.0 - @rows.1).abs() + 1),
+  }
+}
+
+fn Block.cells(self) -> Set<(Int, Int)> {
+  var cells = Set<(Int, Int)>()
+  for column in min(@columns.0, @columns.1)..=max(@columns.0, @columns.1) {
+    for row in min(@rows.0, @rows.1)..=max(@rows.0, @rows.1) { cells.add((column, row)) }
+  }
+
+  cells
+}
+
+// Any block's number of cells divides this, so shares are whole numbers of these parts.
+const parts_in_whole = 3600
+
+fn parts_shared(first: Block, second: Block) -> Int {
+  common = first.cells().intersection(second.cells()).size
+  parts_in_whole * common / min(first.cells().size, second.cells().size)
+}
+
+test "two shapes are listed just when they begin to share cells, or share a tenth more" (
+  was: (Block, Block),
+  now: (Block, Block),
+) {
+  old_layout = layout_of([("title", :title, was.0.frame()), ("text", :body, was.1.frame())])
+  new_layout = layout_of([("title", :title, now.0.frame()), ("text", :body, now.1.frame())])
+  shapes = [shape_in("title", words("Up")), shape_in("text", words("Up"))]
+  before = parts_shared(was.0, was.1)
+  after = parts_shared(now.0, now.1)
+  expect concerns_of(old_layout, shapes, new_layout).has(:overlap(1, 0))
+    == ((before == 0 and after > 0) or after - before >= parts_in_whole / 10)
+}
+
 test "a shape is listed with just the first that it newly overlaps, and blank ones don't count" {
   upper = Frame { ..right, height: 100 }
   shapes = [

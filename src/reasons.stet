@@ -53,6 +53,23 @@ spec fn share_area(a: Frame, b: Frame) -> Bool {
     and max(a.y, b.y) < min(a.y + a.height, b.y + b.height)
 }
 
+spec fn area_in_both(a: Frame, b: Frame) -> Int {
+  if not share_area(a, b) { return 0 }
+  (min(a.x + a.width, b.x + b.width) - max(a.x, b.x))
+    * (min(a.y + a.height, b.y + b.height) - max(a.y, b.y))
+}
+
+spec fn smaller_area(a: Frame, b: Frame) -> Int { min(a.width * a.height, b.width * b.height) }
+
+// The frames didn't overlap and now do, or their share is at least the old one plus a tenth. A
+// share is `area_in_both / smaller_area`, and both sides are multiplied by their divisors.
+pub spec fn overlap_more(old_a: Frame, old_b: Frame, a: Frame, b: Frame) -> Bool {
+  old_whole = smaller_area(old_a, old_b)
+  (share_area(a, b) and not share_area(old_a, old_b))
+    or area_in_both(a, b) * 10 * old_whole
+      >= (10 * area_in_both(old_a, old_b) + old_whole) * smaller_area(a, b)
+}
+
 pub spec fn newly_covers(
   at: Int,
   behind: Int,
@@ -64,8 +81,12 @@ pub spec fn newly_covers(
   behind < at
     and shows(was, now, at)
     and shows(was, now, behind)
-    and share_area(format_at(now, to, at).frame, format_at(now, to, behind).frame)
-    and not share_area(format_at(was, from, at).frame, format_at(was, from, behind).frame)
+    and overlap_more(
+      format_at(was, from, at).frame,
+      format_at(was, from, behind).frame,
+      format_at(now, to, at).frame,
+      format_at(now, to, behind).frame,
+    )
 }
 
 spec fn is_fainter(old_ratio: F64, ratio: F64) -> Bool { ratio < 3.0 and ratio < old_ratio }
