@@ -17,7 +17,6 @@
   - Within a layout, a caption can take the only placeholder that a subtitle or body text could have
     had. That layout only wins if no other does better.
 - **Should more slides be listed?** These aren't, and each could be, at the price of a longer list:
-  - Two shapes overlapped by a sliver, and now one covers the other.
   - An unused caption gave way to a whole empty column, since empty placeholders are only counted.
   - Text overflows only because long words wrap early, since the estimate fills every line.
 - **Is a near miss a deliberate change?** A shape that's a thousandth off its placeholder keeps its
@@ -70,7 +69,10 @@
   slide to be 960 by 540 points, and a Chinese, Japanese or Korean character or an emoji to be as
   wide as two letters. Any of Unicode's line breaks starts a line, and CR LF counts as one.
 - A chart is listed if it has less than half its old area.
-- A shape is listed with just the first shape behind it that it newly overlaps.
+- Two shapes' share is the area that their frames have in common, divided by the smaller frame's
+  area. They newly overlap if they didn't overlap before, or if their share has grown by a tenth or
+  more, exactly, as from 2% to 12%. Each share is worked out from the frames of its own time.
+- A shape is listed with just the first shape behind it that it newly overlaps, for either reason.
 - `--drop-unused-layouts` keeps every layout if the deck has no slides.
 - `--out` replaces any file that isn't an input. `move` refuses the file or pipe that its list is
   printed to, such as /dev/stdout.

@@ -5,7 +5,7 @@ import ./legibility
 import ./matching
 import ./promises
 import ./reasons
-import ./theme { Format, Layout, Role, Theme }
+import ./theme { Format, Frame, Layout, Role, Theme }
 
 // A shape is given by its index on the slide.
 pub type Concern =
@@ -115,6 +115,23 @@ fn formats(slide: Slide, theme: Theme) -> List<Format> {
   slide.shapes.map(shape => shape.format(slide.layout_in(theme), theme.master))
 }
 
+// Two frames' share is the part of the smaller one that they have in common. They newly overlap if
+// they didn't before, or if their share has grown by a tenth.
+fn newly_overlap(old_a: Frame, old_b: Frame, a: Frame, b: Frame) -> Bool {
+  claim result == reasons.overlap_more(old_a, old_b, a, b)
+
+  // Every pair on a slide comes here, and loose shapes never move, so this saves most of the work.
+  if a == old_a and b == old_b { return false }
+  if not a.overlaps(b) { return false }
+  if not old_a.overlaps(old_b) { return true }
+
+  // The shares are put over a common denominator, so that nothing is rounded.
+  old_smaller = min(old_a.area(), old_b.area())
+  smaller = min(a.area(), b.area())
+  growth = a.common_area(b) * old_smaller - old_a.common_area(old_b) * smaller
+  growth * 10 >= old_smaller * smaller
+}
+
 // Only what the move made worse is listed, since the rest was there in the original.
 fn appearance_concerns(was: Slide, from: Theme, now: Slide, to: Theme) -> List<Concern> {
   claim if promises.slide_keeps_content(was, now) {
@@ -143,9 +160,22 @@ fn appearance_concerns(was: Slide, from: Theme, now: Slide, to: Theme) -> List<C
     if shape.content.is_blank() { continue }
 
     newly_behind = visible.first_where(
-      other => new_format.frame.overlaps(new_formats[other].frame)
-        and not old_format.frame.overlaps(old_formats[other].frame)
+      other => newly_overlap(
+        old_format.frame,
+        old_formats[other].frame,
+        new_format.frame,
+        new_formats[other].frame,
+      )
     )
+    prove every other in visible {
+      newly_overlap(
+        old_format.frame,
+        old_formats[other].frame,
+        new_format.frame,
+        new_formats[other].frame,
+      ) == reasons.newly_covers(at, other, was, from, now, to)
+    }
+
     prove every behind: Int {
       (newly_behind == behind) == reasons.looks_worse(:overlap(at, behind), was, from, now, to)
     }

@@ -69,6 +69,28 @@ test "a box that touched the title is listed when a taller title covers it" {
   expect concerns_of(layout_of([("title", :title, top)]), shapes, taller) == [:overlap(1, 0)]
 }
 
+test "an overlap is listed from when its share grows by exactly a tenth" {
+  // The title's edge goes from 10 to 60 thousandths into the box, which is 2% to 12% of 500.
+  old_layout = layout_of([("title", :title, top)])
+  taller = layout_of([("title", :title, Frame { ..top, height: 150 })])
+  title = shape_in("title", words("Plans"))
+  box = Frame { x: 700, y: 140, width: 100, height: 500 }
+  expect concerns_of(old_layout, [title, loose_shape(box, words("Draft"))], taller)
+    == [:overlap(1, 0)]
+
+  longer = loose_shape(Frame { ..box, height: 501 }, words("Draft"))
+  expect concerns_of(old_layout, [title, longer], taller) == []
+}
+
+test "the first shape behind is named, whether its overlap grew or is new" {
+  grown = loose_shape(Frame { x: 470, y: 200, width: 100, height: 100 }, words("Grown"))
+  new = loose_shape(Frame { x: 800, y: 200, width: 100, height: 100 }, words("New"))
+  same = loose_shape(Frame { x: 50, y: 200, width: 100, height: 100 }, words("Same"))
+  (first, second) = each((grown, new), (new, grown))
+  shapes = [same, first, second, shape_in("text", words("Up"))]
+  expect concerns_of(layout_of([("text", :body, left)]), shapes, only_body()) == [:overlap(3, 1)]
+}
+
 // A frame on a grid of five by five cells, by any two of its columns and any two of its rows.
 type Line = Int where 0 <= it < 5
 data Block { columns: (Line, Line), rows: (Line, Line) }

@@ -64,10 +64,28 @@ spec fn smaller_area(a: Frame, b: Frame) -> Int { min(a.width * a.height, b.widt
 // The frames didn't overlap and now do, or their share is at least the old one plus a tenth. A
 // share is `area_in_both / smaller_area`, and both sides are multiplied by their divisors.
 pub spec fn overlap_more(old_a: Frame, old_b: Frame, a: Frame, b: Frame) -> Bool {
+  opaque
+
   old_whole = smaller_area(old_a, old_b)
   (share_area(a, b) and not share_area(old_a, old_b))
     or area_in_both(a, b) * 10 * old_whole
       >= (10 * area_in_both(old_a, old_b) + old_whole) * smaller_area(a, b)
+}
+
+spec fn is_inside(inner: Frame, outer: Frame) -> Bool {
+  outer.x <= inner.x
+    and outer.y <= inner.y
+    and inner.x + inner.width <= outer.x + outer.width
+    and inner.y + inner.height <= outer.y + outer.height
+}
+
+// A shape that was at least half clear of another can't be buried without that counting.
+pub proof fn burial_counts(old_a: Frame, old_b: Frame, a: Frame, b: Frame) {
+  require 2 * area_in_both(old_a, old_b) <= smaller_area(old_a, old_b)
+  require is_inside(a, b) or is_inside(b, a)
+  claim overlap_more(old_a, old_b, a, b)
+
+  prove area_in_both(a, b) == smaller_area(a, b)
 }
 
 pub spec fn newly_covers(

@@ -20,6 +20,13 @@ pub fn Frame.overlaps(self, other: Frame) -> Bool {
   @x < other.right() and other.x < @right() and @y < other.bottom() and other.y < @bottom()
 }
 
+pub fn Frame.common_area(self, other: Frame) -> Int {
+  if not @overlaps(other) { return 0 }
+  width = min(@right(), other.right()) - max(@x, other.x)
+  height = min(@bottom(), other.bottom()) - max(@y, other.y)
+  width * height
+}
+
 // What a placeholder is for. `content` is for either body text or a chart.
 pub type Role = title | subtitle | body | caption | footer | chart | content
 
