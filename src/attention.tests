@@ -53,6 +53,12 @@ test "an empty placeholder is listed unless the slide had one before" {
   expect concerns_of(columns, shapes, columns) == []
 }
 
+test "an empty column is listed when it takes the place of an unused source line" {
+  sourced = layout_of([("text", :body, middle), ("source", :caption, bottom)])
+  columns = layout_of([("text", :content, left), ("more", :content, right)])
+  expect concerns_of(sourced, [shape_in("text", words("Up"))], columns) == [:left_empty("more")]
+}
+
 test "an overlap is listed only if it's new" {
   shapes = [shape_in("text", words("Up")), loose_shape(right, sales_chart())]
   narrow = layout_of([("text", :body, left)])
