@@ -86,7 +86,7 @@ spec fn master_look(master: Master, role: Role) -> Look {
   overridden(master.text, entry.style)
 }
 
-spec fn master_frame(master: Master, role: Role) -> Frame {
+pub spec fn master_frame(master: Master, role: Role) -> Frame {
   entry = master.roles.first_where(each => each.role == role) else return master.frame
   entry.frame else master.frame
 }

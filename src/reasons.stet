@@ -4,9 +4,9 @@
 import ./attention { Concern }
 import ./deck { Content, Deck, Shape, Slide }
 import ./legibility { contrast, fullness }
-import ./promises { format_of, role_of }
+import ./promises { format_of, master_frame, role_of }
 import ./style { Color, Look }
-import ./theme { Format, Frame, Layout, Placeholder, Role, Theme }
+import ./theme { Format, Frame, Layout, Master, Placeholder, Role, Theme }
 
 pub spec fn layout_of(slide: Slide, theme: Theme) -> Layout {
   theme.layouts.get(slide.layout) else Layout {}
@@ -206,6 +206,17 @@ pub spec fn holes(slide: Slide, theme: Theme) -> [Text] {
     .map(entry => entry.key)
 }
 
+// The area that the layout gives this placeholder, whatever a blank shape in it may override.
+spec fn area_given(name: Text, layout: Layout, master: Master) -> Int {
+  placeholder = layout.placeholders.get(name) else return 0
+  frame = placeholder.frame else master_frame(master, placeholder.role)
+  frame.width * frame.height
+}
+
+pub spec fn area_of_holes(slide: Slide, theme: Theme) -> Int {
+  holes(slide, theme).sum(name => area_given(name, layout_of(slide, theme), theme.master))
+}
+
 pub spec fn is_left_empty(
   concern: Concern,
   was: Slide,
@@ -215,7 +226,8 @@ pub spec fn is_left_empty(
 ) -> Bool {
   concern is :left_empty(name)
     and holes(now, to).has(name)
-    and holes(now, to).size > holes(was, from).size
+    and (holes(now, to).size > holes(was, from).size
+      or area_of_holes(now, to) >= area_of_holes(was, from) + 1000 * 1000 / 5)
 }
 
 // The list has every concern that's true of the slide, and no other.
