@@ -17,7 +17,6 @@
   - Within a layout, a caption can take the only placeholder that a subtitle or body text could have
     had. That layout only wins if no other does better.
 - **Should more slides be listed?** These aren't, and each could be, at the price of a longer list:
-  - An unused caption gave way to a whole empty column, since empty placeholders are only counted.
   - Text overflows only because long words wrap early, since the estimate fills every line.
 - **Is a near miss a deliberate change?** A shape that's a thousandth off its placeholder keeps its
   whole old position, and `arial` is kept where `Arial` was inherited. Neither is listed. A
@@ -56,7 +55,8 @@
 - A shape with no placeholder becomes loose, and has the new master's look for its role. A loose
   shape stays loose in later moves.
 - A blank shape is kept, and never listed. Its placeholder counts as empty.
-- If a slide has more empty placeholders than before, they're all listed. Footers aren't counted.
+- A slide's empty placeholders are all listed if there are more than before, or if the sum of the
+  areas that the layouts give them has grown by a fifth of the slide or more. Footers aren't counted.
 - A position is one override: if any edge differs from the inherited frame, all four are kept.
 - A run's override is compared with its shape's look, including the shape's own overrides.
 - Font names are compared exactly, and colors by value.

@@ -5,7 +5,7 @@ import ./legibility
 import ./matching
 import ./promises
 import ./reasons
-import ./theme { Format, Frame, Layout, Role, Theme }
+import ./theme { Format, Frame, Layout, Role, Theme, full_extent }
 
 // A shape is given by its index on the slide.
 pub type Concern =
@@ -98,13 +98,24 @@ fn empty_placeholders(slide: Slide, theme: Theme) -> List<Text> {
     .keys()
 }
 
+// Returns the sum of the areas that the slide's layout gives these placeholders.
+fn total_area(names: [Text], slide: Slide, theme: Theme) -> Int {
+  claim result
+    == names.sum(name => reasons.area_given(name, reasons.layout_of(slide, theme), theme.master))
+
+  layout = slide.layout_in(theme)
+  names.sum(name => layout.placeholder(name).format(theme.master).frame.area())
+}
+
 fn emptiness_concerns(was: Slide, from: Theme, now: Slide, to: Theme) -> List<Concern> {
   claim every concern: Concern {
     result.has(concern) == reasons.is_left_empty(concern, was, from, now, to)
   }
 
+  old_empty = empty_placeholders(was, from)
   empty = empty_placeholders(now, to)
-  if empty.size <= empty_placeholders(was, from).size { return [] }
+  growth = total_area(empty, now, to) - total_area(old_empty, was, from)
+  if empty.size <= old_empty.size and growth * 5 < full_extent * full_extent { return [] }
   empty.map(name => :left_empty(name))
 }
 

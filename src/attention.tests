@@ -1,4 +1,4 @@
-import ./deck { Run }
+import ./deck { Binding, Run }
 import ./fixtures {
   black, bottom, gray, loose_shape, white, layout_of, left, middle, red, right, sales_chart,
   shape_in, theme_of, top, words,
@@ -57,6 +57,28 @@ test "an empty column is listed when it takes the place of an unused source line
   sourced = layout_of([("text", :body, middle), ("source", :caption, bottom)])
   columns = layout_of([("text", :content, left), ("more", :content, right)])
   expect concerns_of(sourced, [shape_in("text", words("Up"))], columns) == [:left_empty("more")]
+}
+
+test "empty placeholders are all listed from when their total area grows by a fifth of the slide" {
+  // These three have an area of 30,000, and the two new ones have 230,000 or 229,999.
+  small = Frame { x: 0, y: 0, width: 100, height: 100 }
+  old_layout = layout_of([("a", :body, small), ("b", :body, small), ("c", :body, small)])
+  first = ("a", Role.body, Frame { ..small, width: 500, height: 459 })
+  enough = layout_of([first, ("b", :body, Frame { ..small, width: 500, height: 1 })])
+  less = layout_of([first, ("b", :body, Frame { ..small, width: 499, height: 1 })])
+  expect concerns_of(old_layout, [], enough) == [:left_empty("a"), :left_empty("b")]
+  expect concerns_of(old_layout, [], less) == []
+}
+
+test "an empty placeholder has the area that its layout gives it, and a footer has none" {
+  line = layout_of([("text", :body, bottom)])
+  from_master = Layout { placeholders: Map.of_pairs([("text", Placeholder { role: :body })]) }
+  dragged = Shape { place: :placeholder(Binding { name: "text", frame: left }), content: words("") }
+  expect concerns_of(line, [dragged], from_master) == [:left_empty("text")]
+
+  large_footer = layout_of([("text", :body, bottom), ("foot", :footer, middle)])
+  expect concerns_of(line, [], large_footer) == []
+  expect concerns_of(large_footer, [], only_body()) == [:left_empty("text")]
 }
 
 test "an overlap is listed only if it's new" {

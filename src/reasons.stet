@@ -207,7 +207,7 @@ pub spec fn holes(slide: Slide, theme: Theme) -> [Text] {
 }
 
 // The area that the layout gives this placeholder, whatever a blank shape in it may override.
-spec fn area_given(name: Text, layout: Layout, master: Master) -> Int {
+pub spec fn area_given(name: Text, layout: Layout, master: Master) -> Int {
   placeholder = layout.placeholders.get(name) else return 0
   frame = placeholder.frame else master_frame(master, placeholder.role)
   frame.width * frame.height
