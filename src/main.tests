@@ -8,6 +8,8 @@ const report_json: [u8] = embed "../samples/report.json"
 const harbor_json: [u8] = embed "../samples/harbor.json"
 const charts_json: [u8] = embed "../cases/charts.json"
 const north_json: [u8] = embed "../cases/north.json"
+const review_json: [u8] = embed "../cases/review.json"
+const south_json: [u8] = embed "../cases/south.json"
 
 fn packed(source: [u8]) -> List<u8> { deck_file.encode(json.decode_strict<Deck>(source)) }
 
@@ -133,6 +135,32 @@ test "a chart keeps a placeholder, though other layouts have room for footers or
 
     // A footer still decides between layouts that both have room for the text.
     expect saved_deck("new.deck").slides[3].layout == "Text and footer"
+  })
+}
+
+test "hidden text, a grown overlap and an empty column are listed, but not their near misses"
+    with scenarios {
+  with_tool(() => {
+    expect pack_and_move(review_json, south_json) == CommandResult {
+      stdout: """
+        Slide 1: "Head" -> "Heading"
+          shape 1 ("Costs margin 40%") has hidden text that now shows
+        Slide 5: "Head" -> "Heading"
+          shape 2 ("Draft") now overlaps shape 1 ("Plans")
+        Slide 6: "Head" -> "Heading"
+          shape 2 ("Draft") now overlaps shape 1 ("Plans")
+        Slide 9: "Sourced" -> "Pair"
+          placeholder "right" is empty
+        Moved 10 slides. 4 need attention.
+
+        """,
+    }
+
+    // The text that now shows has kept its color.
+    expect saved_deck("new.deck").slides[0].shapes[0].content
+      == saved_deck("source.deck").slides[0].shapes[0].content
+    expect run_command("move source.deck --theme source.deck --out new.deck")
+      == CommandResult { stdout: "Moved 10 slides. 0 need attention.\n" }
   })
 }
 
