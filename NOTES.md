@@ -1,30 +1,12 @@
 # Notes
 
 ## Open questions
-- **May a slide stay on its old layout?** The spec says that a layout is removed only when no slide
-  uses it, but not whether a slide that fits no new layout should stay behind. Every slide moves,
-  since an old layout would put one client's style in another's deck. So all the old layouts go.
-- **Should the new theme's unused layouts be removed?** They stay, so that a person can pick
-  another for a slide, unless `--drop-unused-layouts` is given.
-- **Is a change still deliberate if it equals the new style?** It's kept, as the spec says. But the
-  format doesn't record intent, so moving that new deck again removes it as a repeat. Move each
-  client's deck from the original.
-- **Should rule 9 go further than the choice of layout does?** The ticket fixes that order, and
-  leaves the pairing alone. So a caption or a footer still matters in two cases, and the slide is
-  listed in both:
+- **Should rule 9 outrank the order of layouts and the pairing?** Both are as the owner gave them,
+  so a caption or a footer still matters in two cases. The slide is listed in both.
   - If one layout has room for just the chart, and another for just the text and the footer, each
     leaves one out. The footer then decides, and the chart is loose.
   - Within a layout, a caption can take the only placeholder that a subtitle or body text could have
     had. That layout only wins if no other does better.
-- **Should more slides be listed?** These aren't, and each could be, at the price of a longer list:
-  - Text overflows only because long words wrap early, since the estimate fills every line.
-- **Is a near miss a deliberate change?** A shape that's a thousandth off its placeholder keeps its
-  whole old position, and `arial` is kept where `Arial` was inherited. Neither is listed. A
-  tolerance would let the new style through, but would drop some changes that were meant.
-- **Should huge slides be refused sooner?** Two layouts of 4,000 placeholders can take 50 s a slide,
-  two of 37,000 take 5 GB, and a slide of 100,000 shapes takes 40 s. The spec gives no limit.
-- **Should `--out` follow a link?** It does. If another program points that link at an input during
-  a move, the input is overwritten. Refusing links would stop that, but also their ordinary use.
 
 ## Rules that must always hold
 1. Every piece of text and every chart is still on its slide, exactly once, even if no placeholder
@@ -39,8 +21,10 @@
 8. Text that I hid by its background's color never comes to show without its slide being listed.
 9. A title, a subtitle, body text or a chart never loses its placeholder because another layout has
    room for more captions or footers.
+10. A slide is listed exactly when it has one of the concerns.
 
 ## Other rules
+- Every slide moves, even if no new layout fits it, so all the old layouts go.
 - The best layout leaves the fewest filled shapes without a placeholder, not counting those whose
   old placeholder was a caption or a footer. Among those layouts, it leaves the fewest of all filled
   shapes without one. After that it has the least total cost: most for a change of role, less for
@@ -56,10 +40,12 @@
   shape stays loose in later moves.
 - A blank shape is kept, and never listed. Its placeholder counts as empty.
 - A slide's empty placeholders are all listed if there are more than before, or if the sum of the
-  areas that the layouts give them has grown by a fifth of the slide or more. Footers aren't counted.
+  areas that the layouts give them has grown by a fifth of the slide or more. Footers aren't
+  counted.
 - A position is one override: if any edge differs from the inherited frame, all four are kept.
 - A run's override is compared with its shape's look, including the shape's own overrides.
-- Font names are compared exactly, and colors by value.
+- Font names are compared exactly, and colors by value. A change is kept even if it equals the new
+  style, or misses the old one by a hair.
 - A shape is hard to read if any run of its text has a WCAG contrast with the slide's background
   that's under 3, and lower than that run had. A chart's labels have its shape's color.
 - A run that isn't blank is hidden if its color is exactly its slide's background color, and a
@@ -74,6 +60,6 @@
   more, exactly, as from 2% to 12%. Each share is worked out from the frames of its own time.
 - A shape is listed with just the first shape behind it that it newly overlaps, for either reason.
 - `--drop-unused-layouts` keeps every layout if the deck has no slides.
-- `--out` replaces any file that isn't an input. `move` refuses the file or pipe that its list is
-  printed to, such as /dev/stdout.
+- `--out` follows links, and replaces any file that isn't an input. `move` refuses the file or pipe
+  that its list is printed to, such as /dev/stdout.
 - A move is refused if an old layout and a new one both have over about 38,000 placeholders.
