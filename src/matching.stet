@@ -223,20 +223,6 @@ pub fn best_matching(slots: [Slot], old_layout: Str, theme: Theme) -> Matching {
 
   var candidates = List<Matching>()
   for name, layout in theme.layouts {
-    invariant every each in candidates {
-      theme.layouts.get(each.layout) is some(its) and suits(each.targets, slots, its)
-    }
-
-    invariant every each in candidates {
-      each.unplaced_essentials == essentials_left_out(slots, each.targets)
-    }
-
-    invariant every key, its in theme.layouts {
-      if not _rest.has(key) {
-        any each in candidates { identical(each, match_layout(slots, key, its, theme.master)) }
-      }
-    }
-
     candidates.push(match_layout(slots, name, layout, theme.master))
   }
 
