@@ -1,27 +1,27 @@
 # Notes
 
 ## Open questions
-- **Should rule 9 outrank the order of layouts and the pairing?** Both are as the owner gave them,
-  so a caption or a footer still matters in two cases. The slide is listed in both.
-  - If one layout has room for just the chart, and another for just the text and the footer, each
-    leaves one out. The footer then decides, and the chart is loose.
-  - Within a layout, a caption can take the only placeholder that a subtitle or body text could have
-    had. That layout only wins if no other does better.
+None.
 
 ## Rules that must always hold
 1. Every piece of text and every chart is still on its slide, exactly once, even if no placeholder
    fits it.
-2. Formatting that I changed on purpose is kept.
+2. Formatting that I changed on purpose is kept, apart from a color or a font that my rules replace.
 3. Formatting that only repeated the old style gives way to the new style.
 4. A layout is never removed while a slide uses it, and no two shapes share a placeholder.
-5. Each slide gets the layout that fits it best, and I'm told of each slide where something found
-   no placeholder.
-6. My input files are never overwritten, and the new deck is written whole or not at all.
+5. Each slide gets the layout that fits it best, unless my rules name its old one. I'm told of each
+   slide where something found no placeholder, unless I asked for it to be loose.
+6. My input files, including my rules, are never overwritten, and the new deck is written whole or
+   not at all.
 7. A deck reads back as it was written, and a damaged one is refused.
 8. Text that I hid by its background's color never comes to show without its slide being listed.
-9. A title, a subtitle, body text or a chart never loses its placeholder because another layout has
-   room for more captions or footers.
-10. A slide is listed exactly when it has one of the concerns.
+9. When a layout is chosen for me, no other layout's pairing leaves fewer titles, subtitles, pieces
+   of body text and charts without a placeholder. Room for captions or footers only decides between
+   layouts that leave out equally many of those.
+10. A slide is listed exactly when it has a concern that I didn't ask for.
+11. Each slide goes where my rules send it. So does each shape that isn't blank, or else its slide
+    is listed. My rules outrank the best layout, the pairing, and the keeping of a color or a font.
+12. My rules never lose text or a chart, or change formatting that they don't name.
 
 ## Other rules
 - Every slide moves, even if no new layout fits it, so all the old layouts go.
@@ -30,6 +30,9 @@
   shapes without one. After that it has the least total cost: most for a change of role, less for
   each spare placeholder other than a footer, and some for how far the placeholders' edges move.
   Placeholders' names settle near ties, then the old layout's name, and then the theme's order.
+- So a footer can decide between a layout with room for just the chart and one with room for just
+  the text. And within a layout, a caption can take the only placeholder that a subtitle or body
+  text could have had. The slide is listed in both cases.
 - Shapes are matched by their old placeholders' frames, and not by where someone dragged them.
 - An old placeholder that's empty or blank counts in the choice of layout. Within a layout it never
   displaces a filled one, and only gets a placeholder that those leave over.
@@ -63,3 +66,17 @@
 - `--out` follows links, and replaces any file that isn't an input. `move` refuses the file or pipe
   that its list is printed to, such as /dev/stdout.
 - A move is refused if an old layout and a new one both have over about 38,000 placeholders.
+
+### With `--rules`
+- A new placeholder that a rule names is kept from every other shape, even if the old one is empty
+  or holds something that can't go there. If it's left empty, it counts as any empty one does.
+- A blank shape follows the rules too. If its new placeholder is for a chart, it becomes loose.
+- `loose` is about old placeholders, and those that it leaves out play no part in the pairing or the
+  choice of layout, even in rule 9. A new placeholder of such a role can still be filled, or be
+  spare. A role may be in `loose` twice.
+- A `content` may be sent wherever text or a chart could go from it. If it holds the other kind, the
+  shape becomes loose and is listed, even if `content` is in `loose`.
+- Only two lines can be asked for: "has no placeholder", by `null` or a loose role, and "went from",
+  by a named pair. An overlap, faint text or any other concern is listed even if a rule caused it.
+- The rules are checked in full, even for a layout that no slide uses. A refusal names one fault.
+- A rules file that's also the `--out` gives exit code 2, whatever it holds.
