@@ -9,6 +9,7 @@ import ./matching
 import ./move
 import ./promises
 import ./report
+import ./rules { Rules }
 
 claim never uses files except [files.read, write_deck]
 
@@ -26,6 +27,7 @@ type Command =
 
 data Move {
   theme: cli.File,            // a deck in the new style, whose slides are ignored
+  rules: cli.File?,           // your choices for this client, in JSON
   out: cli.File,              // where to write the new deck
   drop_unused_layouts: Bool,  // leave out the new layouts that no slide uses
 }
@@ -35,7 +37,11 @@ data Pack {
 }
 
 Command is cli.Cli
-Move is cli.Cli { theme as "-t --theme FILE", out as "-o --out FILE" }
+
+Move is cli.Cli {
+  theme as "-t --theme FILE", rules as "--rules FILE", out as "-o --out FILE"
+}
+
 Pack is cli.Cli { out as "-o --out FILE" }
 
 type Failure { exit_code: u8, message: LogLine }
@@ -100,6 +106,23 @@ fn refuse_to_share_stdout(out: Path) {
   }
 }
 
+fn read_rules(file: cli.File?, out: Path) -> Rules {
+  claim if succeeds {
+    if file is some(given) {
+      refuse_to_overwrite(given.path(), out) returned _
+    } else {
+      result == Rules {}
+    }
+  }
+
+  given = file else return Rules {}
+  contents = read_file(given)
+  refuse_to_overwrite(given.path(), out)
+  Rules.parse(contents) catch fault {
+    fail Failure { exit_code: invalid_input, message: "{given}: {fault}" }
+  }
+}
+
 fn write_deck(out: Path, deck: Deck) {
   claim before io.save(path, contents, _) { path == out and deck_file.is_file_of(contents, deck) }
   claim if succeeds { io.save returned _ }
@@ -122,14 +145,18 @@ fn move_file(source: cli.File, options: Move) {
   claim before write_deck(path, _) {
     refuse_to_overwrite(source.path(), path) returned _
       and refuse_to_overwrite(options.theme.path(), path) returned _
+      and if options.rules is some(file) { refuse_to_overwrite(file.path(), path) returned _ }
   }
 
   claim before write_deck(_, written) {
     any read_deck(file) returned given {
       identical(file, source)
         and promises.keeps_content(given, written)
-        and promises.keeps_only_changes(given, written)
         and promises.keeps_roles(given, written)
+        and any read_rules(rules_file, _) returned rules {
+          identical(rules_file, options.rules)
+            and promises.keeps_only_changes(given, written, rules)
+        }
     } and promises.has_every_used_layout(written)
   }
 
@@ -159,8 +186,9 @@ fn move_file(source: cli.File, options: Move) {
   refuse_to_overwrite(source.path(), out)
   refuse_to_overwrite(options.theme.path(), out)
   refuse_to_share_stdout(out)
+  rules = read_rules(options.rules, out)
 
-  var moved = move.move_deck(deck, theme) catch matching.TooManyPlaceholders(_) {
+  var moved = move.move_deck(deck, theme, rules) catch matching.TooManyPlaceholders(_) {
     fail Failure {
       exit_code: invalid_input,
       message: "a layout has too many placeholders to match",

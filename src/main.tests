@@ -183,6 +183,39 @@ test "move doesn't overwrite the deck or the theme" with scenarios {
   })
 }
 
+test "rules that are empty change nothing" with scenarios {
+  with_tool(() => {
+    write_file("rules.json", "\{}")
+    expect run_command("move report.deck -t harbor.deck --rules rules.json -o with.deck")
+      == run_command("move report.deck -t harbor.deck -o without.deck")
+    expect saved_deck("with.deck") == saved_deck("without.deck")
+  })
+}
+
+test "the rules are an input, which has to be there and isn't overwritten" with scenarios {
+  rules = each("\{}", "not JSON")
+  with_tool(() => {
+    expect run_command("move report.deck -t harbor.deck --rules gone -o new.deck")
+      == refusal(2, "gone: no such file or folder")
+    expect read_file_bytes("new.deck") is none
+
+    write_file("rules.json", rules)
+    expect run_command("move report.deck -t harbor.deck --rules rules.json -o ./rules.json")
+      == refusal(2, "--out is one of the inputs")
+    expect read_file_bytes("rules.json") == rules.bytes
+  })
+}
+
+test "rules with a fault are refused by name, and an earlier output is left alone" with scenarios {
+  with_tool(() => {
+    write_file("rules.json", `{"fonts": {"Times New Roman": 12}}`)
+    write_file("new.deck", "last month")
+    expect run_command("move report.deck -t harbor.deck --rules rules.json -o new.deck")
+      == refusal(1, `rules.json: "fonts.Times New Roman": must be a string`)
+    expect read_file_bytes("new.deck") == "last month".bytes
+  })
+}
+
 test "a damaged theme is refused, and an earlier output is left alone" with scenarios {
   with_tool(() => {
     write_file("cut.deck", packed(harbor_json)[..100])

@@ -4,18 +4,21 @@
 import ./deck { Binding, Content, Deck, Loose, Place, Run, Shape, Slide }
 import ./matching { Matching }
 import ./promises
+import ./rules { Rules }
 import ./style { Look, unless_repeat }
 import ./theme { Layout, Master, Theme }
 
 // A run inherits from its shape, and not straight from the placeholder. So a black word in a shape
 // that was made red is deliberate, even if the placeholder is black.
-fn move_content(content: Content, shape_look: Look) -> Content {
+fn move_content(content: Content, shape_look: Look, rules: Rules) -> Content {
   claim promises.same_content(content, result)
-  claim promises.runs_moved(content, shape_look, result)
+  claim promises.runs_moved(content, shape_look, result, rules)
 
   match content {
-    :text(runs) =>
-      :text(runs.map(run => Run { ..run, style: run.style.without_repeats(shape_look) }))
+    :text(runs) => :text(runs.map(run => Run {
+      ..run,
+      style: rules.restyle(run.style.without_repeats(shape_look)),
+    }))
     :chart(_) => content
   }
 }
@@ -32,20 +35,23 @@ fn move_place(place: Place, layout: Layout, master: Master, best: Matching) -> P
   }
 }
 
-fn move_shape(shape: Shape, layout: Layout, master: Master, best: Matching) -> Shape {
-  claim promises.shape_moved(shape, layout, master, result)
+fn move_shape(shape: Shape, layout: Layout, master: Master, best: Matching, rules: Rules) -> Shape {
+  claim promises.shape_moved(shape, layout, master, result, rules)
 
   inherited = shape.place.inherited(layout, master).look
   Shape {
     place: move_place(shape.place, layout, master, best),
-    style: shape.style.without_repeats(inherited),
-    content: move_content(shape.content, shape.style.over(inherited)),
+    style: rules.restyle(shape.style.without_repeats(inherited)),
+    content: move_content(shape.content, shape.style.over(inherited), rules),
   }
 }
 
-fn move_slide(slide: Slide, from: Theme, to: Theme) -> Slide {
+fn move_slide(slide: Slide, from: Theme, to: Theme, rules: Rules) -> Slide {
   claim if succeeds { promises.slide_keeps_content(slide, result) }
-  claim if succeeds { promises.slide_keeps_only_changes(slide, from, result) }
+  claim if succeeds {
+    promises.slide_keeps_only_changes(slide, from, result, rules)
+  }
+
   claim if succeeds { promises.slide_keeps_roles(slide, from, result, to) }
   claim if succeeds { to.layouts.has(result.layout) }
 
@@ -54,14 +60,14 @@ fn move_slide(slide: Slide, from: Theme, to: Theme) -> Slide {
   Slide {
     ..slide,
     layout: best.layout,
-    background: unless_repeat(slide.background, layout.background_on(from.master)),
-    shapes: slide.shapes.map(shape => move_shape(shape, layout, from.master, best)),
+    background: rules.recolor(unless_repeat(slide.background, layout.background_on(from.master))),
+    shapes: slide.shapes.map(shape => move_shape(shape, layout, from.master, best, rules)),
   }
 }
 
-pub fn move_deck(deck: Deck, to: Theme) -> Deck {
+pub fn move_deck(deck: Deck, to: Theme, rules: Rules = Rules {}) -> Deck {
   claim if succeeds { promises.keeps_content(deck, result) }
-  claim if succeeds { promises.keeps_only_changes(deck, result) }
+  claim if succeeds { promises.keeps_only_changes(deck, result, rules) }
   claim if succeeds { promises.keeps_roles(deck, result) }
   claim if succeeds {
     identical(result.theme, to) and promises.has_every_used_layout(result)
@@ -69,7 +75,10 @@ pub fn move_deck(deck: Deck, to: Theme) -> Deck {
 
   claim if succeeds { promises.is_sound(result) }
 
-  moved = Deck { theme: to, slides: deck.slides.map(slide => move_slide(slide, deck.theme, to)) }
+  moved = Deck {
+    theme: to,
+    slides: deck.slides.map(slide => move_slide(slide, deck.theme, to, rules)),
+  }
 
   // The solver that pairs the placeholders has no proof.
   moved.check() catch _ {

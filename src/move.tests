@@ -18,12 +18,12 @@ fn new_theme() -> Theme {
   theme_of("Georgia", [("New", layout_of([("head", :title, top), ("main", :body, middle)]))])
 }
 
-fn moved_slide(slide: Slide) -> Slide {
-  move_deck(Deck { theme: old_theme(), slides: [slide] }, new_theme()).slides[0]
+fn moved_slide(slide: Slide, rules: Rules = Rules {}) -> Slide {
+  move_deck(Deck { theme: old_theme(), slides: [slide] }, new_theme(), rules).slides[0]
 }
 
-fn moved_shape(shape: Shape) -> Shape {
-  moved_slide(Slide { layout: "Old", shapes: [shape] }).shapes[0]
+fn moved_shape(shape: Shape, rules: Rules = Rules {}) -> Shape {
+  moved_slide(Slide { layout: "Old", shapes: [shape] }, rules).shapes[0]
 }
 
 test "overrides that repeat the old style are removed" {
@@ -82,6 +82,53 @@ test "a slide keeps its notes, and its background if that was deliberate" {
 
 test "the new deck has the new theme and nothing of the old one" {
   expect move_deck(Deck { theme: old_theme() }, new_theme()) == Deck { theme: new_theme() }
+}
+
+fn styled(style: Style, run_style: Style) -> Shape {
+  Shape { ..loose_shape(left, :text([Run { text: "Up", style: run_style }])), style }
+}
+
+test "two named colors or fonts swap, on a run, a shape and a background" {
+  rules = Rules.parse(
+    `{"colors": {"#c80000": "white", "white": "#c80000"}, "fonts": {"Lora": "Inter", "Inter": "Lora"}}`
+  )
+
+  first = Style { font: "Lora", color: red, bold: true }
+  second = Style { font: "Inter", color: white, bold: true }
+  before = Slide { layout: "Old", background: red, shapes: [styled(first, second)] }
+
+  // The new background is white too, but the slide's stays an override.
+  expect moved_slide(before, rules) == Slide {
+    layout: "New",
+    background: white,
+    shapes: [styled(second, Style { ..first, bold: none })],
+  }
+}
+
+test "a repeat of the old style is removed before it could be replaced" {
+  rules = Rules.parse(`{"colors": {"black": "red", "white": "red"}, "fonts": {"Arial": "Lora"}}`)
+  repeat = Style { font: "Arial", color: black }
+  before = Slide { layout: "Old", background: white, shapes: [styled(repeat, repeat)] }
+  expect moved_slide(before, rules) == Slide { layout: "New", shapes: [styled(Style {}, Style {})] }
+}
+
+test "a replacement stays an override, even if it equals the new style or its shape's" {
+  rules =
+    Rules.parse(`{"colors": {"#c80000": "black", "white": "black"}, "fonts": {"Lora": "Georgia"}}`)
+
+  before = styled(Style { font: "Lora", color: red }, Style { color: white })
+  expect moved_shape(before, rules)
+    == styled(Style { font: "Georgia", color: black }, Style { color: black })
+}
+
+test "a font in other letters, a color that's a hair off, and the theme aren't replaced" {
+  rules = Rules.parse(
+    `{"colors": {"#c80001": "blue", "black": "blue"}, "fonts": {"lora": "Inter", "Georgia": "Inter"}}`
+  )
+
+  shape = styled(Style { font: "Lora" }, Style { color: red })
+  expect moved_shape(shape, rules) == shape
+  expect move_deck(Deck { theme: old_theme() }, new_theme(), rules).theme == new_theme()
 }
 
 // What a viewer would draw: each shape's frame and look, and the looks of its runs.

@@ -2,7 +2,8 @@
 // NOTES.md, and calls none of the program's code, so that one slip can't change both.
 
 import ./deck { Content, Deck, Shape, Slide }
-import ./style { Look, Style }
+import ./rules { Rules }
+import ./style { Color, Look, Style }
 import ./theme { Format, Frame, Layout, Master, Placeholder, Role, Theme }
 
 pub spec fn same_content(was: Content, now: Content) -> Bool {
@@ -115,35 +116,58 @@ spec fn only_change_kept<T: Exact + Equal>(was: T?, inherited: T, now: T?) -> Bo
   if was is some(value) and value != inherited { now == was } else { now is none }
 }
 
-spec fn style_moved(was: Style, inherited: Look, now: Style) -> Bool {
-  only_change_kept(was.font, inherited.font, now.font)
+// A font or a color is treated in the same way, unless it's a change that the rules name.
+spec fn font_moved(was: Text?, inherited: Text, now: Text?, rules: Rules) -> Bool {
+  if was is some(font) and font != inherited and rules.fonts.has(font) {
+    now == rules.fonts.get(font)
+  } else {
+    only_change_kept(was, inherited, now)
+  }
+}
+
+spec fn color_moved(was: Color?, inherited: Color, now: Color?, rules: Rules) -> Bool {
+  if was is some(color) and color != inherited and rules.colors.has(color) {
+    now == rules.colors.get(color)
+  } else {
+    only_change_kept(was, inherited, now)
+  }
+}
+
+spec fn style_moved(was: Style, inherited: Look, now: Style, rules: Rules) -> Bool {
+  font_moved(was.font, inherited.font, now.font, rules)
     and only_change_kept(was.size, inherited.size, now.size)
-    and only_change_kept(was.color, inherited.color, now.color)
+    and color_moved(was.color, inherited.color, now.color, rules)
     and only_change_kept(was.bold, inherited.bold, now.bold)
     and only_change_kept(was.italic, inherited.italic, now.italic)
 }
 
-pub spec fn runs_moved(was: Content, shape_look: Look, now: Content) -> Bool {
+pub spec fn runs_moved(was: Content, shape_look: Look, now: Content, rules: Rules) -> Bool {
   :text(old_runs) = was else return true
-  now is :text(runs)
-    and runs.size == old_runs.size
-    and every at in 0..runs.size { style_moved(old_runs[at].style, shape_look, runs[at].style) }
+  now is :text(runs) and runs.size == old_runs.size and every at in 0..runs.size {
+    style_moved(old_runs[at].style, shape_look, runs[at].style, rules)
+  }
 }
 
-spec fn looks_moved(was: Shape, inherited: Look, now: Shape) -> Bool {
-  style_moved(was.style, inherited, now.style)
-    and runs_moved(was.content, overridden(inherited, was.style), now.content)
+spec fn looks_moved(was: Shape, inherited: Look, now: Shape, rules: Rules) -> Bool {
+  style_moved(was.style, inherited, now.style, rules)
+    and runs_moved(was.content, overridden(inherited, was.style), now.content, rules)
 }
 
-pub spec fn shape_moved(was: Shape, layout: Layout, master: Master, now: Shape) -> Bool {
+pub spec fn shape_moved(
+  was: Shape,
+  layout: Layout,
+  master: Master,
+  now: Shape,
+  rules: Rules,
+) -> Bool {
   match was.place {
     :loose(loose) =>
-      now.place == was.place and looks_moved(was, master_look(master, loose.role), now)
+      now.place == was.place and looks_moved(was, master_look(master, loose.role), now, rules)
     :placeholder(binding) => {
       placeholder = layout.placeholders.get(binding.name) else return false
       look = overridden(master_look(master, placeholder.role), placeholder.style)
       frame = placeholder.frame else master_frame(master, placeholder.role)
-      looks_moved(was, look, now) and match now.place {
+      looks_moved(was, look, now, rules) and match now.place {
         :placeholder(new_binding) => only_change_kept(binding.frame, frame, new_binding.frame)
         :loose(loose) =>
           loose.frame == (binding.frame else frame) and loose.role == placeholder.role
@@ -152,18 +176,18 @@ pub spec fn shape_moved(was: Shape, layout: Layout, master: Master, now: Shape) 
   }
 }
 
-pub spec fn slide_keeps_only_changes(was: Slide, theme: Theme, now: Slide) -> Bool {
+pub spec fn slide_keeps_only_changes(was: Slide, theme: Theme, now: Slide, rules: Rules) -> Bool {
   layout = theme.layouts.get(was.layout) else return false
-  only_change_kept(was.background, layout.background else theme.master.background, now.background)
+  color_moved(was.background, layout.background else theme.master.background, now.background, rules)
     and now.shapes.size == was.shapes.size
     and every at in 0..was.shapes.size {
-      shape_moved(was.shapes[at], layout, theme.master, now.shapes[at])
+      shape_moved(was.shapes[at], layout, theme.master, now.shapes[at], rules)
     }
 }
 
-pub spec fn keeps_only_changes(before: Deck, after: Deck) -> Bool {
+pub spec fn keeps_only_changes(before: Deck, after: Deck, rules: Rules) -> Bool {
   after.slides.size == before.slides.size and every at in 0..before.slides.size {
-    slide_keeps_only_changes(before.slides[at], before.theme, after.slides[at])
+    slide_keeps_only_changes(before.slides[at], before.theme, after.slides[at], rules)
   }
 }
 

@@ -28,6 +28,10 @@ ln harbor.deck hard.deck
 expect_exit 2 "$PROGRAM" move report.deck --theme harbor.deck --out symbolic.deck
 expect_exit 2 "$PROGRAM" move report.deck --theme harbor.deck --out hard.deck
 cmp report.deck original.deck
+echo '{}' > rules.json
+ln -s rules.json to-rules
+expect_exit 2 "$PROGRAM" move report.deck --theme harbor.deck --rules rules.json --out to-rules
+[ "$(cat rules.json)" = '{}' ]
 
 # The list isn't printed onto the end of the deck.
 expect_exit 2 "$PROGRAM" move report.deck --theme harbor.deck --out /dev/stdout
