@@ -10,6 +10,7 @@ import ./move
 import ./promises
 import ./report
 import ./rules { Rules }
+import ./theme { Theme }
 
 claim never uses files except [files.read, write_deck]
 
@@ -106,7 +107,8 @@ fn refuse_to_share_stdout(out: Path) {
   }
 }
 
-fn read_rules(file: cli.File?, out: Path) -> Rules {
+fn read_rules(file: cli.File?, from: Theme, to: Theme, out: Path) -> Rules {
+  claim if succeeds { promises.can_be_followed(result, from, to) }
   claim if succeeds {
     if file is some(given) {
       refuse_to_overwrite(given.path(), out) returned _
@@ -118,7 +120,11 @@ fn read_rules(file: cli.File?, out: Path) -> Rules {
   given = file else return Rules {}
   contents = read_file(given)
   refuse_to_overwrite(given.path(), out)
-  Rules.parse(contents) catch fault {
+  {
+    rules = Rules.parse(contents)
+    rules.check(from, to)
+    rules
+  } catch fault {
     fail Failure { exit_code: invalid_input, message: "{given}: {fault}" }
   }
 }
@@ -153,9 +159,10 @@ fn move_file(source: cli.File, options: Move) {
       identical(file, source)
         and promises.keeps_content(given, written)
         and promises.keeps_roles(given, written)
-        and any read_rules(rules_file, _) returned rules {
+        and any read_rules(rules_file, _, _, _) returned rules {
           identical(rules_file, options.rules)
             and promises.keeps_only_changes(given, written, rules)
+            and promises.follows_rules(given, written, rules)
         }
     } and promises.has_every_used_layout(written)
   }
@@ -186,7 +193,7 @@ fn move_file(source: cli.File, options: Move) {
   refuse_to_overwrite(source.path(), out)
   refuse_to_overwrite(options.theme.path(), out)
   refuse_to_share_stdout(out)
-  rules = read_rules(options.rules, out)
+  rules = read_rules(options.rules, deck.theme, theme, out)
 
   var moved = move.move_deck(deck, theme, rules) catch matching.TooManyPlaceholders(_) {
     fail Failure {

@@ -216,6 +216,30 @@ test "rules with a fault are refused by name, and an earlier output is left alon
   })
 }
 
+test "a slide on a named layout goes where it's sent, however poorly that fits" with scenarios {
+  with_tool(() => {
+    write_file("rules.json", `{"layouts": {"Text": {"to": "Blank"}}}`)
+    command = "move report.deck -t harbor.deck --rules rules.json -o new.deck --drop-unused-layouts"
+    expect run_command(command).stdout.contains("""
+      Slide 2: "Text" -> "Blank"
+        shape 1 ("Highlights") has no placeholder, and stays where it was
+      """)
+
+    moved = saved_deck("new.deck")
+    expect moved.slides.map(slide => slide.layout) == ["Opening", "Blank", "Two columns"]
+    expect moved.theme.layouts.keys() == ["Opening", "Two columns", "Blank"]
+  })
+}
+
+test "a rule is checked though no slide uses its layout" with scenarios {
+  with_tool(() => {
+    write_file("rules.json", `{"layouts": {"Blank": {"to": "Empty"}}}`)
+    expect run_command("move harbor.deck -t report.deck --rules rules.json -o new.deck")
+      == refusal(1, "rules.json: the theme has no layout Empty")
+    expect read_file_bytes("new.deck") is none
+  })
+}
+
 test "a damaged theme is refused, and an earlier output is left alone" with scenarios {
   with_tool(() => {
     write_file("cut.deck", packed(harbor_json)[..100])

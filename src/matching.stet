@@ -3,6 +3,7 @@
 import graph
 import ./deck { Content, Slide }
 import ./promises
+import ./rules { Rules }
 import ./theme { Frame, Layout, Master, Role, Theme, full_extent }
 
 // One of the old layout's placeholders, and the use that a slide makes of it.
@@ -229,4 +230,12 @@ pub fn best_matching(slots: [Slot], old_layout: Str, theme: Theme) -> Matching {
   candidates.min_by(
     each => (each.unplaced_essentials, each.unplaced, each.cost, each.layout != old_layout)
   ) else panic("a theme has a layout")
+}
+
+// Follows the rules, and finds the best for whatever they leave open.
+pub fn match_slide(slide: Slide, from: Theme, to: Theme, rules: Rules) -> Matching {
+  slots = slots_of(slide, from)
+  rule = rules.layouts.get(slide.layout) else return best_matching(slots, slide.layout, to)
+  layout = to.layouts.get(rule.to) else panic("a checked rule's layout exists")
+  match_layout(slots, rule.to, layout, to.master)
 }

@@ -54,9 +54,10 @@ fn move_slide(slide: Slide, from: Theme, to: Theme, rules: Rules) -> Slide {
 
   claim if succeeds { promises.slide_keeps_roles(slide, from, result, to) }
   claim if succeeds { to.layouts.has(result.layout) }
+  claim if succeeds { promises.slide_follows_rules(slide, result, rules) }
 
   layout = slide.layout_in(from)
-  best = matching.best_matching(matching.slots_of(slide, from), slide.layout, to)
+  best = matching.match_slide(slide, from, to, rules)
   Slide {
     ..slide,
     layout: best.layout,
@@ -69,6 +70,7 @@ pub fn move_deck(deck: Deck, to: Theme, rules: Rules = Rules {}) -> Deck {
   claim if succeeds { promises.keeps_content(deck, result) }
   claim if succeeds { promises.keeps_only_changes(deck, result, rules) }
   claim if succeeds { promises.keeps_roles(deck, result) }
+  claim if succeeds { promises.follows_rules(deck, result, rules) }
   claim if succeeds {
     identical(result.theme, to) and promises.has_every_used_layout(result)
   }

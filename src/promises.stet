@@ -226,6 +226,20 @@ pub spec fn keeps_roles(before: Deck, after: Deck) -> Bool {
   }
 }
 
+pub spec fn can_be_followed(rules: Rules, from: Theme, to: Theme) -> Bool {
+  every name, rule in rules.layouts { from.layouts.has(name) and to.layouts.has(rule.to) }
+}
+
+pub spec fn slide_follows_rules(was: Slide, now: Slide, rules: Rules) -> Bool {
+  if rules.layouts.get(was.layout) is some(rule) { now.layout == rule.to }
+}
+
+pub spec fn follows_rules(before: Deck, after: Deck, rules: Rules) -> Bool {
+  after.slides.size == before.slides.size and every at in 0..before.slides.size {
+    slide_follows_rules(before.slides[at], after.slides[at], rules)
+  }
+}
+
 // What a review relies on, which is true of any slide that was read and what a move made of it.
 pub spec fn slides_are_comparable(was: Slide, from: Theme, now: Slide, to: Theme) -> Bool {
   slide_is_sound(was, from)

@@ -2,14 +2,32 @@
 
 import json { Json }
 import system
+import ./promises
 import ./style { Color, Style }
+import ./theme { Theme }
 
-pub data Rules { colors: Map<Color, Color> = Map(), fonts: Map<Text, Text> = Map() }
+// Where the slides on one old layout go.
+pub data LayoutRule { to: Text }
+
+pub data Rules {
+  layouts: Map<Text, LayoutRule> = Map(),
+  colors: Map<Color, Color> = Map(),
+  fonts: Map<Text, Text> = Map(),
+}
 
 // The file's colors are read as text, so that a refusal can give them as they were spelled.
-data Written is Json { colors: Map<Text, Text> = Map(), fonts: Map<Text, Text> = Map() }
+data Written is Json {
+  layouts: Map<Text, LayoutRule> = Map(),
+  colors: Map<Text, Text> = Map(),
+  fonts: Map<Text, Text> = Map(),
+}
 
-pub type Fault = wrong_form(Text) | not_a_color(Text) | color_twice(Text, Text)
+pub type Fault =
+  | wrong_form(Text)
+  | not_a_color(Text)
+  | color_twice(Text, Text)
+  | no_old_layout(Text)
+  | no_new_layout(Text)
 
 pub Fault is Shown {
   fn text(self) -> LogLine {
@@ -17,6 +35,8 @@ pub Fault is Shown {
       :wrong_form(message) => "{system.unquoted_line(message)}"
       :not_a_color(name) => "colors: {name} isn't an opaque color"
       :color_twice(first, second) => "colors: {first} appears twice, the second time as {second}"
+      :no_old_layout(name) => "the deck has no layout {name}"
+      :no_new_layout(name) => "the theme has no layout {name}"
     }
   }
 }
@@ -29,7 +49,8 @@ pub fn Rules.parse(source: [u8]) -> Rules {
     fail Fault.wrong_form(e.public_message())
   }
 
-  var rules = Rules { fonts: written.fonts }, spellings = Map<Color, Text>()
+  var rules = Rules { layouts: written.layouts, fonts: written.fonts }
+  var spellings = Map<Color, Text>()
   for name, replacement in written.colors {
     color = parse_color(name)
     if spellings.get(color) is some(first) { fail Fault.color_twice(first, name) }
@@ -38,6 +59,17 @@ pub fn Rules.parse(source: [u8]) -> Rules {
   }
 
   rules
+}
+
+// Fails unless the rules can be followed from the one theme to the other, whichever layouts the
+// slides use. A move needs rules that have passed.
+pub fn Rules.check(self, from: Theme, to: Theme) {
+  claim succeeds == promises.can_be_followed(self, from, to)
+
+  for name, rule in @layouts {
+    if not from.layouts.has(name) { fail Fault.no_old_layout(name) }
+    if not to.layouts.has(rule.to) { fail Fault.no_new_layout(rule.to) }
+  }
 }
 
 pub fn Rules.recolor(self, override: Color?) -> Color? {

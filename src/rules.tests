@@ -1,4 +1,4 @@
-import ./fixtures { black, red, white }
+import ./fixtures { black, layout_of, middle, red, theme_of, top, white }
 
 expect Rules.parse("\{}") == Rules {}
 
@@ -12,7 +12,11 @@ test "colors are read by value, and fonts as they're spelled" {
 }
 
 fn fault_in(source: Str) -> Text {
-  _ = Rules.parse(source) catch fault { return "{fault}" }
+  chart = layout_of([("title", :title, top), ("chart", :chart, middle), ("source", :caption, top)])
+  one = layout_of([("head", :title, top), ("main", :content, middle)])
+  from = theme_of("Arial", [("Chart", chart)])
+  to = theme_of("Georgia", [("One", one)])
+  Rules.parse(source).check(from, to) catch fault { return "{fault}" }
   "none"
 }
 
@@ -28,4 +32,15 @@ test fault_in {
   `{"colors": {"white": "red", "#fff": "blue"}}` => `colors: white appears twice, the second time as "#fff"`
   `{"colors": {"whit": "red"}}`             => "colors: whit isn't an opaque color"
   `{"colors": {"white": "#ff000080"}}`      => `colors: "#ff000080" isn't an opaque color`
+}
+
+fn layouts_fault(layouts: Str) -> Text { fault_in(`{"layouts": ` + layouts + "}") }
+
+test layouts_fault {
+  `{"Chart": {"to": "One"}}`                         => "none"
+  `{"Chart": {}}`                                    => `"layouts.Chart.to": is needed`
+  `{"Chart": "One"}`                                 => `"layouts.Chart": must be an object`
+  `{"Chart": {"to": "One"}, "Chart": {"to": "One"}}` => `"layouts.Chart": appears twice`
+  `{"One": {"to": "One"}}`                           => "the deck has no layout One"
+  `{"Chart": {"to": "Chart"}}`                       => "the theme has no layout Chart"
 }
