@@ -1,11 +1,12 @@
 // Finds what a person should look at after a move, by comparing each slide with what it was.
 
-import ./deck { Deck, Shape, Slide }
+import ./deck { Deck, Slide }
 import ./legibility
 import ./matching
 import ./promises
 import ./reasons
-import ./theme { Format, Frame, Layout, Role, Theme, full_extent }
+import ./rules { Rules }
+import ./theme { Format, Frame, Role, Theme, full_extent }
 
 // A shape is given by its index on the slide.
 pub type Concern =
@@ -28,53 +29,72 @@ spec fn is_before(concern: Concern, end: Int) -> Bool {
   }
 }
 
-spec fn lists_unplaced(was: Slide, now: Slide, concerns: [Concern]) -> Bool {
+spec fn lists_unplaced(
+  was: Slide,
+  from: Theme,
+  now: Slide,
+  rules: Rules,
+  concerns: [Concern],
+) -> Bool {
   every at in 0..min(was.shapes.size, now.shapes.size) {
     if was.shapes[at].place is :placeholder(_) and now.shapes[at].place is :loose(_) {
-      was.shapes[at].content.is_blank() or concerns.has(:unplaced(at))
+      was.shapes[at].content.is_blank()
+        or promises.is_set_loose(was.shapes[at], was, from, rules)
+        or concerns.has(:unplaced(at))
     }
   }
 }
 
+// What the rules ask for isn't a concern.
 fn placement_concern(
   at: Int,
-  was: Shape,
-  old_layout: Layout,
-  now: Shape,
-  new_layout: Layout,
+  was: Slide,
+  from: Theme,
+  now: Slide,
+  to: Theme,
+  rules: Rules,
 ) -> Concern? {
-  if was.content.is_blank() { return none }
-  from = old_layout.placeholder(try was.placeholder_name()).role
-  name = now.placeholder_name() else return :unplaced(at)
-  to = new_layout.placeholder(name).role
-  if matching.fit(from, was.content is :chart(_), to) == :substitute {
-    :role_changed(at, from, to)
+  shape = was.shapes[at]
+  if shape.content.is_blank() { return none }
+  old_name = try shape.placeholder_name()
+  old_role = was.layout_in(from).placeholder(old_name).role
+  choice = rules.choice(old_role)
+  name = now.shapes[at].placeholder_name() else {
+    return if choice is :loose { none } else { :unplaced(at) }
+  }
+
+  role = now.layout_in(to).placeholder(name).role
+  if matching.fit(old_role, shape.content is :chart(_), role) == :substitute {
+    :role_changed(at, old_role, role)
   } else {
     none
   }
 }
 
-fn placement_concerns(was: Slide, from: Theme, now: Slide, to: Theme) -> List<Concern> {
-  claim lists_unplaced(was, now, result)
+fn placement_concerns(
+  was: Slide,
+  from: Theme,
+  now: Slide,
+  to: Theme,
+  rules: Rules,
+) -> List<Concern> {
+  claim lists_unplaced(was, from, now, rules, result)
   claim if promises.slides_are_comparable(was, from, now, to) {
     every concern: Concern {
-      result.has(concern) == reasons.is_misplaced(concern, was, from, now, to)
+      result.has(concern) == reasons.is_misplaced(concern, was, from, now, to, rules)
     }
   }
 
   var concerns = List<Concern>()
-  for at, shape in was.shapes {
+  for at in 0..was.shapes.size {
     invariant if promises.slides_are_comparable(was, from, now, to) {
       every concern: Concern {
         concerns.has(concern)
-          == (is_before(concern, at) and reasons.is_misplaced(concern, was, from, now, to))
+          == (is_before(concern, at) and reasons.is_misplaced(concern, was, from, now, to, rules))
       }
     }
 
-    if placement_concern(at, shape, was.layout_in(from), now.shapes[at], now.layout_in(to))
-        is some(concern) {
-      concerns.push(concern)
-    }
+    if placement_concern(at, was, from, now, to, rules) is some(concern) { concerns.push(concern) }
   }
 
   concerns
@@ -230,10 +250,10 @@ fn appearance_concerns(was: Slide, from: Theme, now: Slide, to: Theme) -> List<C
   concerns
 }
 
-fn slide_concerns(was: Slide, from: Theme, now: Slide, to: Theme) -> List<Concern> {
-  claim lists_unplaced(was, now, result)
+fn slide_concerns(was: Slide, from: Theme, now: Slide, to: Theme, rules: Rules) -> List<Concern> {
+  claim lists_unplaced(was, from, now, rules, result)
   claim if promises.slides_are_comparable(was, from, now, to) {
-    reasons.are_concerns_of(result, was, from, now, to)
+    reasons.are_concerns_of(result, was, from, now, to, rules)
   }
 
   claim if promises.slides_are_comparable(was, from, now, to) and result.is_empty() {
@@ -244,17 +264,20 @@ fn slide_concerns(was: Slide, from: Theme, now: Slide, to: Theme) -> List<Concer
     }
   }
 
-  placement_concerns(was, from, now, to)
+  placement_concerns(was, from, now, to, rules)
     + appearance_concerns(was, from, now, to)
     + emptiness_concerns(was, from, now, to)
 }
 
 // Returns each slide's concerns. `after` is what the move made of `before`.
-pub fn review(before: Deck, after: Deck) -> List<List<Concern>> {
+pub fn review(before: Deck, after: Deck, rules: Rules = Rules {}) -> List<List<Concern>> {
   require after.slides.size == before.slides.size
-  claim if promises.are_comparable(before, after) { reasons.is_review_of(result, before, after) }
+  claim if promises.are_comparable(before, after) {
+    reasons.is_review_of(result, before, after, rules)
+  }
+
   claim result.size == before.slides.size and every at in 0..result.size {
-    lists_unplaced(before.slides[at], after.slides[at], result[at])
+    lists_unplaced(before.slides[at], before.theme, after.slides[at], rules, result[at])
   }
 
   // A slide that isn't listed goes to the client unseen, so it mustn't give away hidden text.
@@ -268,6 +291,6 @@ pub fn review(before: Deck, after: Deck) -> List<List<Concern>> {
 
   List.filled_by(
     before.slides.size,
-    at => slide_concerns(before.slides[at], before.theme, after.slides[at], after.theme),
+    at => slide_concerns(before.slides[at], before.theme, after.slides[at], after.theme, rules),
   )
 }

@@ -1,24 +1,27 @@
-import ./deck { Binding, Run }
+import ./deck { Binding, Run, Shape }
 import ./fixtures {
   black, bottom, gray, loose_shape, white, layout_of, left, middle, red, right, sales_chart,
   shape_in, theme_of, top, words,
 }
 import ./move
 import ./style { Color, Style }
-import ./theme { Frame, Placeholder }
+import ./theme { Frame, Layout, Placeholder }
 
 fn concerns_of(
   old_layout: Layout,
   shapes: List<Shape>,
   new_layout: Layout,
   background: Color? = none,
+  rules: Str = "\{}",
 ) -> List<Concern> {
   before = Deck {
     theme: theme_of("Arial", [("Old", old_layout)]),
     slides: [Slide { layout: "Old", background, shapes }],
   }
 
-  review(before, move.move_deck(before, theme_of("Georgia", [("New", new_layout)])))[0]
+  parsed = Rules.parse(rules)
+  after = move.move_deck(before, theme_of("Georgia", [("New", new_layout)]), parsed)
+  review(before, after, parsed)[0]
 }
 
 fn only_body() -> Layout { layout_of([("text", :body, middle)]) }
@@ -36,6 +39,25 @@ test "text and charts that get no placeholder are listed, but a blank shape isn'
     shape_in("graph", sales_chart()),
   ]
   expect concerns_of(old_layout, shapes, Layout {}) == [:unplaced(0), :unplaced(2)]
+}
+
+test "a shape whose role is loose isn't listed for that, but for whatever comes of it" {
+  old_layout = layout_of([("title", :title, top), ("text", :body, left), ("note", :caption, right)])
+  shapes = [
+    shape_in("title", words("Sales")),
+    shape_in("text", words("Up")),
+    shape_in("note", words("May")),
+  ]
+  rules = `{"loose": ["caption"]}`
+  expect concerns_of(old_layout, shapes, old_layout, rules: rules) == [:left_empty("note")]
+  expect concerns_of(old_layout, shapes, only_body(), rules: rules)
+    == [:unplaced(0), :overlap(2, 1)]
+}
+
+test "hidden text is listed if a replaced color shows it" {
+  shapes = [shape_in("text", :text([colored("margin", white)]))]
+  rules = `{"colors": {"white": "black"}}`
+  expect concerns_of(only_body(), shapes, only_body(), rules: rules) == [:hidden_text_shows(0)]
 }
 
 test "text that takes another role is listed" {

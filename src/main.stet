@@ -182,7 +182,10 @@ fn move_file(source: cli.File, options: Move) {
       any read_deck(file) returned given {
         identical(file, source)
           and io.printed() is some(text)
-          and report.is_report_of(text, given, written)
+          and any read_rules(rules_file, _, _, _) returned rules {
+            identical(rules_file, options.rules)
+              and report.is_report_of(text, given, written, rules)
+          }
       }
     }
   }
@@ -205,7 +208,7 @@ fn move_file(source: cli.File, options: Move) {
   if options.drop_unused_layouts { move.drop_unused_layouts(edit moved) }
   write_deck(out, moved)
   prove promises.are_comparable(deck, moved)
-  print(report.report(deck, moved))
+  print(report.report(deck, moved, rules))
 }
 
 fn pack(source: cli.File, out: Path) {

@@ -234,8 +234,8 @@ pub fn best_matching(slots: [Slot], old_layout: Str, theme: Theme) -> Matching {
 
 // Follows the rules, and finds the best for whatever they leave open.
 pub fn match_slide(slide: Slide, from: Theme, to: Theme, rules: Rules) -> Matching {
-  slots = slots_of(slide, from)
-  rule = rules.layouts.get(slide.layout) else return best_matching(slots, slide.layout, to)
+  free = slots_of(slide, from).filter(slot => rules.choice(slot.role) is :free)
+  rule = rules.layouts.get(slide.layout) else return best_matching(free, slide.layout, to)
   layout = to.layouts.get(rule.to) else panic("a checked rule's layout exists")
-  match_layout(slots, rule.to, layout, to.master)
+  match_layout(free, rule.to, layout, to.master)
 }

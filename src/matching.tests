@@ -3,9 +3,19 @@ import ./fixtures {
   bottom, layout_of, left, middle, right, sales_chart, shape_in, theme_of, top, words,
 }
 
-fn best_for(before: Layout, shapes: List<Shape>, layouts: [(Str, Layout)]) -> Matching {
-  slots = slots_of(Slide { layout: "Old", shapes }, theme_of("Arial", [("Old", before)]))
-  best_matching(slots, "Old", theme_of("Georgia", layouts))
+fn best_for(
+  before: Layout,
+  shapes: List<Shape>,
+  layouts: [(Str, Layout)],
+  rules: Str = "\{}",
+) -> Matching {
+  from = theme_of("Arial", [("Old", before)])
+  match_slide(
+    Slide { layout: "Old", shapes },
+    from,
+    theme_of("Georgia", layouts),
+    Rules.parse(rules),
+  )
 }
 
 fn text_in(names: [Str]) -> List<Shape> { names.map(name => shape_in(name, words("Text"))) }
@@ -164,6 +174,24 @@ test "a tie goes to the same name, and then to the first layout" {
   expect best_for(one_column(), shapes, [("A", one_column()), ("Old", one_column())]).layout
     == "Old"
   expect best_for(one_column(), shapes, [("B", one_column()), ("A", one_column())]).layout == "B"
+}
+
+test "a placeholder whose role is loose plays no part, whether it's filled or empty" {
+  before = layout_of([("text", :body, left), ("source", :caption, right)])
+  layouts = [("Noted", before), ("Plain", layout_of([("text", :body, middle)]))]
+  shapes = each(text_in(["text"]), text_in(["text", "source"]))
+  expect best_for(before, shapes, layouts).layout == "Noted"
+  expect best_for(before, shapes, layouts, `{"loose": ["caption"]}`).layout == "Plain"
+
+  sent = `{"loose": ["caption"], "layouts": {"Old": {"to": "Noted"}}}`
+  expect best_for(before, shapes, layouts, sent).targets == Map.of_pairs([("text", "text")])
+}
+
+test "a new placeholder can be filled though its role is loose" {
+  before = layout_of([("text", :body, middle), ("source", :caption, bottom)])
+  note = ("Note", layout_of([("note", :caption, bottom)]))
+  expect best_for(before, text_in(["text", "source"]), [note], `{"loose": ["caption"]}`).targets
+    == Map.of_pairs([("text", "note")])
 }
 
 test "a layout may have no placeholders" {

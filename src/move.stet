@@ -54,7 +54,7 @@ fn move_slide(slide: Slide, from: Theme, to: Theme, rules: Rules) -> Slide {
 
   claim if succeeds { promises.slide_keeps_roles(slide, from, result, to) }
   claim if succeeds { to.layouts.has(result.layout) }
-  claim if succeeds { promises.slide_follows_rules(slide, result, rules) }
+  claim if succeeds { promises.slide_follows_rules(slide, from, result, rules) }
 
   layout = slide.layout_in(from)
   best = matching.match_slide(slide, from, to, rules)

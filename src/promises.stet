@@ -230,13 +230,23 @@ pub spec fn can_be_followed(rules: Rules, from: Theme, to: Theme) -> Bool {
   every name, rule in rules.layouts { from.layouts.has(name) and to.layouts.has(rule.to) }
 }
 
-pub spec fn slide_follows_rules(was: Slide, now: Slide, rules: Rules) -> Bool {
-  if rules.layouts.get(was.layout) is some(rule) { now.layout == rule.to }
+// The rules ask for this shape of the slide to leave its placeholder, and get no other.
+pub spec fn is_set_loose(shape: Shape, slide: Slide, theme: Theme, rules: Rules) -> Bool {
+  layout = theme.layouts.get(slide.layout) else return false
+  role_of(shape, layout) is some(role) and rules.loose.has(role)
+}
+
+pub spec fn slide_follows_rules(was: Slide, from: Theme, now: Slide, rules: Rules) -> Bool {
+  (if rules.layouts.get(was.layout) is some(rule) { now.layout == rule.to })
+    and now.shapes.size == was.shapes.size
+    and every at in 0..was.shapes.size {
+      if is_set_loose(was.shapes[at], was, from, rules) { now.shapes[at].place is :loose(_) }
+    }
 }
 
 pub spec fn follows_rules(before: Deck, after: Deck, rules: Rules) -> Bool {
   after.slides.size == before.slides.size and every at in 0..before.slides.size {
-    slide_follows_rules(before.slides[at], after.slides[at], rules)
+    slide_follows_rules(before.slides[at], before.theme, after.slides[at], rules)
   }
 }
 

@@ -4,7 +4,8 @@
 import ./attention { Concern }
 import ./deck { Content, Deck, Shape, Slide }
 import ./legibility { contrast, fullness }
-import ./promises { format_of, master_frame, role_of }
+import ./promises { format_of, is_set_loose, master_frame, role_of }
+import ./rules { Rules }
 import ./style { Color, Look }
 import ./theme { Format, Frame, Layout, Master, Placeholder, Role, Theme }
 
@@ -35,11 +36,20 @@ spec fn trades_role(from: Role, to: Role) -> Bool {
   from != to and (from is :subtitle | :caption or to is :subtitle | :caption)
 }
 
-pub spec fn is_misplaced(concern: Concern, was: Slide, from: Theme, now: Slide, to: Theme) -> Bool {
+// What the rules ask for isn't a concern.
+pub spec fn is_misplaced(
+  concern: Concern,
+  was: Slide,
+  from: Theme,
+  now: Slide,
+  to: Theme,
+  rules: Rules,
+) -> Bool {
   match concern {
     :unplaced(at) => shows(was, now, at)
       and was.shapes[at].place is :placeholder(_)
       and now.shapes[at].place is :loose(_)
+      and not is_set_loose(was.shapes[at], was, from, rules)
     :role_changed(at, old_role, new_role) => shows(was, now, at)
       and role_of(was.shapes[at], layout_of(was, from)) == old_role
       and role_of(now.shapes[at], layout_of(now, to)) == new_role
@@ -237,17 +247,25 @@ pub spec fn are_concerns_of(
   from: Theme,
   now: Slide,
   to: Theme,
+  rules: Rules,
 ) -> Bool {
   every concern: Concern {
     concerns.has(concern)
-      == (is_misplaced(concern, was, from, now, to)
+      == (is_misplaced(concern, was, from, now, to, rules)
         or looks_worse(concern, was, from, now, to)
         or is_left_empty(concern, was, from, now, to))
   }
 }
 
-pub spec fn is_review_of(review: [List<Concern>], before: Deck, after: Deck) -> Bool {
+pub spec fn is_review_of(review: [List<Concern>], before: Deck, after: Deck, rules: Rules) -> Bool {
   review.size == before.slides.size == after.slides.size and every at in 0..review.size {
-    are_concerns_of(review[at], before.slides[at], before.theme, after.slides[at], after.theme)
+    are_concerns_of(
+      review[at],
+      before.slides[at],
+      before.theme,
+      after.slides[at],
+      after.theme,
+      rules,
+    )
   }
 }

@@ -6,6 +6,7 @@ import ./attention { Concern }
 import ./deck { Deck, Slide }
 import ./promises
 import ./reasons
+import ./rules { Rules }
 
 const excerpt_bytes = 30
 
@@ -78,19 +79,19 @@ spec fn lists(text: [u8], before: Deck, after: Deck, review: [List<Concern>]) ->
 
 // The text has each slide's true concerns, then the right counts, and nothing else. The wording of
 // a heading and of a concern is only tested.
-pub spec fn is_report_of(text: [u8], before: Deck, after: Deck) -> Bool {
+pub spec fn is_report_of(text: [u8], before: Deck, after: Deck, rules: Rules) -> Bool {
   opaque
 
   any review: List<List<Concern>> {
-    reasons.is_review_of(review, before, after) and lists(text, before, after, review)
+    reasons.is_review_of(review, before, after, rules) and lists(text, before, after, review)
   }
 }
 
-pub fn report(before: Deck, after: Deck) -> Text {
-  claim if promises.are_comparable(before, after) { is_report_of(result, before, after) }
+pub fn report(before: Deck, after: Deck, rules: Rules = Rules {}) -> Text {
+  claim if promises.are_comparable(before, after) { is_report_of(result, before, after, rules) }
 
   var text = "", flagged = 0
-  review = attention.review(before, after)
+  review = attention.review(before, after, rules)
   for at, concerns in review {
     invariant text == entries(before, after, review, at)
     invariant flagged == review[..at].count(each => not each.is_empty())

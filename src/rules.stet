@@ -4,26 +4,30 @@ import json { Json }
 import system
 import ./promises
 import ./style { Color, Style }
-import ./theme { Theme }
+import ./theme { Role, Theme }
 
 // Where the slides on one old layout go.
 pub data LayoutRule { to: Text }
 
 pub data Rules {
   layouts: Map<Text, LayoutRule> = Map(),
+  loose: Set<Role> = Set(),
   colors: Map<Color, Color> = Map(),
   fonts: Map<Text, Text> = Map(),
 }
 
-// The file's colors are read as text, so that a refusal can give them as they were spelled.
+// The file's roles and colors are read as text, so that a refusal can give them as they were
+// spelled.
 data Written is Json {
   layouts: Map<Text, LayoutRule> = Map(),
+  loose: List<Text> = [],
   colors: Map<Text, Text> = Map(),
   fonts: Map<Text, Text> = Map(),
 }
 
 pub type Fault =
   | wrong_form(Text)
+  | not_a_role(Text)
   | not_a_color(Text)
   | color_twice(Text, Text)
   | no_old_layout(Text)
@@ -33,6 +37,7 @@ pub Fault is Shown {
   fn text(self) -> LogLine {
     match self {
       :wrong_form(message) => "{system.unquoted_line(message)}"
+      :not_a_role(name) => "loose: {name} isn't a role"
       :not_a_color(name) => "colors: {name} isn't an opaque color"
       :color_twice(first, second) => "colors: {first} appears twice, the second time as {second}"
       :no_old_layout(name) => "the deck has no layout {name}"
@@ -50,6 +55,10 @@ pub fn Rules.parse(source: [u8]) -> Rules {
   }
 
   var rules = Rules { layouts: written.layouts, fonts: written.fonts }
+  for name in written.loose {
+    rules.loose.add(Role.from_name(name) else fail Fault.not_a_role(name))
+  }
+
   var spellings = Map<Color, Text>()
   for name, replacement in written.colors {
     color = parse_color(name)
@@ -70,6 +79,14 @@ pub fn Rules.check(self, from: Theme, to: Theme) {
     if not from.layouts.has(name) { fail Fault.no_old_layout(name) }
     if not to.layouts.has(rule.to) { fail Fault.no_new_layout(rule.to) }
   }
+}
+
+// What the rules ask for one of an old layout's placeholders. They leave a `free` one to the
+// pairing.
+pub type Choice = free | loose
+
+pub fn Rules.choice(self, role: Role) -> Choice {
+  if @loose.has(role) { :loose } else { :free }
 }
 
 pub fn Rules.recolor(self, override: Color?) -> Color? {

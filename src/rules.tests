@@ -24,6 +24,9 @@ test fault_in {
   ""                                        => "must be JSON, but is empty"
   `[]`                                      => "must be an object"
   `{"font": {}}`                            => `"font": line 1: font isn't allowed here. Did you mean fonts?`
+  `{"loose": ["footer", "footer"]}`         => "none"
+  `{"loose": ["foter"]}`                    => "loose: foter isn't a role"
+  `{"loose": "footer"}`                     => `"loose": must be a list`
   `{"fonts": null}`                         => `"fonts": is null`
   `{"fonts": {"Arial": null}}`              => `"fonts.Arial": is null`
   `{"fonts": {}, "fonts": {}}`              => `"fonts": appears twice`
