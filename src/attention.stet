@@ -58,11 +58,12 @@ fn placement_concern(
   if shape.content.is_blank() { return none }
   old_name = try shape.placeholder_name()
   old_role = was.layout_in(from).placeholder(old_name).role
-  choice = rules.choice(old_role)
+  choice = rules.choice(was.layout, old_name, old_role)
   name = now.shapes[at].placeholder_name() else {
     return if choice is :loose { none } else { :unplaced(at) }
   }
 
+  if choice is :sent_to(target) and target == name { return none }
   role = now.layout_in(to).placeholder(name).role
   if matching.fit(old_role, shape.content is :chart(_), role) == :substitute {
     :role_changed(at, old_role, role)

@@ -54,6 +54,33 @@ test "a shape whose role is loose isn't listed for that, but for whatever comes 
     == [:unplaced(0), :overlap(2, 1)]
 }
 
+fn sending(pairs: Str, loose: Str = "[]") -> Text {
+  `{"layouts": {"Old": {"to": "New", "placeholders": ` + pairs + `}}, "loose": ` + loose + "}"
+}
+
+test "a null and a named pair aren't listed, but the same things are if the pairing did them" {
+  old_layout = layout_of([("title", :title, top), ("sub", :subtitle, middle)])
+  shapes = [shape_in("title", words("Sales")), shape_in("sub", words("May"))]
+  expect concerns_of(old_layout, shapes, only_body(), rules: sending(`{"title": null}`))
+    == [:role_changed(1, :subtitle, :body)]
+  expect concerns_of(old_layout, shapes, only_body(), rules: sending(`{"sub": "text"}`))
+    == [:unplaced(0)]
+}
+
+test "a shape that's sent where it can't be held is listed unless it's blank, even if its role is loose" {
+  loose = each("[]", `["content"]`)
+  old_layout = layout_of([("any", :content, middle)])
+  rules = sending(`{"any": "text"}`, loose)
+  expect concerns_of(old_layout, [shape_in("any", words("Up"))], only_body(), rules: rules) == []
+  expect concerns_of(old_layout, [shape_in("any", sales_chart())], only_body(), rules: rules)
+    == [:unplaced(0), :left_empty("text")]
+
+  only_chart = layout_of([("text", :chart, middle)])
+  expect concerns_of(old_layout, [shape_in("any", words("Up"))], only_chart, rules: rules)
+    == [:unplaced(0), :left_empty("text")]
+  expect concerns_of(old_layout, [shape_in("any", words(" "))], only_chart, rules: rules) == []
+}
+
 test "hidden text is listed if a replaced color shows it" {
   shapes = [shape_in("text", :text([colored("margin", white)]))]
   rules = `{"colors": {"white": "black"}}`

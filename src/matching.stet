@@ -70,6 +70,11 @@ pub table fit(from: Role, has_chart: Bool, to: Role) -> Fit? {
   _                              | _     | _                 => none
 }
 
+// Whether anything that the one role holds could go in the other.
+pub fn may_pair(from: Role, to: Role) -> Bool {
+  fit(from, false, to) is not none or fit(from, true, to) is not none
+}
+
 // Compares both position and proportions, by how far each edge moves. The moves are squared so that
 // columns keep their order: swapping two of them always costs more than shifting both.
 fn distance(from: Frame, to: Frame) -> Int {
@@ -232,10 +237,24 @@ pub fn best_matching(slots: [Slot], old_layout: Str, theme: Theme) -> Matching {
   ) else panic("a theme has a layout")
 }
 
-// Follows the rules, and finds the best for whatever they leave open.
+// Follows the rules, and finds the best for whatever they leave open. The result's counts and cost
+// are for that part alone.
 pub fn match_slide(slide: Slide, from: Theme, to: Theme, rules: Rules) -> Matching {
-  free = slots_of(slide, from).filter(slot => rules.choice(slot.role) is :free)
+  slots = slots_of(slide, from)
+  free = slots.filter(slot => rules.choice(slide.layout, slot.name, slot.role) is :free)
   rule = rules.layouts.get(slide.layout) else return best_matching(free, slide.layout, to)
   layout = to.layouts.get(rule.to) else panic("a checked rule's layout exists")
-  match_layout(free, rule.to, layout, to.master)
+
+  // A placeholder that's named is kept from the others, even if its own shape won't be going there.
+  named = Set.of(rule.placeholders.filter_map((_, target) => target))
+  rest = Layout { placeholders: layout.placeholders.filter((name, _) => not named.has(name)) }
+  var matching = match_layout(free, rule.to, rest, to.master)
+  for slot in slots {
+    :sent_to(target) = rules.choice(slide.layout, slot.name, slot.role) else continue
+    if fit(slot.role, slot.has_chart, layout.placeholder(target).role) is not none {
+      matching.targets[slot.name] = target
+    }
+  }
+
+  matching
 }

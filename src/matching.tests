@@ -194,6 +194,20 @@ test "a new placeholder can be filled though its role is loose" {
     == Map.of_pairs([("text", "note")])
 }
 
+test "a named placeholder goes where it's sent, and the rest are paired among themselves" {
+  layouts = [("Two", two_columns())]
+  rules = `{"layouts": {"Old": {"to": "Two", "placeholders": {"a": "b", "head": null}}}}`
+  expect best_for(two_columns(), text_in(["head", "a", "b"]), layouts, rules).targets
+    == Map.of_pairs([("a", "b"), ("b", "a")])
+}
+
+test "a new placeholder that's named is kept from others, even if its own is empty or can't go" {
+  before = layout_of([("any", :content, left), ("text", :body, middle)])
+  shapes = text_in(["text"]) + each(text_in([]), [shape_in("any", sales_chart())])
+  rules = `{"layouts": {"Old": {"to": "One", "placeholders": {"any": "main"}}}}`
+  expect not best_for(before, shapes, [("One", one_column())], rules).targets.has("text")
+}
+
 test "a layout may have no placeholders" {
   expect best_for(one_column(), text_in(["head"]), [("Blank", Layout {})]).unplaced == 1
   expect best_for(Layout {}, [], [("One", one_column()), ("Blank", Layout {})]).layout == "Blank"

@@ -54,7 +54,11 @@ fn move_slide(slide: Slide, from: Theme, to: Theme, rules: Rules) -> Slide {
 
   claim if succeeds { promises.slide_keeps_roles(slide, from, result, to) }
   claim if succeeds { to.layouts.has(result.layout) }
-  claim if succeeds { promises.slide_follows_rules(slide, from, result, rules) }
+  claim if succeeds
+      and promises.slide_is_sound(slide, from)
+      and promises.can_be_followed(rules, from, to) {
+    promises.slide_follows_rules(slide, from, result, to, rules)
+  }
 
   layout = slide.layout_in(from)
   best = matching.match_slide(slide, from, to, rules)
@@ -70,7 +74,12 @@ pub fn move_deck(deck: Deck, to: Theme, rules: Rules = Rules {}) -> Deck {
   claim if succeeds { promises.keeps_content(deck, result) }
   claim if succeeds { promises.keeps_only_changes(deck, result, rules) }
   claim if succeeds { promises.keeps_roles(deck, result) }
-  claim if succeeds { promises.follows_rules(deck, result, rules) }
+  claim if succeeds
+      and promises.is_sound(deck)
+      and promises.can_be_followed(rules, deck.theme, to) {
+    promises.follows_rules(deck, result, rules)
+  }
+
   claim if succeeds {
     identical(result.theme, to) and promises.has_every_used_layout(result)
   }

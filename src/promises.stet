@@ -2,7 +2,7 @@
 // NOTES.md, and calls none of the program's code, so that one slip can't change both.
 
 import ./deck { Content, Deck, Shape, Slide }
-import ./rules { Rules }
+import ./rules { LayoutRule, Rules }
 import ./style { Color, Look, Style }
 import ./theme { Format, Frame, Layout, Master, Placeholder, Role, Theme }
 
@@ -46,10 +46,14 @@ pub spec fn has_theme(deck: Deck, theme: Theme, only_used: Bool) -> Bool {
 }
 
 // A chart needs a placeholder for a chart or for any content, and text can be in any but a chart's.
+spec fn holds(role: Role, content: Content) -> Bool {
+  role == :content or (role == :chart) == (content is :chart(_))
+}
+
 pub spec fn has_suitable_place(shape: Shape, layout: Layout) -> Bool {
   :placeholder(binding) = shape.place else return true
   placeholder = layout.placeholders.get(binding.name) else return false
-  placeholder.role == :content or (placeholder.role == :chart) == (shape.content is :chart(_))
+  holds(placeholder.role, shape.content)
 }
 
 pub spec fn share_placeholder(first: Shape, second: Shape) -> Bool {
@@ -226,27 +230,94 @@ pub spec fn keeps_roles(before: Deck, after: Deck) -> Bool {
   }
 }
 
-pub spec fn can_be_followed(rules: Rules, from: Theme, to: Theme) -> Bool {
-  every name, rule in rules.layouts { from.layouts.has(name) and to.layouts.has(rule.to) }
+// Titles and footers keep to themselves, and a chart's placeholder only trades with a `content`.
+spec fn roles_can_pair(from: Role, to: Role) -> Bool {
+  may_become(from, to)
+    and ((from == :chart) == (to == :chart) or from == :content or to == :content)
 }
 
-// The rules ask for this shape of the slide to leave its placeholder, and get no other.
+spec fn pair_is_allowed(name: Text, sent_to: Text?, from: Layout, to: Layout) -> Bool {
+  source = from.placeholders.get(name) else return false
+  target = sent_to else return true
+  to.placeholders.get(target) is some(opening) and roles_can_pair(source.role, opening.role)
+}
+
+pub spec fn pairs_are_allowed(rule: LayoutRule, from: Layout, to: Layout) -> Bool {
+  every name, target in rule.placeholders {
+    pair_is_allowed(name, target, from, to) and every other, other_target in rule.placeholders {
+      other == name or target is none or other_target != target
+    }
+  }
+}
+
+pub spec fn can_be_followed(rules: Rules, from: Theme, to: Theme) -> Bool {
+  every name, rule in rules.layouts {
+    from.layouts.get(name) is some(old_layout)
+      and to.layouts.get(rule.to) is some(new_layout)
+      and pairs_are_allowed(rule, old_layout, new_layout)
+  }
+}
+
+pub spec fn is_in(shape: Shape, placeholder: Text) -> Bool {
+  shape.place is :placeholder(binding) and binding.name == placeholder
+}
+
+// What the rules have for the placeholder that this shape of the slide is in, if they name it.
+spec fn entry_for(shape: Shape, slide: Slide, rules: Rules) -> Text?? {
+  :placeholder(binding) = shape.place else return none
+  rule = rules.layouts.get(slide.layout) else return none
+  rule.placeholders.get(binding.name)
+}
+
+// The new placeholder that the rules send the shape to.
+pub spec fn target_of(shape: Shape, slide: Slide, rules: Rules) -> Text? {
+  entry_for(shape, slide, rules) else none
+}
+
+// The rules ask for the shape to leave its placeholder and get no other, by `null` or by its role.
 pub spec fn is_set_loose(shape: Shape, slide: Slide, theme: Theme, rules: Rules) -> Bool {
+  if entry_for(shape, slide, rules) is some(target) { return target is none }
   layout = theme.layouts.get(slide.layout) else return false
   role_of(shape, layout) is some(role) and rules.loose.has(role)
 }
 
-pub spec fn slide_follows_rules(was: Slide, from: Theme, now: Slide, rules: Rules) -> Bool {
+// A shape is in the placeholder that it's sent to if that can hold it, and otherwise loose. One
+// that isn't sent anywhere is loose if it's meant to be, and never in a placeholder that's named.
+pub spec fn shape_follows_rules(
+  was: Shape,
+  slide: Slide,
+  from: Theme,
+  now: Shape,
+  to: Theme,
+  rules: Rules,
+) -> Bool {
+  if is_set_loose(was, slide, from, rules) { return now.place is :loose(_) }
+  rule = rules.layouts.get(slide.layout) else return true
+  if target_of(was, slide, rules) is some(target) {
+    opening = to.layouts.get(rule.to)?.placeholders.get(target) else return false
+    if holds(opening.role, was.content) { is_in(now, target) } else { now.place is :loose(_) }
+  } else {
+    every _, sent_to in rule.placeholders { not (sent_to is some(target) and is_in(now, target)) }
+  }
+}
+
+pub spec fn slide_follows_rules(
+  was: Slide,
+  from: Theme,
+  now: Slide,
+  to: Theme,
+  rules: Rules,
+) -> Bool {
   (if rules.layouts.get(was.layout) is some(rule) { now.layout == rule.to })
     and now.shapes.size == was.shapes.size
     and every at in 0..was.shapes.size {
-      if is_set_loose(was.shapes[at], was, from, rules) { now.shapes[at].place is :loose(_) }
+      shape_follows_rules(was.shapes[at], was, from, now.shapes[at], to, rules)
     }
 }
 
 pub spec fn follows_rules(before: Deck, after: Deck, rules: Rules) -> Bool {
   after.slides.size == before.slides.size and every at in 0..before.slides.size {
-    slide_follows_rules(before.slides[at], before.theme, after.slides[at], rules)
+    slide_follows_rules(before.slides[at], before.theme, after.slides[at], after.theme, rules)
   }
 }
 

@@ -4,7 +4,7 @@
 import ./attention { Concern }
 import ./deck { Content, Deck, Shape, Slide }
 import ./legibility { contrast, fullness }
-import ./promises { format_of, is_set_loose, master_frame, role_of }
+import ./promises { format_of, is_in, is_set_loose, master_frame, role_of, target_of }
 import ./rules { Rules }
 import ./style { Color, Look }
 import ./theme { Format, Frame, Layout, Master, Placeholder, Role, Theme }
@@ -36,6 +36,10 @@ spec fn trades_role(from: Role, to: Role) -> Bool {
   from != to and (from is :subtitle | :caption or to is :subtitle | :caption)
 }
 
+spec fn is_in_named_pair(was: Shape, slide: Slide, now: Shape, rules: Rules) -> Bool {
+  target_of(was, slide, rules) is some(target) and is_in(now, target)
+}
+
 // What the rules ask for isn't a concern.
 pub spec fn is_misplaced(
   concern: Concern,
@@ -54,6 +58,7 @@ pub spec fn is_misplaced(
       and role_of(was.shapes[at], layout_of(was, from)) == old_role
       and role_of(now.shapes[at], layout_of(now, to)) == new_role
       and trades_role(old_role, new_role)
+      and not is_in_named_pair(was.shapes[at], was, now.shapes[at], rules)
     else => false
   }
 }

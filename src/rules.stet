@@ -2,12 +2,16 @@
 
 import json { Json }
 import system
+import ./matching
 import ./promises
 import ./style { Color, Style }
-import ./theme { Role, Theme }
+import ./theme { Layout, Role, Theme }
 
 // Where the slides on one old layout go.
-pub data LayoutRule { to: Text }
+pub data LayoutRule {
+  to: Text,
+  placeholders: Map<Text, Text?> = Map(),  // A new placeholder for an old one, or none for loose.
+}
 
 pub data Rules {
   layouts: Map<Text, LayoutRule> = Map(),
@@ -32,6 +36,13 @@ pub type Fault =
   | color_twice(Text, Text)
   | no_old_layout(Text)
   | no_new_layout(Text)
+  | in_layout(Text, PairFault)
+
+pub type PairFault =
+  | no_old_placeholder(Text)
+  | no_new_placeholder(layout: Text, name: Text)
+  | same_target(first: Text, second: Text, target: Text)
+  | wrong_roles(name: Text, from: Role, target: Text, to: Role)
 
 pub Fault is Shown {
   fn text(self) -> LogLine {
@@ -42,6 +53,19 @@ pub Fault is Shown {
       :color_twice(first, second) => "colors: {first} appears twice, the second time as {second}"
       :no_old_layout(name) => "the deck has no layout {name}"
       :no_new_layout(name) => "the theme has no layout {name}"
+      :in_layout(name, fault) => "layout {name}: {fault}"
+    }
+  }
+}
+
+pub PairFault is Shown {
+  fn text(self) -> LogLine {
+    match self {
+      :no_old_placeholder(name) => "it has no placeholder {name}"
+      :no_new_placeholder(layout, name) => "the theme's layout {layout} has no placeholder {name}"
+      :same_target(first, second, target) => "both {first} and {second} are sent to {target}"
+      :wrong_roles(name, from, target, to) =>
+        "the {from.name} placeholder {name} can't be sent to the {to.name} placeholder {target}"
     }
   }
 }
@@ -70,22 +94,47 @@ pub fn Rules.parse(source: [u8]) -> Rules {
   rules
 }
 
+fn LayoutRule.fault(self, from: Layout, to: Layout) -> PairFault? {
+  claim (result is none) == promises.pairs_are_allowed(self, from, to)
+
+  var senders = Map<Text, Text>()
+  for name, sent_to in @placeholders {
+    source = from.placeholders.get(name) else return :no_old_placeholder(name)
+    target = sent_to else continue
+    opening = to.placeholders.get(target) else return :no_new_placeholder(@to, target)
+    if not matching.may_pair(source.role, opening.role) {
+      return :wrong_roles(name, source.role, target, opening.role)
+    }
+
+    if senders.get(target) is some(first) { return :same_target(first, name, target) }
+    senders[target] = name
+  }
+
+  none
+}
+
 // Fails unless the rules can be followed from the one theme to the other, whichever layouts the
 // slides use. A move needs rules that have passed.
 pub fn Rules.check(self, from: Theme, to: Theme) {
   claim succeeds == promises.can_be_followed(self, from, to)
 
   for name, rule in @layouts {
-    if not from.layouts.has(name) { fail Fault.no_old_layout(name) }
-    if not to.layouts.has(rule.to) { fail Fault.no_new_layout(rule.to) }
+    old_layout = from.layouts.get(name) else fail Fault.no_old_layout(name)
+    new_layout = to.layouts.get(rule.to) else fail Fault.no_new_layout(rule.to)
+    if rule.fault(old_layout, new_layout) is some(fault) { fail Fault.in_layout(name, fault) }
   }
 }
 
 // What the rules ask for one of an old layout's placeholders. They leave a `free` one to the
 // pairing.
-pub type Choice = free | loose
+pub type Choice = free | loose | sent_to(Text)
 
-pub fn Rules.choice(self, role: Role) -> Choice {
+pub fn Rules.choice(self, layout: Str, placeholder: Str, role: Role) -> Choice {
+  if @layouts.get(layout) is some(rule) and rule.placeholders.get(placeholder) is some(named) {
+    target = named else return :loose
+    return :sent_to(target)
+  }
+
   if @loose.has(role) { :loose } else { :free }
 }
 

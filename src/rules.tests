@@ -47,3 +47,35 @@ test layouts_fault {
   `{"One": {"to": "One"}}`                           => "the deck has no layout One"
   `{"Chart": {"to": "Chart"}}`                       => "the theme has no layout Chart"
 }
+
+fn pairs_fault(pairs: Str) -> Text {
+  layouts_fault(`{"Chart": {"to": "One", "placeholders": ` + pairs + "}}")
+}
+
+test pairs_fault {
+  `{"chart": "main", "source": null, "title": null}` => "none"
+  `null`                                => `"layouts.Chart.placeholders": is null`
+  `{"chart": null, "chart": "main"}`    => `"layouts.Chart.placeholders.chart": appears twice`
+  `{"main": null}`                      => "layout Chart: it has no placeholder main"
+  `{"chart": "middle"}`                 => "layout Chart: the theme's layout One has no placeholder middle"
+  `{"chart": "main", "source": "main"}` => "layout Chart: both chart and source are sent to main"
+  `{"source": "head"}`                  => "layout Chart: the caption placeholder source can't be sent to the title placeholder head"
+}
+
+// Returns the roles that a rule may send this one to.
+fn allowed_targets(from: Role) -> List<Role> {
+  rule = LayoutRule { to: "New", placeholders: Map.of_pairs([("a", "b")]) }
+  Role.all.filter(
+    to => rule.fault(layout_of([("a", from, middle)]), layout_of([("b", to, middle)])) is none
+  )
+}
+
+test allowed_targets {
+  :title    => [:title]
+  :footer   => [:footer]
+  :subtitle => [:subtitle, :body, :caption, :content]
+  :caption  => [:subtitle, :body, :caption, :content]
+  :body     => [:subtitle, :body, :caption, :content]
+  :chart    => [:chart, :content]
+  :content  => [:subtitle, :body, :caption, :chart, :content]
+}
