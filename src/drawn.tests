@@ -3,6 +3,7 @@
 
 import ./deck { Binding, Content, Deck, Loose, Place, Run, Shape, Slide }
 import ./fixtures { black, bottom, gray, left, middle, red, right, sales_chart, top, white }
+import ./rules { LayoutRule, Rules }
 import ./style { Color, Look, Style }
 import ./theme { Frame, Layout, Master, Placeholder, Role, Theme }
 
@@ -125,4 +126,42 @@ fn DrawnSlide.slide(self, theme: Theme) -> Slide {
 pub fn DrawnDeck.deck(self) -> Deck {
   theme = @theme.theme()
   Deck { theme, slides: @slides.map(drawn => drawn.slide(theme)) }
+}
+
+data DrawnLayoutRule { from: Pick, to: Pick, pairs: UpToSix<(Pick, Pick?)> }
+
+pub data DrawnRules {
+  layouts: UpToThree<DrawnLayoutRule>,
+  loose: UpToThree<Role>,
+  colors: UpToThree<(Shade, Shade)>,
+  swaps_fonts: Bool,
+}
+
+// The rules are ones that a move accepts, so a pair that it would refuse is left out.
+pub fn DrawnRules.rules(self, from: Theme, to: Theme) -> Rules {
+  var rules = Rules {
+    loose: Set.of(@loose),
+    colors: Map.of(@colors, ((was, now)) => (was.color, now.color)),
+  }
+
+  if @swaps_fonts {
+    rules.fonts = Map.of_pairs([("Arial", "Georgia"), ("Georgia", "Arial")])
+  }
+
+  for drawn in @layouts {
+    name = "layout {drawn.from % from.layouts.size}"
+    new_name = "layout {drawn.to % to.layouts.size}"
+    rules.layouts[name] = LayoutRule { to: new_name }
+    sources = from.layouts[name].placeholders.size
+    targets = to.layouts[new_name].placeholders.size
+    for (source, target) in drawn.pairs {
+      var more = rules
+      more.layouts[name].placeholders["p{source % max(sources, 1)}"] =
+        target.map(number => "p{number % max(targets, 1)}")
+      more.check(from, to) catch _ { continue }
+      rules = more
+    }
+  }
+
+  rules
 }

@@ -7,6 +7,10 @@ import ./theme { Placeholder }
 const report_json: [u8] = embed "../samples/report.json"
 const harbor_json: [u8] = embed "../samples/harbor.json"
 const charts_json: [u8] = embed "../cases/charts.json"
+const monthly_json: [u8] = embed "../cases/monthly.json"
+const night_json: [u8] = embed "../cases/night.json"
+const night_rules_json: [u8] = embed "../cases/night-rules.json"
+const night_moved_json: [u8] = embed "../cases/night-moved.json"
 const north_json: [u8] = embed "../cases/north.json"
 const review_json: [u8] = embed "../cases/review.json"
 const south_json: [u8] = embed "../cases/south.json"
@@ -237,6 +241,57 @@ test "a rule is checked though no slide uses its layout" with scenarios {
     expect run_command("move harbor.deck -t report.deck --rules rules.json -o new.deck")
       == refusal(1, "rules.json: the theme has no layout Empty")
     expect read_file_bytes("new.deck") is none
+  })
+}
+
+// Moves the monthly report onto the night theme, as new.deck.
+fn move_to_night(rules: [u8]) -> CommandResult {
+  write_file("monthly.deck", packed(monthly_json))
+  write_file("night.deck", packed(night_json))
+  write_file("rules.json", rules)
+  run_command("move monthly.deck --theme night.deck --rules rules.json --out new.deck")
+}
+
+test "rules of every kind settle a deck, and a later refusal leaves it alone" with scenarios {
+  with_tool(() => {
+    expect move_to_night(night_rules_json)
+      == CommandResult { stdout: "Moved 4 slides. 0 need attention.\n" }
+    expect move_to_night(
+      `{"layouts": {"Chart": {"to": "One", "placeholders": {"chart": "middle"}}}}`
+    ) == refusal(1, "rules.json: layout Chart: the theme's layout One has no placeholder middle")
+    expect move_to_night(`{"layouts": {"Cover": {"to": "One", "placeholders": {"sub": "head"}}}}`)
+      == refusal(
+        1,
+        "rules.json: layout Cover: the subtitle placeholder sub can't be sent to the title placeholder head",
+      )
+    expect read_file_bytes("new.deck") == packed(night_moved_json)
+  })
+}
+
+test "what the rules didn't ask for is listed, even if it came of them" with scenarios {
+  rules = """
+    \{"layouts": \{"Chart": \{"to": "Pair", "placeholders": \{"source": "b"}},
+                 "Two": \{"to": "Words", "placeholders": \{"left": "text"}}},
+     "loose": ["caption"],
+     "colors": \{"#003366": "#202830"}}
+    """
+  with_tool(() => {
+    expect move_to_night(rules) == CommandResult {
+      stdout: """
+        Slide 1: "Text" -> "One"
+          shape 3 ("December") has no placeholder, and stays where it was
+          shape 2 ("Visits rose 12%, and costs fel...") is hard to read on its background
+        Slide 2: "Chart" -> "Pair"
+          shape 4 ("December") has no placeholder, and stays where it was
+          shape 2 (bar chart) has less than half the room that it had
+        Slide 3: "Two" -> "Words"
+          shape 2 (bar chart) has no placeholder, and stays where it was
+          shape 3 ("Search led") went from a content placeholder to a subtitle placeholder
+          placeholder "text" is empty
+        Moved 4 slides. 3 need attention.
+
+        """,
+    }
   })
 }
 

@@ -1,5 +1,6 @@
 import ./attention
-import ./drawn { DrawnDeck, DrawnTheme }
+import ./deck { can_hold }
+import ./drawn { DrawnDeck, DrawnRules, DrawnTheme }
 import ./fixtures {
   black, bottom, layout_of, left, loose_shape, middle, red, right, sales_chart, shape_in, theme_of,
   top, white, words,
@@ -204,6 +205,61 @@ test "each slide gets the layout and the placeholders that the model ranks first
     for index, shape in was.shapes {
       name = shape.placeholder_name() else continue
       expect now.shapes[index].placeholder_name() == pairings[now.layout].get(name)
+    }
+  }
+}
+
+// Moves a slide with no rules, after taking whatever they settle out of it and of both themes.
+// Returns its new layout, and the new placeholder of each shape that's left and gets one.
+fn move_the_rest(slide: Slide, from: Theme, to: Theme, rules: Rules) -> (Text, Map<Text, Text>) {
+  var old = copy from, new = copy to
+  old.layouts[slide.layout].placeholders.retain((_, each) => not rules.loose.has(each.role))
+  if rules.layouts.get(slide.layout) is some(rule) {
+    old.layouts[slide.layout].placeholders.retain((name, _) => not rule.placeholders.has(name))
+    new.layouts = to.layouts.filter((name, _) => name == rule.to)
+    new.layouts[rule.to].placeholders.retain(
+      (name, _) => not rule.placeholders.any((_, target) => target == name)
+    )
+  }
+
+  shapes = slide.shapes.filter(
+    shape => shape.placeholder_name() is some(name)
+      and old.layouts[slide.layout].placeholders.has(name)
+  )
+
+  moved = move_deck(Deck { theme: old, slides: [Slide { ..slide, shapes }] }, new).slides[0]
+  var targets = Map<Text, Text>()
+  for at, shape in shapes {
+    if (shape.placeholder_name(), moved.shapes[at].placeholder_name())
+        is (some(name), some(target)) {
+      targets[name] = target
+    }
+  }
+
+  (moved.layout, targets)
+}
+
+test "whatever the rules leave open moves as if the rest weren't there" (
+  drawn: DrawnDeck,
+  other: DrawnTheme,
+  drawn_rules: DrawnRules,
+) {
+  before = drawn.deck()
+  to = other.theme()
+  rules = drawn_rules.rules(before.theme, to)
+  for at, now in move_deck(before, to, rules).slides {
+    was = before.slides[at]
+    (layout, targets) = move_the_rest(was, before.theme, to, rules)
+    expect now.layout == layout
+    for index, shape in was.shapes {
+      name = shape.placeholder_name() else continue
+      placed = now.shapes[index].placeholder_name()
+      if rules.layouts.get(was.layout)?.placeholders.get(name) is some(some(target)) {
+        is_held = can_hold(to.layouts[layout].placeholders[target].role, shape.content)
+        expect if is_held { placed == target } else { placed is none }
+      } else {
+        expect placed == targets.get(name)
+      }
     }
   }
 }

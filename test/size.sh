@@ -1,6 +1,7 @@
 #!/bin/sh
 # Moves 10,000 slides onto a theme of 40 layouts, and a slide of 500 placeholders onto another such
-# layout, and checks that each piece of text is there exactly once.
+# layout, and checks that each piece of text is there exactly once. Each is moved with no rules,
+# and then with a rule for every layout.
 set -eu
 
 # Arguments: the numbers of layouts and slides, the fewest placeholders in a layout, and a seed.
@@ -32,17 +33,31 @@ make_deck() {
   }'
 }
 
+# Sends each layout to its namesake, and makes its first placeholder and every footer loose.
+make_rules() {
+  awk -v layouts="$1" 'BEGIN {
+    printf "{\"loose\":[\"footer\"],\"layouts\":{"
+    for (l = 0; l < layouts; l++) {
+      printf "%s\"L%d\":{\"to\":\"L%d\",\"placeholders\":{\"p0\":null}}", l ? "," : "", l, l
+    }
+    print "}}"
+  }'
+}
+
 check_move() {
   make_deck "$1" "$2" "$3" 1 > old.json
   make_deck "$1" 0 "$3" 2 > theme.json
+  make_rules "$1" > rules.json
   "$PROGRAM" pack old.json --out old.deck
   "$PROGRAM" pack theme.json --out theme.deck
-  start=$(date +%s)
-  "$PROGRAM" move old.deck --theme theme.deck --out new.deck > report
-  echo "$(tail -n 1 report) It took $(( $(date +%s) - start )) s."
-  "$PROGRAM" unpack new.deck > new.json
   grep -o 'piece-[0-9-]*' old.json > before
-  grep -o 'piece-[0-9-]*' new.json | cmp - before
+  for rules in '' '--rules rules.json'; do
+    start=$(date +%s)
+    "$PROGRAM" move old.deck --theme theme.deck $rules --out new.deck > report
+    echo "$(tail -n 1 report) It took $(( $(date +%s) - start )) s."
+    "$PROGRAM" unpack new.deck > new.json
+    grep -o 'piece-[0-9-]*' new.json | cmp - before
+  done
 }
 
 check_move 40 10000 1
