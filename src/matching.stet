@@ -17,8 +17,27 @@ pub fn slots_of(slide: Slide, theme: Theme) -> List<Slot> {
   claim theme.layouts.get(slide.layout) is some(layout)
     and every slot in result { layout.placeholders.get(slot.name)?.role == slot.role }
 
+  claim if promises.slide_is_sound(slide, theme) {
+    every shape in slide.shapes {
+      if promises.place_of(shape) is some(name) {
+        (any slot in result { slot.name == name }) and every slot in result {
+          if slot.name == name { slot.has_chart == (shape.content is :chart(_)) }
+        }
+      }
+    }
+  }
+
   var contents = Map<Text, read Content>()
-  for shape in slide.shapes {
+  for at, shape in slide.shapes {
+    invariant if promises.slide_is_sound(slide, theme) {
+      every done in 0..at {
+        if promises.place_of(slide.shapes[done]) is some(name) {
+          contents.get(name) is some(held)
+            and (held is :chart(_)) == (slide.shapes[done].content is :chart(_))
+        }
+      }
+    }
+
     if shape.placeholder_name() is some(name) { contents[name] = shape.content }
   }
 
@@ -240,6 +259,22 @@ pub fn best_matching(slots: [Slot], old_layout: Str, theme: Theme) -> Matching {
 // Follows the rules, and finds the best for whatever they leave open. The result's counts and cost
 // are for that part alone.
 pub fn match_slide(slide: Slide, from: Theme, to: Theme, rules: Rules) -> Matching {
+  claim if succeeds {
+    to.layouts.get(result.layout) is some(layout)
+      and suits(result.targets, slots_of(slide, from), layout)
+  }
+
+  claim if succeeds and rules.layouts.get(slide.layout) is some(rule) { result.layout == rule.to }
+  claim if succeeds
+      and promises.slide_is_sound(slide, from)
+      and promises.can_be_followed(rules, from, to) {
+    every shape in slide.shapes {
+      if promises.place_of(shape) is some(name) {
+        promises.place_follows_rules(shape, slide, from, result.targets.get(name), to, rules)
+      }
+    }
+  }
+
   slots = slots_of(slide, from)
   free = slots.filter(slot => rules.choice(slide.layout, slot.name, slot.role) is :free)
   rule = rules.layouts.get(slide.layout) else return best_matching(free, slide.layout, to)
@@ -249,10 +284,65 @@ pub fn match_slide(slide: Slide, from: Theme, to: Theme, rules: Rules) -> Matchi
   named = Set.of(rule.placeholders.filter_map((_, target) => target))
   rest = Layout { placeholders: layout.placeholders.filter((name, _) => not named.has(name)) }
   var matching = match_layout(free, rule.to, rest, to.master)
-  for slot in slots {
+  for at, slot in slots {
+    invariant matching.layout == rule.to and suits(matching.targets, slots, layout)
+    invariant every source, target in matching.targets {
+      any each in slots {
+        each.name == source and match rules.choice(slide.layout, each.name, each.role) {
+          :free => not named.has(target)
+          :loose => false
+          :sent_to(sent) => sent == target
+            and layout.placeholders.get(target) is some(opening)
+            and fit(each.role, each.has_chart, opening.role) is not none
+        }
+      }
+    }
+
+    invariant every done in slots[..at] {
+      if rule.placeholders.get(done.name) is some(some(target))
+          and layout.placeholders.get(target) is some(opening)
+          and fit(done.role, done.has_chart, opening.role) is not none {
+        matching.targets.get(done.name) == target
+      }
+    }
+
     :sent_to(target) = rules.choice(slide.layout, slot.name, slot.role) else continue
     if fit(slot.role, slot.has_chart, layout.placeholder(target).role) is not none {
       matching.targets[slot.name] = target
+    }
+  }
+
+  spec is_valid = promises.slide_is_sound(slide, from) and promises.can_be_followed(rules, from, to)
+  prove if is_valid {
+    promises.pairs_are_allowed(rule, from.layouts[slide.layout], layout)
+  }
+
+  prove if is_valid {
+    every slot in slots {
+      if rule.placeholders.get(slot.name) is some(some(target)) {
+        layout.placeholders.get(target) is some(opening)
+          and promises.roles_can_pair(slot.role, opening.role)
+      }
+    }
+  }
+
+  prove if is_valid {
+    every shape in slide.shapes, slot in slots {
+      if promises.place_of(shape) == slot.name {
+        promises.holds(slot.role, shape.content) and slot.has_chart == (shape.content is :chart(_))
+      }
+    }
+  }
+
+  prove if is_valid {
+    every shape in slide.shapes, slot in slots {
+      if promises.place_of(shape) == slot.name
+          and rule.placeholders.get(slot.name) is some(some(target))
+          and layout.placeholders.get(target) is some(opening)
+          and promises.holds(opening.role, shape.content) {
+        fit(slot.role, slot.has_chart, opening.role) is not none
+          and matching.targets.get(slot.name) == target
+      }
     }
   }
 

@@ -46,7 +46,7 @@ pub spec fn has_theme(deck: Deck, theme: Theme, only_used: Bool) -> Bool {
 }
 
 // A chart needs a placeholder for a chart or for any content, and text can be in any but a chart's.
-spec fn holds(role: Role, content: Content) -> Bool {
+pub spec fn holds(role: Role, content: Content) -> Bool {
   role == :content or (role == :chart) == (content is :chart(_))
 }
 
@@ -231,7 +231,7 @@ pub spec fn keeps_roles(before: Deck, after: Deck) -> Bool {
 }
 
 // Titles and footers keep to themselves, and a chart's placeholder only trades with a `content`.
-spec fn roles_can_pair(from: Role, to: Role) -> Bool {
+pub spec fn roles_can_pair(from: Role, to: Role) -> Bool {
   may_become(from, to)
     and ((from == :chart) == (to == :chart) or from == :content or to == :content)
 }
@@ -258,8 +258,10 @@ pub spec fn can_be_followed(rules: Rules, from: Theme, to: Theme) -> Bool {
   }
 }
 
-pub spec fn is_in(shape: Shape, placeholder: Text) -> Bool {
-  shape.place is :placeholder(binding) and binding.name == placeholder
+// The placeholder that the shape is in, or none if it's loose.
+pub spec fn place_of(shape: Shape) -> Text? {
+  :placeholder(binding) = shape.place else return none
+  binding.name
 }
 
 // What the rules have for the placeholder that this shape of the slide is in, if they name it.
@@ -281,23 +283,24 @@ pub spec fn is_set_loose(shape: Shape, slide: Slide, theme: Theme, rules: Rules)
   role_of(shape, layout) is some(role) and rules.loose.has(role)
 }
 
-// A shape is in the placeholder that it's sent to if that can hold it, and otherwise loose. One
-// that isn't sent anywhere is loose if it's meant to be, and never in a placeholder that's named.
-pub spec fn shape_follows_rules(
+// A shape's new `place` is the placeholder that it's sent to if that can hold it, and otherwise
+// none. One that isn't sent anywhere is loose if it's meant to be, and never gets a named
+// placeholder.
+pub spec fn place_follows_rules(
   was: Shape,
   slide: Slide,
   from: Theme,
-  now: Shape,
+  place: Text?,
   to: Theme,
   rules: Rules,
 ) -> Bool {
-  if is_set_loose(was, slide, from, rules) { return now.place is :loose(_) }
+  if is_set_loose(was, slide, from, rules) { return place is none }
   rule = rules.layouts.get(slide.layout) else return true
   if target_of(was, slide, rules) is some(target) {
     opening = to.layouts.get(rule.to)?.placeholders.get(target) else return false
-    if holds(opening.role, was.content) { is_in(now, target) } else { now.place is :loose(_) }
+    if holds(opening.role, was.content) { place == target } else { place is none }
   } else {
-    every _, sent_to in rule.placeholders { not (sent_to is some(target) and is_in(now, target)) }
+    place is none or every _, sent_to in rule.placeholders { sent_to != place }
   }
 }
 
@@ -311,7 +314,7 @@ pub spec fn slide_follows_rules(
   (if rules.layouts.get(was.layout) is some(rule) { now.layout == rule.to })
     and now.shapes.size == was.shapes.size
     and every at in 0..was.shapes.size {
-      shape_follows_rules(was.shapes[at], was, from, now.shapes[at], to, rules)
+      place_follows_rules(was.shapes[at], was, from, place_of(now.shapes[at]), to, rules)
     }
 }
 

@@ -4,7 +4,7 @@
 import ./attention { Concern }
 import ./deck { Content, Deck, Shape, Slide }
 import ./legibility { contrast, fullness }
-import ./promises { format_of, is_in, is_set_loose, master_frame, role_of, target_of }
+import ./promises { format_of, is_set_loose, master_frame, place_of, role_of, target_of }
 import ./rules { Rules }
 import ./style { Color, Look }
 import ./theme { Format, Frame, Layout, Master, Placeholder, Role, Theme }
@@ -37,7 +37,7 @@ spec fn trades_role(from: Role, to: Role) -> Bool {
 }
 
 spec fn is_in_named_pair(was: Shape, slide: Slide, now: Shape, rules: Rules) -> Bool {
-  target_of(was, slide, rules) is some(target) and is_in(now, target)
+  target_of(was, slide, rules) is some(target) and place_of(now) == target
 }
 
 // What the rules ask for isn't a concern.
@@ -162,6 +162,18 @@ pub spec fn keeps_hidden(was: Slide, from: Theme, now: Slide, to: Theme) -> Bool
   every at: Int, run: Int {
     if is_hidden(was, from, at, run) { is_hidden(now, to, at, run) }
   }
+}
+
+// The slide is on the layout that the rules give it, and each shape that isn't blank is where they
+// send it. Unlike `promises.slide_follows_rules`, this accepts no excuse.
+pub spec fn is_as_asked(was: Slide, from: Theme, now: Slide, rules: Rules) -> Bool {
+  (if rules.layouts.get(was.layout) is some(rule) { now.layout == rule.to })
+    and every at in 0..min(was.shapes.size, now.shapes.size) {
+      (if is_set_loose(was.shapes[at], was, from, rules) { now.shapes[at].place is :loose(_) })
+        and if target_of(was.shapes[at], was, rules) is some(target) {
+          place_of(now.shapes[at]) == target or is_blank(was.shapes[at].content)
+        }
+    }
 }
 
 spec fn overflows(was: Content, old_format: Format, now: Content, format: Format) -> Bool {

@@ -99,6 +99,14 @@ fn LayoutRule.fault(self, from: Layout, to: Layout) -> PairFault? {
 
   var senders = Map<Text, Text>()
   for name, sent_to in @placeholders {
+    invariant every done, target in @placeholders {
+      if not _rest.has(done) and target is some(taken) { senders.get(taken) == done }
+    }
+
+    invariant every taken, done in senders {
+      not _rest.has(done) and @placeholders.get(done) is some(some(target)) and target == taken
+    }
+
     source = from.placeholders.get(name) else return :no_old_placeholder(name)
     target = sent_to else continue
     opening = to.placeholders.get(target) else return :no_new_placeholder(@to, target)
