@@ -6,6 +6,7 @@ import ./theme { Placeholder }
 
 const report_json: [u8] = embed "../samples/report.json"
 const harbor_json: [u8] = embed "../samples/harbor.json"
+const harbor_rules_json: [u8] = embed "../samples/harbor-rules.json"
 const charts_json: [u8] = embed "../cases/charts.json"
 const monthly_json: [u8] = embed "../cases/monthly.json"
 const night_json: [u8] = embed "../cases/night.json"
@@ -184,6 +185,14 @@ test "move doesn't overwrite the deck or the theme" with scenarios {
       == refusal(2, "--out is one of the inputs")
     expect read_file_bytes("report.deck") == packed(report_json)
     expect read_file_bytes("harbor.deck") == packed(harbor_json)
+  })
+}
+
+test "the sample rules settle both slides that the report had listed" with scenarios {
+  with_tool(() => {
+    write_file("rules.json", harbor_rules_json)
+    expect run_command("move report.deck --theme harbor.deck --rules rules.json --out new.deck")
+      == CommandResult { stdout: "Moved 3 slides. 0 need attention.\n" }
   })
 }
 

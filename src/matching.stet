@@ -312,6 +312,7 @@ pub fn match_slide(slide: Slide, from: Theme, to: Theme, rules: Rules) -> Matchi
     }
   }
 
+  // For a pair that the rules may name, `fit` allows just what the new placeholder can hold.
   spec is_valid = promises.slide_is_sound(slide, from) and promises.can_be_followed(rules, from, to)
   prove if is_valid {
     promises.pairs_are_allowed(rule, from.layouts[slide.layout], layout)

@@ -1,0 +1,8 @@
+{
+  "layouts": {
+    "Chart and notes": {"to": "Two columns", "placeholders": {"chart": "left", "source": null}}
+  },
+  "loose": ["footer"],
+  "colors": {"#444444": "#cfe8e4", "#c00000": "#b4432f"},
+  "fonts": {"Verdana": "Georgia"}
+}
