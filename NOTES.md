@@ -65,7 +65,8 @@ None.
 - `--drop-unused-layouts` keeps every layout if the deck has no slides.
 - `--out` follows links, and replaces any file that isn't an input. `move` refuses the file or pipe
   that its list is printed to, such as /dev/stdout.
-- A move is refused if an old layout and a new one both have over about 38,000 placeholders.
+- A move is refused if an old layout and a new one both have over about 38,000 placeholders
+  that are left to the pairing.
 
 ### With `--rules`
 - A new placeholder that a rule names is kept from every other shape, even if the old one is empty
@@ -76,6 +77,7 @@ None.
   spare. A role may be in `loose` twice.
 - A `content` may be sent wherever text or a chart could go from it. If it holds the other kind, the
   shape becomes loose and is listed, even if `content` is in `loose`.
+- A replaced color or font stays an override, even if it equals the new style or its shape's.
 - Only two lines can be asked for: "has no placeholder", by `null` or a loose role, and "went from",
   by a named pair. An overlap, faint text or any other concern is listed even if a rule caused it.
 - The rules are checked in full, even for a layout that no slide uses. A refusal names one fault.
