@@ -1,7 +1,10 @@
 # Notes
 
 ## Open questions
-None.
+- **Should `sizes` replace a size that I set on a shape on purpose?** The ticket gives the size to
+  each loose shape of a named role, but rule 2 and SPEC.md keep a deliberate change, and the ticket
+  doesn't set them aside. So a footer that I made 14 points, where it inherited 10, stays at 14
+  whatever `sizes` says. That alone doesn't get its slide listed.
 
 ## Rules that must always hold
 1. Every piece of text and every chart is still on its slide, exactly once, even if no placeholder
@@ -22,6 +25,9 @@ None.
 11. Each slide goes where my rules send it. So does each shape that isn't blank, or else its slide
     is listed. My rules outrank the best layout, the pairing, and the keeping of a color or a font.
 12. My rules never lose text or a chart, or change formatting that they don't name.
+13. My `sizes` never touch a shape that's in a placeholder in the new deck, or one of a role that I
+    didn't name.
+14. My `sizes` change nothing about a shape but its size.
 
 ## Other rules
 - Every slide moves, even if no new layout fits it, so all the old layouts go.
@@ -39,8 +45,8 @@ None.
 - A title only goes in a title, and a footer in a footer. Body text and charts move freely to and
   from `content`. A subtitle or a caption can trade roles with the other or with body text, which
   gets the slide listed.
-- A shape with no placeholder becomes loose, and has the new master's look for its role. A loose
-  shape stays loose in later moves.
+- A shape with no placeholder becomes loose, with its old placeholder's role, and inherits the new
+  master's look for that role. A loose shape stays loose in later moves.
 - A blank shape is kept, and never listed. Its placeholder counts as empty.
 - A slide's empty placeholders are all listed if there are more than before, or if the sum of the
   areas that the layouts give them has grown by a fifth of the slide or more. Footers aren't
@@ -78,6 +84,14 @@ None.
 - A `content` may be sent wherever text or a chart could go from it. If it holds the other kind, the
   shape becomes loose and is listed, even if `content` is in `loose`.
 - A replaced color or font stays an override, even if it equals the new style or its shape's.
+- `sizes` gives a size to each shape that's loose in the new deck and has a named role, even a chart
+  or a blank one, unless it has a deliberate size of its own. One that only repeated the old style
+  isn't deliberate. A run's deliberate size is kept too, and its shape still gets the size.
+- That size is the shape's own override, even if it equals the new master's. So a later move of the
+  new deck treats it as any other: it's kept if it differs from what the shape inherits there.
+- `sizes` plays no part in the choice of layout or the pairing. Text or a chart that comes loose
+  from a `content` placeholder has the role `content`, and not `body` or `chart`.
+- A size in quotes, such as `"10"`, isn't a number and is refused, although `pack` takes one.
 - Only two lines can be asked for: "has no placeholder", by `null` or a loose role, and "went from",
   by a named pair. An overlap, faint text or any other concern is listed even if a rule caused it.
 - The rules are checked in full, even for a layout that no slide uses. A refusal names one fault.
