@@ -39,9 +39,10 @@ fn move_shape(shape: Shape, layout: Layout, master: Master, best: Matching, rule
   claim promises.shape_moved(shape, layout, master, result, rules)
 
   inherited = shape.place.inherited(layout, master).look
+  place = move_place(shape.place, layout, master, best)
   Shape {
-    place: move_place(shape.place, layout, master, best),
-    style: rules.restyle(shape.style.without_repeats(inherited)),
+    place,
+    style: rules.resize(rules.restyle(shape.style.without_repeats(inherited)), place),
     content: move_content(shape.content, shape.style.over(inherited), rules),
   }
 }

@@ -6,7 +6,7 @@ import ./fixtures {
   top, white, words,
 }
 import ./ranking
-import ./style { Color, Style }
+import ./style { Color, Points, Style }
 import ./theme { Format, Frame, Placeholder, Role }
 
 fn old_theme() -> Theme {
@@ -130,6 +130,43 @@ test "a font in other letters, a color that's a hair off, and the theme aren't r
   shape = styled(Style { font: "Lora" }, Style { color: red })
   expect moved_shape(shape, rules) == shape
   expect move_deck(Deck { theme: old_theme() }, new_theme(), rules).theme == new_theme()
+}
+
+test "a loose shape gets its role's size, however it came to be loose" {
+  rules = Rules.parse(`{"loose": ["body"], "sizes": {"body": 10.5, "chart": 9}}`)
+  content = each(words("Up"), words(" "), :text([]))
+  sized = Shape { ..loose_shape(left, content), style: Style { size: 10.5 } }
+  expect moved_shape(shape_in("text", content), rules) == sized
+  expect moved_shape(loose_shape(left, content), rules) == sized
+  expect moved_shape(shape_in("graph", sales_chart()), rules).style == Style { size: 9 }
+}
+
+test "a shape in a placeholder, or of a role that isn't named, gets no size" {
+  rules = Rules.parse(`{"sizes": {"body": 10, "content": 10}}`)
+  shape = each(shape_in("text", words("Up")), shape_in("graph", sales_chart()))
+  expect moved_shape(shape, rules) == moved_shape(shape)
+}
+
+test "a size is written even if it equals the new master's" {
+  expect moved_shape(loose_shape(left, words("Up")), Rules.parse(`{"sizes": {"body": 18}}`)).style
+    == Style { size: 18 }
+}
+
+// Returns the sizes on a loose shape and its run, which inherited 18 points and are given 10.
+fn sizes_after(shape_size: Points?, run_size: Points?) -> (Points?, Points?) {
+  before = styled(Style { size: shape_size }, Style { size: run_size })
+  after = moved_shape(before, Rules.parse(`{"sizes": {"body": 10}}`))
+  :text([run]) = after.content else panic("the run is kept")
+  (after.style.size, run.style.size)
+}
+
+test "a size takes the place of a repeat, but never of a deliberate size" {
+  expect sizes_after(18, 18) == (10, none)
+  expect sizes_after(14, none) == (14, none)
+  expect sizes_after(14, 14) == (14, none)
+  expect sizes_after(14, 18) == (14, 18)
+  expect sizes_after(none, 14) == (10, 14)
+  expect sizes_after(none, 10) == (10, 10)
 }
 
 // What a viewer would draw: each shape's frame and look, and the looks of its runs.

@@ -3,7 +3,7 @@
 
 import ./deck { Content, Deck, Shape, Slide }
 import ./rules { LayoutRule, Rules }
-import ./style { Color, Look, Style }
+import ./style { Color, Look, Points, Style }
 import ./theme { Format, Frame, Layout, Master, Placeholder, Role, Theme }
 
 pub spec fn same_content(was: Content, now: Content) -> Bool {
@@ -137,9 +137,23 @@ spec fn color_moved(was: Color?, inherited: Color, now: Color?, rules: Rules) ->
   }
 }
 
-spec fn style_moved(was: Style, inherited: Look, now: Style, rules: Rules) -> Bool {
+// The size that the rules give a shape of the new deck. It has to be loose, and of a named role.
+spec fn size_given(now: Shape, rules: Rules) -> Points? {
+  if now.place is :loose(loose) { rules.sizes.get(loose.role) } else { none }
+}
+
+// A size that the rules give is written as an override, but never over a deliberate one.
+spec fn size_moved(was: Points?, inherited: Points, now: Points?, given: Points?) -> Bool {
+  if given is not none and (was is none or was == inherited) {
+    now == given
+  } else {
+    only_change_kept(was, inherited, now)
+  }
+}
+
+spec fn style_moved(was: Style, inherited: Look, now: Style, rules: Rules, size: Points?) -> Bool {
   font_moved(was.font, inherited.font, now.font, rules)
-    and only_change_kept(was.size, inherited.size, now.size)
+    and size_moved(was.size, inherited.size, now.size, size)
     and color_moved(was.color, inherited.color, now.color, rules)
     and only_change_kept(was.bold, inherited.bold, now.bold)
     and only_change_kept(was.italic, inherited.italic, now.italic)
@@ -148,12 +162,12 @@ spec fn style_moved(was: Style, inherited: Look, now: Style, rules: Rules) -> Bo
 pub spec fn runs_moved(was: Content, shape_look: Look, now: Content, rules: Rules) -> Bool {
   :text(old_runs) = was else return true
   now is :text(runs) and runs.size == old_runs.size and every at in 0..runs.size {
-    style_moved(old_runs[at].style, shape_look, runs[at].style, rules)
+    style_moved(old_runs[at].style, shape_look, runs[at].style, rules, size: none)
   }
 }
 
 spec fn looks_moved(was: Shape, inherited: Look, now: Shape, rules: Rules) -> Bool {
-  style_moved(was.style, inherited, now.style, rules)
+  style_moved(was.style, inherited, now.style, rules, size_given(now, rules))
     and runs_moved(was.content, overridden(inherited, was.style), now.content, rules)
 }
 

@@ -2,9 +2,10 @@
 
 import json { Json }
 import system
+import ./deck { Place }
 import ./matching
 import ./promises
-import ./style { Color, Style }
+import ./style { Color, Points, Style }
 import ./theme { Layout, Role, Theme }
 
 // Where the slides on one old layout go.
@@ -18,6 +19,7 @@ pub data Rules {
   loose: Set<Role> = Set(),
   colors: Map<Color, Color> = Map(),
   fonts: Map<Text, Text> = Map(),
+  sizes: Map<Role, Points> = Map(),  // For the shapes that are loose in the new deck.
 }
 
 // The file's roles and colors are read as text, so that a refusal can give them as they were
@@ -27,11 +29,13 @@ data Written is Json {
   loose: List<Text> = [],
   colors: Map<Text, Text> = Map(),
   fonts: Map<Text, Text> = Map(),
+  sizes: Map<Text, json.RawJson> = Map(),
 }
 
 pub type Fault =
   | wrong_form(Text)
-  | not_a_role(Text)
+  | not_a_role(key: LogLine, name: Text)
+  | not_a_size(role: Role, reason: LogLine)
   | not_a_color(Text)
   | color_twice(Text, Text)
   | no_old_layout(Text)
@@ -48,7 +52,8 @@ pub Fault is Shown {
   fn text(self) -> LogLine {
     match self {
       :wrong_form(message) => "{system.unquoted_line(message)}"
-      :not_a_role(name) => "loose: {name} isn't a role"
+      :not_a_role(key, name) => "{key}: {name} isn't a role"
+      :not_a_size(role, reason) => "sizes: {role.name} {reason}"
       :not_a_color(name) => "colors: {name} isn't an opaque color"
       :color_twice(first, second) => "colors: {first} appears twice, the second time as {second}"
       :no_old_layout(name) => "the deck has no layout {name}"
@@ -70,6 +75,16 @@ pub PairFault is Shown {
   }
 }
 
+fn parse_role(key: LogLine, name: Str) -> Role {
+  Role.from_name(name) else fail Fault.not_a_role(key, name)
+}
+
+fn parse_size(role: Role, value: json.RawJson) -> Points {
+  // The JSON reader would take a number in quotes too.
+  if value.text().starts_with("\"") { fail Fault.not_a_size(role, "must be a number") }
+  value.decode<Points>() catch e { fail Fault.not_a_size(role, e.reason) }
+}
+
 fn parse_color(name: Str) -> Color { Color.read(name) else fail Fault.not_a_color(name) }
 
 pub fn Rules.parse(source: [u8]) -> Rules {
@@ -79,8 +94,10 @@ pub fn Rules.parse(source: [u8]) -> Rules {
   }
 
   var rules = Rules { layouts: written.layouts, fonts: written.fonts }
-  for name in written.loose {
-    rules.loose.add(Role.from_name(name) else fail Fault.not_a_role(name))
+  for name in written.loose { rules.loose.add(parse_role("loose", name)) }
+  for name, value in written.sizes {
+    role = parse_role("sizes", name)
+    rules.sizes[role] = parse_size(role, value)
   }
 
   var spellings = Map<Color, Text>()
@@ -157,4 +174,11 @@ pub fn Rules.restyle(self, style: Style) -> Style {
     font: style.font.map(font => @fonts.get(font) else font),
     color: @recolor(style.color),
   }
+}
+
+// Gives a loose shape the size that's named for its role. `style` has had its repeats removed, so a
+// size that's still in it is deliberate, and is kept.
+pub fn Rules.resize(self, style: Style, place: Place) -> Style {
+  :loose(loose) = place else return style
+  Style { ..style, size: style.size else @sizes.get(loose.role) }
 }

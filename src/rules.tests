@@ -37,6 +37,31 @@ test fault_in {
   `{"colors": {"white": "#ff000080"}}`      => `colors: "#ff000080" isn't an opaque color`
 }
 
+test "sizes are read by role, as numbers" {
+  expect Rules.parse(`{"sizes": {"footer": 10, "caption": 10.5, "chart": 0.1, "title": 2e1}}`).sizes
+    == Map.of_pairs([(:footer, 10), (:caption, 10.5), (:chart, 0.1), (:title, 20)])
+}
+
+fn sizes_fault(sizes: Str) -> Text { fault_in(`{"sizes": ` + sizes + "}") }
+
+test sizes_fault {
+  `{}`                                 => "none"
+  `{"subtitle": 14, "content": 10.50}` => "none"
+  `null`                               => `"sizes": is null`
+  `[["footer", 9]]`                    => `"sizes": must be an object`
+  `{"footnote": 9}`                    => "sizes: footnote isn't a role"
+  `{"Footer": 9}`                      => "sizes: Footer isn't a role"
+  `{"footer": 9, "footer": 9}`         => `"sizes.footer": appears twice`
+  `{"footer": 9, "f\u006foter": 10}`   => `"sizes.f\x5cu006foter": appears twice`
+  `{"footer": 9, "caption": 0}`        => "sizes: caption must be more than 0"
+  `{"footer": -9}`                     => "sizes: footer must be more than 0"
+  `{"footer": 9.25}`                   => "sizes: footer must have at most 1 digits after the point"
+  `{"footer": 1e400}`                  => "sizes: footer is out of range"
+  `{"footer": null}`                   => "sizes: footer is null"
+  `{"footer": [9]}`                    => "sizes: footer must be a number"
+  `{"footer":  "9"}`                   => "sizes: footer must be a number"
+}
+
 fn layouts_fault(layouts: Str) -> Text { fault_in(`{"layouts": ` + layouts + "}") }
 
 test layouts_fault {
