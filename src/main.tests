@@ -8,6 +8,9 @@ const report_json: [u8] = embed "../samples/report.json"
 const harbor_json: [u8] = embed "../samples/harbor.json"
 const harbor_rules_json: [u8] = embed "../samples/harbor-rules.json"
 const charts_json: [u8] = embed "../cases/charts.json"
+const cove_json: [u8] = embed "../cases/cove.json"
+const cove_moved_json: [u8] = embed "../cases/cove-moved.json"
+const footers_json: [u8] = embed "../cases/footers.json"
 const monthly_json: [u8] = embed "../cases/monthly.json"
 const night_json: [u8] = embed "../cases/night.json"
 const night_rules_json: [u8] = embed "../cases/night-rules.json"
@@ -298,6 +301,58 @@ test "what the rules didn't ask for is listed, even if it came of them" with sce
           shape 3 ("Search led") went from a content placeholder to a subtitle placeholder
           placeholder "text" is empty
         Moved 4 slides. 3 need attention.
+
+        """,
+    }
+  })
+}
+
+// Moves a report with small footers and captions onto a master that has no style for them.
+fn move_to_cove(rules: Str) -> CommandResult {
+  write_file("footers.deck", packed(footers_json))
+  write_file("cove.deck", packed(cove_json))
+  write_file("rules.json", rules)
+  run_command("move footers.deck --theme cove.deck --rules rules.json --out new.deck")
+}
+
+test "sizes make loose footers and captions fit, and a later refusal leaves the deck alone"
+    with scenarios {
+  layouts = `"layouts": {"Chart": {"to": "Plain", "placeholders": {"source": null, "foot": null}}}`
+  sizes = `"sizes": {"footer": 9, "caption": 10.5, "subtitle": 14}`
+  with_tool(() => {
+    expect move_to_cove("\{{layouts}}") == CommandResult {
+      stdout: """
+        Slide 1: "Chart" -> "Plain"
+          shape 3 ("Source: site logs") may have more text than fits
+          shape 4 ("December") may have more text than fits
+        Slide 2: "Text" -> "Signed"
+          shape 4 ("Figures are rounded") may have more text than fits
+        Moved 2 slides. 2 need attention.
+
+        """,
+    }
+
+    expect move_to_cove("\{{layouts}, {sizes}}")
+      == CommandResult { stdout: "Moved 2 slides. 0 need attention.\n" }
+    expect move_to_cove(`{"sizes": {"footnote": 9}}`)
+      == refusal(1, "rules.json: sizes: footnote isn't a role")
+    expect move_to_cove(`{"sizes": {"footer": 9, "caption": 0}}`)
+      == refusal(1, "rules.json: sizes: caption must be more than 0")
+    expect read_file_bytes("new.deck") == packed(cove_moved_json)
+  })
+}
+
+test "a size that's too large is listed, and so is a sized shape with no placeholder"
+    with scenarios {
+  rules = `{"layouts": {"Chart": {"to": "Plain"}}, "sizes": {"footer": 24, "caption": 12}}`
+  with_tool(() => {
+    expect move_to_cove(rules) == CommandResult {
+      stdout: """
+        Slide 1: "Chart" -> "Plain"
+          shape 3 ("Source: site logs") has no placeholder, and stays where it was
+          shape 4 ("December") has no placeholder, and stays where it was
+          shape 4 ("December") may have more text than fits
+        Moved 2 slides. 1 needs attention.
 
         """,
     }
