@@ -4,7 +4,7 @@
 import ./deck { Binding, Content, Deck, Loose, Place, Run, Shape, Slide }
 import ./fixtures { black, bottom, gray, left, middle, red, right, sales_chart, top, white }
 import ./rules { LayoutRule, Rules }
-import ./style { Color, Look, Style }
+import ./style { Color, Look, Points, Style }
 import ./theme { Frame, Layout, Master, Placeholder, Role, Theme }
 
 table Shade | color: Color {
@@ -22,6 +22,12 @@ table Spot    | frame: Frame {
   second_half | right
   lower       | bottom
   corner      | Frame { x: 480, y: 150, width: 100, height: 50 }
+}
+
+table Scale | size: Points {
+  small     | 10.5
+  usual     | 18
+  large     | 32
 }
 
 table Wording | text: Str {
@@ -135,6 +141,7 @@ pub data DrawnRules {
   loose: UpToThree<Role>,
   colors: UpToThree<(Shade, Shade)>,
   swaps_fonts: Bool,
+  sizes: UpToSix<(Role, Scale)>,
 }
 
 // The rules are ones that a move accepts, so a pair that it would refuse is left out.
@@ -142,6 +149,7 @@ pub fn DrawnRules.rules(self, from: Theme, to: Theme) -> Rules {
   var rules = Rules {
     loose: Set.of(@loose),
     colors: Map.of(@colors, ((was, now)) => (was.color, now.color)),
+    sizes: Map.of(@sizes, ((role, scale)) => (role, scale.size)),
   }
 
   if @swaps_fonts {

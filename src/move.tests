@@ -300,3 +300,23 @@ test "whatever the rules leave open moves as if the rest weren't there" (
     }
   }
 }
+
+test "sizes only add a size to loose shapes of their roles, and change nothing else in the deck" (
+  drawn: DrawnDeck,
+  other: DrawnTheme,
+  drawn_rules: DrawnRules,
+) {
+  before = drawn.deck()
+  to = other.theme()
+  rules = drawn_rules.rules(before.theme, to)
+  var expected = move_deck(before, to, Rules { ..rules, sizes: Map() })
+  for edit slide in expected.slides {
+    for edit shape in slide.shapes {
+      if shape.place is :loose(loose) and shape.style.size is none {
+        shape.style.size = rules.sizes.get(loose.role)
+      }
+    }
+  }
+
+  expect move_deck(before, to, rules) == expected
+}

@@ -33,10 +33,11 @@ make_deck() {
   }'
 }
 
-# Sends each layout to its namesake, and makes its first placeholder and every footer loose.
+# Sends each layout to its namesake, and makes its first placeholder and every footer loose. Loose
+# footers get a size.
 make_rules() {
   awk -v layouts="$1" 'BEGIN {
-    printf "{\"loose\":[\"footer\"],\"layouts\":{"
+    printf "{\"loose\":[\"footer\"],\"sizes\":{\"footer\":10.5},\"layouts\":{"
     for (l = 0; l < layouts; l++) {
       printf "%s\"L%d\":{\"to\":\"L%d\",\"placeholders\":{\"p0\":null}}", l ? "," : "", l, l
     }
@@ -58,6 +59,10 @@ check_move() {
     "$PROGRAM" unpack new.deck > new.json
     grep -o 'piece-[0-9-]*' new.json | cmp - before
   done
+
+  # The last move had the rules, so each of its loose footers has the size, and nothing else does.
+  footers=$(grep -A 1 '"loose": {' new.json | grep -c '"role": "footer"')
+  [ "$(grep -c '"size": 10.5' new.json)" = "$footers" ]
 }
 
 check_move 40 10000 1
