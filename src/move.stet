@@ -47,6 +47,24 @@ fn move_shape(shape: Shape, layout: Layout, master: Master, best: Matching, rule
   }
 }
 
+// Wherever a shape is put, the rules' sizes change nothing else about it.
+pub proof fn sizes_only_resize(
+  shape: Shape,
+  layout: Layout,
+  master: Master,
+  best: Matching,
+  rules: Rules,
+  without: Rules,
+) {
+  require promises.has_suitable_place(shape, layout)
+  require without.sizes.is_empty() and identical(without, Rules { ..rules, sizes: without.sizes })
+  claim promises.is_only_resized(
+    move_shape(shape, layout, master, best, without),
+    move_shape(shape, layout, master, best, rules),
+    rules,
+  )
+}
+
 fn move_slide(slide: Slide, from: Theme, to: Theme, rules: Rules) -> Slide {
   claim if succeeds { promises.slide_keeps_content(slide, result) }
   claim if succeeds {

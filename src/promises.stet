@@ -194,6 +194,16 @@ pub spec fn shape_moved(
   }
 }
 
+// `plain` is the shape as it's moved without the rules' sizes. They leave it just so, unless it's
+// loose, of a named role and has no size. Even then they change nothing but its size.
+pub spec fn is_only_resized(plain: Shape, now: Shape, rules: Rules) -> Bool {
+  if plain.place is :loose(loose) and rules.sizes.has(loose.role) and plain.style.size is none {
+    identical(now, Shape { ..plain, style: Style { ..plain.style, size: now.style.size } })
+  } else {
+    identical(now, plain)
+  }
+}
+
 pub spec fn slide_keeps_only_changes(was: Slide, theme: Theme, now: Slide, rules: Rules) -> Bool {
   layout = theme.layouts.get(was.layout) else return false
   color_moved(was.background, layout.background else theme.master.background, now.background, rules)
