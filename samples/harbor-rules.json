@@ -4,5 +4,6 @@
   },
   "loose": ["footer"],
   "colors": {"#444444": "#cfe8e4", "#c00000": "#b4432f"},
-  "fonts": {"Verdana": "Georgia"}
+  "fonts": {"Verdana": "Georgia"},
+  "sizes": {"footer": 10, "caption": 10.5}
 }

@@ -196,6 +196,7 @@ test "the sample rules settle both slides that the report had listed" with scena
     write_file("rules.json", harbor_rules_json)
     expect run_command("move report.deck --theme harbor.deck --rules rules.json --out new.deck")
       == CommandResult { stdout: "Moved 3 slides. 0 need attention.\n" }
+    expect saved_deck("new.deck").slides[2].shapes[3].style.size == 10.5
   })
 }
 
