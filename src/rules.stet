@@ -29,7 +29,7 @@ data Written is Json {
   loose: List<Text> = [],
   colors: Map<Text, Text> = Map(),
   fonts: Map<Text, Text> = Map(),
-  sizes: Map<Text, json.RawJson> = Map(),
+  sizes: Map<Text, json.Number> = Map(),  // A Points would take a number in quotes too.
 }
 
 pub type Fault =
@@ -79,10 +79,8 @@ fn parse_role(key: LogLine, name: Str) -> Role {
   Role.from_name(name) else fail Fault.not_a_role(key, name)
 }
 
-fn parse_size(role: Role, value: json.RawJson) -> Points {
-  // The JSON reader would take a number in quotes too.
-  if value.text().starts_with("\"") { fail Fault.not_a_size(role, "must be a number") }
-  value.decode<Points>() catch e { fail Fault.not_a_size(role, e.reason) }
+fn parse_size(role: Role, number: json.Number) -> Points {
+  json.decode<Points>(number.source) catch e { fail Fault.not_a_size(role, e.reason) }
 }
 
 fn parse_color(name: Str) -> Color { Color.read(name) else fail Fault.not_a_color(name) }
@@ -95,9 +93,9 @@ pub fn Rules.parse(source: [u8]) -> Rules {
 
   var rules = Rules { layouts: written.layouts, fonts: written.fonts }
   for name in written.loose { rules.loose.add(parse_role("loose", name)) }
-  for name, value in written.sizes {
+  for name, number in written.sizes {
     role = parse_role("sizes", name)
-    rules.sizes[role] = parse_size(role, value)
+    rules.sizes[role] = parse_size(role, number)
   }
 
   var spellings = Map<Color, Text>()

@@ -57,9 +57,10 @@ test sizes_fault {
   `{"footer": -9}`                     => "sizes: footer must be more than 0"
   `{"footer": 9.25}`                   => "sizes: footer must have at most 1 digits after the point"
   `{"footer": 1e400}`                  => "sizes: footer is out of range"
-  `{"footer": null}`                   => "sizes: footer is null"
-  `{"footer": [9]}`                    => "sizes: footer must be a number"
-  `{"footer":  "9"}`                   => "sizes: footer must be a number"
+  `{"footer": null}`                   => `"sizes.footer": isn't valid`
+  `{"footer": {"a": 1, "a": 2}}`       => `"sizes.footer": isn't valid`
+  `{"footer": [9]}`                    => `"sizes.footer": isn't valid`
+  `{"footer":  "9"}`                   => `"sizes.footer": isn't valid`
 }
 
 fn layouts_fault(layouts: Str) -> Text { fault_in(`{"layouts": ` + layouts + "}") }
