@@ -48,6 +48,26 @@ test "of two layouts with the same roles, the one with the nearer shapes wins" {
   expect best_for(rows, text_in(["head", "a", "b"]), layouts).layout == "Rows"
 }
 
+test "headings keep their text from columns to rows, and from rows to columns" {
+  columns = layout_of([
+    ("left head", :subtitle, Frame { x: 50, y: 200, width: 430, height: 70 }),
+    ("left", :body, Frame { x: 50, y: 280, width: 430, height: 600 }),
+    ("right head", :subtitle, Frame { x: 520, y: 200, width: 430, height: 70 }),
+    ("right", :body, Frame { x: 520, y: 280, width: 430, height: 600 }),
+  ])
+  rows = layout_of([
+    ("top head", :subtitle, Frame { x: 50, y: 190, width: 900, height: 60 }),
+    ("top", :body, Frame { x: 50, y: 250, width: 900, height: 250 }),
+    ("bottom head", :subtitle, Frame { x: 50, y: 520, width: 900, height: 60 }),
+    ("bottom", :body, Frame { x: 50, y: 580, width: 900, height: 250 }),
+  ])
+  (before, after) = each((columns, rows), (rows, columns))
+  rules = each("\{}", `{"layouts": {"Old": {"to": "New"}}}`)
+  names = before.placeholders.keys()
+  targets = best_for(before, text_in(names.map(name => name[..])), [("New", after)], rules).targets
+  expect names.map(name => targets[name]) == after.placeholders.keys()
+}
+
 test "text follows its role to the other end of the slide" {
   before = layout_of([("sub", :subtitle, top), ("source", :caption, bottom)])
   flipped = layout_of([("a", :caption, top), ("b", :subtitle, bottom)])
