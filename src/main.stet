@@ -163,6 +163,7 @@ fn move_file(source: cli.File, options: Move) {
           identical(rules_file, options.rules)
             and promises.keeps_only_changes(given, written, rules)
             and promises.follows_rules(given, written, rules)
+            and promises.is_uncrossed(given, written, rules)
         }
     } and promises.has_every_used_layout(written)
   }

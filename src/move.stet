@@ -79,6 +79,10 @@ fn move_slide(slide: Slide, from: Theme, to: Theme, rules: Rules) -> Slide {
     promises.slide_follows_rules(slide, from, result, to, rules)
   }
 
+  claim if succeeds and promises.slide_is_sound(slide, from) {
+    promises.slide_is_uncrossed(slide, from, result, to, rules)
+  }
+
   layout = slide.layout_in(from)
   best = matching.match_slide(slide, from, to, rules)
   Slide {
@@ -99,6 +103,7 @@ pub fn move_deck(deck: Deck, to: Theme, rules: Rules = Rules {}) -> Deck {
     promises.follows_rules(deck, result, rules)
   }
 
+  claim if succeeds and promises.is_sound(deck) { promises.is_uncrossed(deck, result, rules) }
   claim if succeeds {
     identical(result.theme, to) and promises.has_every_used_layout(result)
   }

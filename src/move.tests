@@ -246,6 +246,52 @@ test "each slide gets the layout and the placeholders that the model ranks first
   }
 }
 
+type TwoToFour<T> = List<T> where 2 <= it.size <= 4
+type Nudge = Int where 0 <= it <= 40
+type Name = a | b | c | d
+
+// Returns a layout in which each column, or each row, has a heading and its text, in the order
+// that they're read.
+fn banded(is_columns: Bool, bands: [(Nudge, Name)]) -> Layout {
+  var layout = Layout {}
+  for at, (nudge, name) in bands {
+    start = 240 * at + nudge
+    (head, text) = if is_columns {
+      (
+        Frame { x: start, y: 200, width: 200, height: 70 },
+        Frame { x: start, y: 280, width: 200, height: 600 },
+      )
+    } else {
+      (
+        Frame { x: 50, y: start, width: 900, height: 50 },
+        Frame { x: 50, y: start + 50, width: 900, height: 150 },
+      )
+    }
+
+    key = if layout.placeholders.has(name.name) { "{at}" } else { name.name }
+    layout.placeholders["{key} head"] = Placeholder { role: :subtitle, frame: head }
+    layout.placeholders[key] = Placeholder { role: :body, frame: text }
+  }
+
+  layout
+}
+
+test "columns become rows, and rows columns, in reading order, whatever their names and margins" (
+  bands: TwoToFour<((Nudge, Name), (Nudge, Name))>,
+  is_columns: Bool,
+) {
+  old_layout = banded(is_columns, bands.map(band => band.0))
+  new_layout = banded(not is_columns, bands.map(band => band.1))
+  shapes = old_layout.placeholders.map((name, _) => shape_in(name, words("Up")))
+  before = Deck {
+    theme: theme_of("Arial", [("Old", old_layout)]),
+    slides: [Slide { layout: "Old", shapes }],
+  }
+
+  expect move_deck(before, theme_of("Georgia", [("New", new_layout)])).slides[0].shapes
+    == new_layout.placeholders.map((name, _) => shape_in(name, words("Up")))
+}
+
 // Moves a slide with no rules, after taking whatever they settle out of it and of both themes.
 // Returns its new layout, and the new placeholder of each shape that's left and gets one.
 fn move_the_rest(slide: Slide, from: Theme, to: Theme, rules: Rules) -> (Text, Map<Text, Text>) {

@@ -15,6 +15,10 @@ pub spec fn same_content(was: Content, now: Content) -> Bool {
   }
 }
 
+pub spec fn is_blank(content: Content) -> Bool {
+  content is :text(runs) and every run in runs { run.text.is_blank() }
+}
+
 // The same shapes in the same order, so nothing is lost, repeated or added.
 pub spec fn slide_keeps_content(was: Slide, now: Slide) -> Bool {
   now.notes == was.notes and now.shapes.size == was.shapes.size and every at in 0..was.shapes.size {
@@ -345,6 +349,63 @@ pub spec fn slide_follows_rules(
 pub spec fn follows_rules(before: Deck, after: Deck, rules: Rules) -> Bool {
   after.slides.size == before.slides.size and every at in 0..before.slides.size {
     slide_follows_rules(before.slides[at], before.theme, after.slides[at], after.theme, rules)
+  }
+}
+
+// The role and the frame that a layout gives the placeholder of this name, if there is one.
+pub spec fn area_of(name: Text?, layout: Layout, master: Master) -> (Role, Frame)? {
+  placeholder = try layout.placeholders.get(try name)
+  (placeholder.role, placeholder.frame else master_frame(master, placeholder.role))
+}
+
+// Two columns of one role went to two rows of one role, and the left one got the lower. Or two rows
+// went to two columns, and the higher one got the one further right.
+pub spec fn are_crossed(
+  first: (Role, Frame)?,
+  second: (Role, Frame)?,
+  new_first: (Role, Frame)?,
+  new_second: (Role, Frame)?,
+) -> Bool {
+  (some((role_a, a)), some((role_b, b))) = (first, second) else return false
+  (some((role_c, c)), some((role_d, d))) = (new_first, new_second) else return false
+  columns_to_rows = a.y == b.y and a.height == b.height and c.x == d.x and c.width == d.width
+  rows_to_columns = a.x == b.x and a.width == b.width and c.y == d.y and c.height == d.height
+  role_a == role_b
+    and role_c == role_d
+    and ((columns_to_rows and a.x < b.x and c.y > d.y)
+      or (rows_to_columns and a.y < b.y and c.x > d.x))
+}
+
+// The shape isn't blank, and the rules don't send it to a placeholder.
+pub spec fn is_left_to_pairing(shape: Shape, slide: Slide, rules: Rules) -> Bool {
+  not is_blank(shape.content) and target_of(shape, slide, rules) is none
+}
+
+pub spec fn slide_is_uncrossed(
+  was: Slide,
+  from: Theme,
+  now: Slide,
+  to: Theme,
+  rules: Rules,
+) -> Bool {
+  old_layout = from.layouts.get(was.layout) else return false
+  new_layout = to.layouts.get(now.layout) else return false
+  now.shapes.size == was.shapes.size and every a in 0..was.shapes.size, b in 0..was.shapes.size {
+    if is_left_to_pairing(was.shapes[a], was, rules)
+        and is_left_to_pairing(was.shapes[b], was, rules) {
+      not are_crossed(
+        area_of(place_of(was.shapes[a]), old_layout, from.master),
+        area_of(place_of(was.shapes[b]), old_layout, from.master),
+        area_of(place_of(now.shapes[a]), new_layout, to.master),
+        area_of(place_of(now.shapes[b]), new_layout, to.master),
+      )
+    }
+  }
+}
+
+pub spec fn is_uncrossed(before: Deck, after: Deck, rules: Rules) -> Bool {
+  after.slides.size == before.slides.size and every at in 0..before.slides.size {
+    slide_is_uncrossed(before.slides[at], before.theme, after.slides[at], after.theme, rules)
   }
 }
 

@@ -4,7 +4,7 @@
 import ./attention { Concern }
 import ./deck { Content, Deck, Shape, Slide }
 import ./legibility { contrast, fullness }
-import ./promises { format_of, is_set_loose, master_frame, place_of, role_of, target_of }
+import ./promises { format_of, is_blank, is_set_loose, master_frame, place_of, role_of, target_of }
 import ./rules { Rules }
 import ./style { Color, Look }
 import ./theme { Format, Frame, Layout, Master, Placeholder, Role, Theme }
@@ -21,10 +21,6 @@ pub spec fn format_at(slide: Slide, theme: Theme, at: Int) -> Format {
 
 pub spec fn background_of(slide: Slide, theme: Theme) -> Color {
   slide.background else layout_of(slide, theme).background else theme.master.background
-}
-
-spec fn is_blank(content: Content) -> Bool {
-  content is :text(runs) and every run in runs { run.text.is_blank() }
 }
 
 // There's a shape `at`, and it has something to see.
