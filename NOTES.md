@@ -40,6 +40,11 @@
   the text. And within a layout, a caption can take the only placeholder that a subtitle or body
   text could have had. The slide is listed in both cases.
 - Shapes are matched by their old placeholders' frames, and not by where someone dragged them.
+- If two filled placeholders of one role, with the same top and bottom edges, go to two of one role
+  with the same left and right edges, the one further left gets the higher. From rows to columns,
+  the higher gets the one further left. This outranks placeholders' names, but not a pair that my
+  rules name, and plays no part in the choice of layout.
+- "Further left" and "higher" go by the left and the top edge, so two that start level have no order.
 - An old placeholder that's empty or blank counts in the choice of layout. Within a layout it never
   displaces a filled one, and only gets a placeholder that those leave over.
 - A title only goes in a title, and a footer in a footer. Body text and charts move freely to and

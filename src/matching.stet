@@ -27,6 +27,19 @@ pub fn slots_of(slide: Slide, theme: Theme) -> List<Slot> {
     }
   }
 
+  claim every slot in result {
+    promises.area_of(slot.name, theme.layouts[slide.layout], theme.master)
+      == (slot.role, slot.frame)
+  }
+
+  claim if promises.slide_is_sound(slide, theme) {
+    every shape in slide.shapes, slot in result {
+      if promises.place_of(shape) == slot.name {
+        slot.is_filled == not promises.is_blank(shape.content)
+      }
+    }
+  }
+
   var contents = Map<Text, read Content>()
   for at, shape in slide.shapes {
     invariant if promises.slide_is_sound(slide, theme) {
@@ -34,6 +47,7 @@ pub fn slots_of(slide: Slide, theme: Theme) -> List<Slot> {
         if promises.place_of(slide.shapes[done]) is some(name) {
           contents.get(name) is some(held)
             and (held is :chart(_)) == (slide.shapes[done].content is :chart(_))
+            and promises.is_blank(held) == promises.is_blank(slide.shapes[done].content)
         }
       }
     }
@@ -256,6 +270,82 @@ pub fn best_matching(slots: [Slot], old_layout: Str, theme: Theme) -> Matching {
   ) else panic("a theme has a layout")
 }
 
+// Whether they're columns with the same top and bottom edges, and `a` is the one further left.
+fn is_left_column(a: Frame, b: Frame) -> Bool { a.y == b.y and a.height == b.height and a.x < b.x }
+
+// Whether they're rows with the same left and right edges, and `a` is the higher.
+fn is_higher_row(a: Frame, b: Frame) -> Bool { a.x == b.x and a.width == b.width and a.y < b.y }
+
+spec fn are_crossed(
+  first: Slot,
+  second: Slot,
+  targets: Map<Text, Text>,
+  layout: Layout,
+  master: Master,
+) -> Bool {
+  promises.are_crossed(
+    (first.role, first.frame),
+    (second.role, second.frame),
+    promises.area_of(targets.get(first.name), layout, master),
+    promises.area_of(targets.get(second.name), layout, master),
+  )
+}
+
+// Whether the two have to trade targets, for `first` to be read first as it was.
+fn Matching.crosses(self, first: Slot, second: Slot, layout: Layout, master: Master) -> Bool {
+  claim result == are_crossed(first, second, @targets, layout, master)
+
+  were_columns = is_left_column(first.frame, second.frame)
+  were_rows = is_higher_row(first.frame, second.frame)
+  if first.role != second.role or not (were_columns or were_rows) { return false }
+  one = layout.placeholder(@targets.get(first.name) else return false)
+  other = layout.placeholder(@targets.get(second.name) else return false)
+  if one.role != other.role { return false }
+  (a, b) = (one.format(master).frame, other.format(master).frame)
+  if were_columns { is_higher_row(b, a) } else { is_left_column(b, a) }
+}
+
+// Keeps the reading order of columns that become rows, and of rows that become columns. Their edges
+// move equally far in any order, so `distance` can't. The cost stays as the layout was ranked.
+fn Matching.uncross(edit self, slots: [Slot], layout: Layout, master: Master) {
+  claim @layout == old @layout
+  claim if suits(old @targets, slots, layout) { suits(@targets, slots, layout) }
+  claim every first in slots, second in slots {
+    if first.is_filled and second.is_filled {
+      not are_crossed(first, second, @targets, layout, master)
+    }
+  }
+
+  filled = slots.filter(slot => slot.is_filled)
+
+  // In a grid, one trade can call for another. They come to an end, since each raises the sum over
+  // all slots of old x times new y, plus old y times new x.
+  loop {
+    var has_traded = false
+    for row, first in filled {
+      invariant has_traded or every done in filled[..row], other in filled {
+        not are_crossed(done, other, @targets, layout, master)
+      }
+
+      for column, second in filled {
+        invariant has_traded or every done in filled[..row], other in filled {
+          not are_crossed(done, other, @targets, layout, master)
+        }
+
+        invariant has_traded or every other in filled[..column] {
+          not are_crossed(first, other, @targets, layout, master)
+        }
+
+        if not @crosses(first, second, layout, master) { continue }
+        @targets[second.name] = replace(edit @targets[first.name], @targets[second.name])
+        has_traded = true
+      }
+    }
+
+    if not has_traded { return }
+  }
+}
+
 // Follows the rules, and finds the best for whatever they leave open. The result's counts and cost
 // are for that part alone.
 pub fn match_slide(slide: Slide, from: Theme, to: Theme, rules: Rules) -> Matching {
@@ -275,17 +365,44 @@ pub fn match_slide(slide: Slide, from: Theme, to: Theme, rules: Rules) -> Matchi
     }
   }
 
+  claim if succeeds and promises.slide_is_sound(slide, from) {
+    every first in slide.shapes, second in slide.shapes {
+      if promises.is_left_to_pairing(first, slide, rules)
+          and promises.is_left_to_pairing(second, slide, rules)
+          and promises.place_of(first) is some(a)
+          and promises.place_of(second) is some(b) {
+        not promises.are_crossed(
+          promises.area_of(a, from.layouts[slide.layout], from.master),
+          promises.area_of(b, from.layouts[slide.layout], from.master),
+          promises.area_of(result.targets.get(a), to.layouts[result.layout], to.master),
+          promises.area_of(result.targets.get(b), to.layouts[result.layout], to.master),
+        )
+      }
+    }
+  }
+
   slots = slots_of(slide, from)
   free = slots.filter(slot => rules.choice(slide.layout, slot.name, slot.role) is :free)
-  rule = rules.layouts.get(slide.layout) else return best_matching(free, slide.layout, to)
+  rule = rules.layouts.get(slide.layout) else {
+    var best = best_matching(free, slide.layout, to)
+    best.uncross(free, to.layouts[best.layout], to.master)
+    return best
+  }
+
   layout = to.layouts.get(rule.to) else panic("a checked rule's layout exists")
 
   // A placeholder that's named is kept from the others, even if its own shape won't be going there.
   named = Set.of(rule.placeholders.filter_map((_, target) => target))
   rest = Layout { placeholders: layout.placeholders.filter((name, _) => not named.has(name)) }
   var matching = match_layout(free, rule.to, rest, to.master)
+  matching.uncross(free, rest, to.master)
+  spec paired = matching.targets
   for at, slot in slots {
     invariant matching.layout == rule.to and suits(matching.targets, slots, layout)
+    invariant every name: Text {
+      rule.placeholders.get(name) is some(some(_)) or matching.targets.get(name) == paired.get(name)
+    }
+
     invariant every source, target in matching.targets {
       any each in slots {
         each.name == source and match rules.choice(slide.layout, each.name, each.role) {

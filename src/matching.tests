@@ -1,7 +1,9 @@
+import random
 import ./deck { Shape }
 import ./fixtures {
   bottom, layout_of, left, middle, right, sales_chart, shape_in, theme_of, top, words,
 }
+import ./ranking
 
 fn best_for(
   before: Layout,
@@ -66,6 +68,79 @@ test "headings keep their text from columns to rows, and from rows to columns" {
   names = before.placeholders.keys()
   targets = best_for(before, text_in(names.map(name => name[..])), [("New", after)], rules).targets
   expect names.map(name => targets[name]) == after.placeholders.keys()
+}
+
+const upper_row = Frame { x: 50, y: 200, width: 900, height: 350 }
+const lower_row = Frame { x: 50, y: 550, width: 900, height: 350 }
+
+// By their names alone, the left column would get the lower row.
+fn named_columns() -> Layout { layout_of([("a", :body, left), ("b", :body, right)]) }
+
+fn named_rows() -> Layout {
+  layout_of([("b", :body, upper_row), ("a", :body, lower_row)])
+}
+
+test "reading order outranks names, but not a pair that the rules name" {
+  shapes = text_in(["a", "b"])
+  layouts = [("Rows", named_rows())]
+  expect best_for(named_columns(), shapes, layouts).targets
+    == Map.of_pairs([("a", "b"), ("b", "a")])
+
+  rules = `{"layouts": {"Old": {"to": "Rows", "placeholders": {"a": "a"}}}}`
+  expect best_for(named_columns(), shapes, layouts, rules).targets
+    == Map.of_pairs([("a", "a"), ("b", "b")])
+}
+
+test "reading order changes no slide's layout" {
+  // Names would favor the second layout, if only the pairing in reading order were counted.
+  half_named = layout_of([("a", :body, upper_row), ("c", :body, lower_row)])
+  layouts = [("Half named", half_named), ("Rows", named_rows())]
+  expect best_for(named_columns(), text_in(["a", "b"]), layouts).layout == "Rows"
+}
+
+test "placeholders only trade if both are filled, and their roles and edges agree" {
+  taller = Frame { ..right, height: 701 }
+  wider = Frame { ..lower_row, width: 901 }
+  (before, filled, after) = each(
+    (named_columns(), text_in(["a"]), named_rows()),
+    (layout_of([("a", :body, left), ("b", :content, right)]), text_in(["a", "b"]), named_rows()),
+    (layout_of([("a", :body, left), ("b", :body, taller)]), text_in(["a", "b"]), named_rows()),
+    (
+      named_columns(),
+      text_in(["a", "b"]),
+      layout_of([("b", :content, upper_row), ("a", :body, lower_row)]),
+    ),
+    (
+      named_columns(),
+      text_in(["a", "b"]),
+      layout_of([("b", :body, upper_row), ("a", :body, wider)]),
+    ),
+  )
+
+  slots = slots_of(Slide { layout: "Old", shapes: filled }, theme_of("Arial", [("Old", before)]))
+  crossed = Matching { layout: "New", targets: Map.of_pairs([("a", "a"), ("b", "b")]) }
+  var matching = copy crossed
+  matching.uncross(slots, after, theme_of("Georgia", [("New", after)]).master)
+  expect matching == crossed
+}
+
+test "from any pairing of a grid with a grid, trades end with nothing crossed" (seed: u64) {
+  cells = List.filled_by(
+    9,
+    at => (Role.body, Frame { x: 300 * (at % 3), y: 300 * (at / 3), width: 300, height: 300 }),
+  )
+  grid = numbered(cells)
+  theme = theme_of("Arial", [("Grid", grid)])
+  names = grid.placeholders.keys()
+  slide = Slide { layout: "Grid", shapes: text_in(names.map(name => name[..])) }
+  var shuffled = copy names, rng = random.new(seed)
+  rng.shuffle(edit shuffled)
+  var matching = Matching { layout: "Grid" }
+  for at, name in names { matching.targets[name] = shuffled[at] }
+
+  ends = ranking.uncrossings(slide, theme, "Grid", theme, matching.targets)
+  matching.uncross(slots_of(slide, theme), grid, theme.master)
+  expect ends.has(matching.targets)
 }
 
 test "text follows its role to the other end of the slide" {

@@ -239,10 +239,12 @@ test "each slide gets the layout and the placeholders that the model ranks first
     }
 
     expect now.layout == ranking.best_layout(was, from, to, pairings)
-    for index, shape in was.shapes {
-      name = shape.placeholder_name() else continue
-      expect now.shapes[index].placeholder_name() == pairings[now.layout].get(name)
-    }
+    expect ranking.uncrossings(was, from, now.layout, to, pairings[now.layout])
+      .any(targets => every index in 0..was.shapes.size {
+        if was.shapes[index].placeholder_name() is some(name) {
+          now.shapes[index].placeholder_name() == targets.get(name)
+        }
+      })
   }
 }
 

@@ -93,6 +93,47 @@ pub fn is_best_pairing(
     and search(empty, left, targets) == search(empty, left, none)
 }
 
+// Returns every way that these targets can end up, if two filled placeholders of one role trade
+// theirs for as long as they're crossed.
+pub fn uncrossings(
+  slide: Slide,
+  from: Theme,
+  layout: Str,
+  to: Theme,
+  targets: Map<Text, Text>,
+) -> List<Map<Text, Text>> {
+  filled = usages(slide, from).filter(usage => usage.is_filled and targets.has(usage.area.name))
+  offered = Map.of(areas(to.layouts[layout], to.master), area => (area.name, area))
+  var reached: List<Map<Text, Text>> = [targets], ends = List<Map<Text, Text>>(), next = 0
+  while next < reached.size {
+    now = copy reached[next]
+    next += 1
+    var is_end = true
+    for a in filled.map(usage => usage.area) {
+      for b in filled.map(usage => usage.area) {
+        (c, d) = (offered[now[a.name]], offered[now[b.name]])
+        if a.role != b.role or c.role != d.role { continue }
+        if not is_crossed(a.frame, b.frame, c.frame, d.frame) { continue }
+        is_end = false
+        var traded = copy now
+        traded[a.name] = d.name
+        traded[b.name] = c.name
+        if not reached.has(traded) { reached.push(traded) }
+      }
+    }
+
+    if is_end { ends.push(now) }
+  }
+
+  ends
+}
+
+// `a` went to `c`, and `b` to `d`.
+fn is_crossed(a: Frame, b: Frame, c: Frame, d: Frame) -> Bool {
+  ((a.y, a.height, c.x, c.width) == (b.y, b.height, d.x, d.width) and a.x < b.x and c.y > d.y)
+    or ((a.x, a.width, c.y, c.height) == (b.x, b.width, d.y, d.height) and a.y < b.y and c.x > d.x)
+}
+
 // `pairings` has a best pairing for each layout of `to`. Layouts are ranked first by what those
 // leave out apart from captions and footers, and then by their scores.
 pub fn best_layout(
