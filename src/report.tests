@@ -1,4 +1,4 @@
-import ./deck { Run }
+import ./deck { Run, Shape }
 import ./fixtures {
   black, layout_of, left, loose_shape, right, sales_chart, shape_in, theme_of, top, white, words,
 }
@@ -58,6 +58,28 @@ test "white text on a white slide is listed when it shows on a dark one" {
   expect report(before, move.move_deck(before, dark)) == """
     Slide 1: "Head" -> "Heading"
       shape 1 ("Costs margin 40%") has hidden text that now shows
+    Moved 1 slide. 1 needs attention.
+
+    """
+}
+
+// Moves one slide from the layout Old to the layout New, and returns the list.
+fn report_on(old_layout: Layout, shapes: List<Shape>, new_layout: Layout) -> Text {
+  before = Deck {
+    theme: theme_of("Arial", [("Old", old_layout)]),
+    slides: [Slide { layout: "Old", shapes }],
+  }
+
+  report(before, move.move_deck(before, theme_of("Arial", [("New", new_layout)])))
+}
+
+test "a chart and its text are listed when the columns are mirrored" {
+  old_layout = layout_of([("graph", :chart, left), ("text", :body, right)])
+  mirrored = layout_of([("text", :body, left), ("graph", :chart, right)])
+  shapes = [shape_in("graph", sales_chart()), shape_in("text", words("More search ads"))]
+  expect report_on(old_layout, shapes, mirrored) == """
+    Slide 1: "Old" -> "New"
+      shape 2 ("More search ads") has changed places with shape 1 (bar chart)
     Moved 1 slide. 1 needs attention.
 
     """
