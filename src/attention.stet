@@ -290,6 +290,15 @@ pub fn review(before: Deck, after: Deck, rules: Rules = Rules {}) -> List<List<C
     }
   }
 
+  // Nor may two of its shapes have changed places unasked.
+  claim if promises.are_comparable(before, after) {
+    every at in 0..result.size {
+      if result[at].is_empty() {
+        reasons.keeps_order(before.slides[at], before.theme, after.slides[at], after.theme, rules)
+      }
+    }
+  }
+
   // Nor may it have a shape that isn't where the rules sent it.
   claim if promises.are_comparable(before, after) and promises.follows_rules(before, after, rules) {
     every at in 0..result.size {

@@ -118,6 +118,45 @@ pub spec fn newly_covers(
     )
 }
 
+// `a` is wholly above `b` and shares some of its width, or wholly to its left and shares some of
+// its height.
+pub spec fn comes_before(a: Frame, b: Frame) -> Bool {
+  (a.y + a.height <= b.y and max(a.x, b.x) < min(a.x + a.width, b.x + b.width))
+    or (a.x + a.width <= b.x and max(a.y, b.y) < min(a.y + a.height, b.y + b.height))
+}
+
+// Shape `at` isn't blank, is in a placeholder in both decks, and wasn't a title, a caption or a
+// footer.
+pub spec fn has_order(was: Slide, from: Theme, now: Slide, at: Int) -> Bool {
+  shows(was, now, at)
+    and role_of(was.shapes[at], layout_of(was, from)) is some(role)
+    and role is :subtitle | :body | :chart | :content
+    and now.shapes[at].place is :placeholder(_)
+}
+
+// Shape `first` came before shape `second` and now comes after it, and the rules don't name both.
+spec fn falls_behind(
+  first: Int,
+  second: Int,
+  was: Slide,
+  from: Theme,
+  now: Slide,
+  to: Theme,
+  rules: Rules,
+) -> Bool {
+  has_order(was, from, now, first)
+    and has_order(was, from, now, second)
+    and (target_of(was.shapes[first], was, rules) is none
+      or target_of(was.shapes[second], was, rules) is none)
+    and comes_before(format_at(was, from, first).frame, format_at(was, from, second).frame)
+    and comes_before(format_at(now, to, second).frame, format_at(now, to, first).frame)
+}
+
+// No two shapes have changed places unasked.
+pub spec fn keeps_order(was: Slide, from: Theme, now: Slide, to: Theme, rules: Rules) -> Bool {
+  every first: Int, second: Int { not falls_behind(first, second, was, from, now, to, rules) }
+}
+
 spec fn is_fainter(old_ratio: F64, ratio: F64) -> Bool { ratio < 3.0 and ratio < old_ratio }
 
 pub spec fn fades(
