@@ -28,6 +28,7 @@
 13. My `sizes` never touch a shape that's in a placeholder in the new deck, or one of a role that I
     didn't name.
 14. My `sizes` change nothing about a shape but its size.
+15. A slide where shapes change places unasked is always listed.
 
 ## Other rules
 - Every slide moves, even if no new layout fits it, so all the old layouts go.
@@ -73,6 +74,12 @@
   area. They newly overlap if they didn't overlap before, or if their share has grown by a tenth or
   more, exactly, as from 2% to 12%. Each share is worked out from the frames of its own time.
 - A shape is listed with just the first shape behind it that it newly overlaps, for either reason.
+- A shape comes before another if its frame is wholly above and shares some of its width, or wholly
+  to the left and shares some of its height. The frames may touch. Two shapes change places if one
+  came before the other, and now comes after it. Only shapes that aren't blank and are in a
+  placeholder in both decks count, and not those that were titles, captions or footers.
+- The later shape on the slide is listed, with the first earlier one that it changed places with,
+  just after any line about overlap.
 - `--drop-unused-layouts` keeps every layout if the deck has no slides.
 - `--out` follows links, and replaces any file that isn't an input. `move` refuses the file or pipe
   that its list is printed to, such as /dev/stdout.
@@ -97,7 +104,8 @@
 - `sizes` plays no part in the choice of layout or the pairing. Text or a chart that comes loose
   from a `content` placeholder has the role `content`, and not `body` or `chart`.
 - A size in quotes, such as `"10"`, isn't a number and is refused, although `pack` takes one.
-- Only two lines can be asked for: "has no placeholder", by `null` or a loose role, and "went from",
-  by a named pair. An overlap, faint text or any other concern is listed even if a rule caused it.
+- Only three lines can be asked for: "has no placeholder", by `null` or a loose role, "went from",
+  by a named pair, and "has changed places", by sending both shapes by name. An overlap, faint text
+  or any other concern is listed even if a rule caused it.
 - The rules are checked in full, even for a layout that no slide uses. A refusal names one fault.
 - A rules file that's also the `--out` gives exit code 2, whatever it holds.

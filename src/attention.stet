@@ -13,6 +13,7 @@ pub type Concern =
   | unplaced(shape: Int)
   | role_changed(shape: Int, from: Role, to: Role)
   | overlap(shape: Int, behind: Int)
+  | changed_places(shape: Int, earlier: Int)
   | low_contrast(shape: Int)
   | hidden_text_shows(shape: Int)
   | text_overflows(shape: Int)
@@ -23,6 +24,7 @@ pub type Concern =
 spec fn is_before(concern: Concern, end: Int) -> Bool {
   match concern {
     :unplaced(at) | :role_changed(at, _, _) | :overlap(at, _) => at < end
+    :changed_places(at, _) => at < end
     :low_contrast(at) | :hidden_text_shows(at) => at < end
     :text_overflows(at) | :chart_shrank(at) => at < end
     :left_empty(_) => false
@@ -140,9 +142,13 @@ fn emptiness_concerns(was: Slide, from: Theme, now: Slide, to: Theme) -> List<Co
   empty.map(name => :left_empty(name))
 }
 
+spec fn are_formats_of(all: [Format], slide: Slide, theme: Theme) -> Bool {
+  all.size == slide.shapes.size
+    and every at in 0..all.size { all[at] == reasons.format_at(slide, theme, at) }
+}
+
 fn formats(slide: Slide, theme: Theme) -> List<Format> {
-  claim result.size == slide.shapes.size
-    and every at in 0..result.size { result[at] == reasons.format_at(slide, theme, at) }
+  claim are_formats_of(result, slide, theme)
 
   slide.shapes.map(shape => shape.format(slide.layout_in(theme), theme.master))
 }
@@ -164,11 +170,108 @@ fn newly_overlap(old_a: Frame, old_b: Frame, a: Frame, b: Frame) -> Bool {
   growth * 10 >= old_smaller * smaller
 }
 
+// Returns, for each shape, the first one behind it that it newly overlaps.
+fn new_overlaps(
+  was: Slide,
+  from: Theme,
+  now: Slide,
+  to: Theme,
+  old_formats: [Format],
+  new_formats: [Format],
+) -> List<Int?> {
+  proved require are_formats_of(old_formats, was, from) and are_formats_of(new_formats, now, to)
+  claim result.size == now.shapes.size and every at in 0..result.size, behind: Int {
+    (result[at] == behind) == reasons.first_covered(at, behind, was, from, now, to)
+  }
+
+  is_visible = now.shapes.map(shape => not shape.content.is_blank())
+  List.filled_by(now.shapes.size, at => {
+    if not is_visible[at] { return none }
+    (old_frame, frame) = (old_formats[at].frame, new_formats[at].frame)
+    for other in 0..at {
+      invariant every done in 0..other { not reasons.newly_covers(at, done, was, from, now, to) }
+
+      if is_visible[other]
+          and newly_overlap(old_frame, old_formats[other].frame, frame, new_formats[other].frame) {
+        return other
+      }
+    }
+
+    none
+  })
+}
+
+// A shape whose place in the reading order matters, with its frames before and after the move.
+data Ordered { was: Frame, now: Frame, is_named: Bool }
+
+// If the rules name both, they asked for it.
+fn have_changed_places(first: Ordered?, second: Ordered?) -> Bool {
+  (some(a), some(b)) = (first, second) else return false
+  if a.is_named and b.is_named { return false }
+  (a.was.comes_before(b.was) and b.now.comes_before(a.now))
+    or (b.was.comes_before(a.was) and a.now.comes_before(b.now))
+}
+
+// Returns, for each shape, the first earlier one that it has changed places with.
+fn changes_of_place(
+  was: Slide,
+  from: Theme,
+  now: Slide,
+  to: Theme,
+  rules: Rules,
+  old_formats: [Format],
+  new_formats: [Format],
+) -> List<Int?> {
+  proved require are_formats_of(old_formats, was, from) and are_formats_of(new_formats, now, to)
+  claim result.size == now.shapes.size and every at in 0..result.size, earlier: Int {
+    (result[at] == earlier) == reasons.first_changed_places(at, earlier, was, from, now, to, rules)
+  }
+
+  var ordered = List<Ordered?>()
+  for at, shape in now.shapes {
+    invariant ordered.size == at and every index in 0..at {
+      (ordered[index] is not none) == reasons.has_order(was, from, now, index)
+        and if ordered[index] is some(each) {
+          each.was == reasons.format_at(was, from, index).frame
+            and each.now == reasons.format_at(now, to, index).frame
+            and each.is_named == (promises.target_of(was.shapes[index], was, rules) is not none)
+        }
+    }
+
+    ordered.push(none)
+    if shape.content.is_blank() or shape.place is :loose(_) { continue }
+    name = was.shapes[at].placeholder_name() else continue
+    role = was.layout_in(from).placeholder(name).role
+    if role is :title | :caption | :footer { continue }
+    ordered[at] = Ordered {
+      was: old_formats[at].frame,
+      now: new_formats[at].frame,
+      is_named: rules.choice(was.layout, name, role) is :sent_to(_),
+    }
+  }
+
+  prove every a in 0..ordered.size, b in 0..ordered.size {
+    have_changed_places(ordered[a], ordered[b])
+      == reasons.change_places(a, b, was, from, now, to, rules)
+  }
+
+  List.filled_by(ordered.size, at => {
+    later = try ordered[at]
+    ordered[..at].find_where(earlier => have_changed_places(later, earlier))
+  })
+}
+
 // Only what the move made worse is listed, since the rest was there in the original.
-fn appearance_concerns(was: Slide, from: Theme, now: Slide, to: Theme) -> List<Concern> {
+fn appearance_concerns(
+  was: Slide,
+  from: Theme,
+  now: Slide,
+  to: Theme,
+  rules: Rules,
+) -> List<Concern> {
   claim if promises.slide_keeps_content(was, now) {
     every concern: Concern {
-      result.has(concern) == reasons.looks_worse(concern, was, from, now, to)
+      result.has(concern) == reasons.looks_worse(concern, was, from, now, to, rules)
     }
   }
 
@@ -176,13 +279,14 @@ fn appearance_concerns(was: Slide, from: Theme, now: Slide, to: Theme) -> List<C
   new_formats = formats(now, to)
   old_background = was.background_in(from)
   background = now.background_in(to)
-  var concerns = List<Concern>(), visible = List<Int>()
+  overlapped = new_overlaps(was, from, now, to, old_formats, new_formats)
+  changed_with = changes_of_place(was, from, now, to, rules, old_formats, new_formats)
+  var concerns = List<Concern>()
   for at, shape in now.shapes {
-    invariant visible == range_list(0, at).filter(index => reasons.shows(was, now, index))
     invariant if promises.slide_keeps_content(was, now) {
       every concern: Concern {
         concerns.has(concern)
-          == (is_before(concern, at) and reasons.looks_worse(concern, was, from, now, to))
+          == (is_before(concern, at) and reasons.looks_worse(concern, was, from, now, to, rules))
       }
     }
 
@@ -191,35 +295,14 @@ fn appearance_concerns(was: Slide, from: Theme, now: Slide, to: Theme) -> List<C
     new_format = new_formats[at]
     if shape.content.is_blank() { continue }
 
-    newly_behind = visible.first_where(
-      other => newly_overlap(
-        old_format.frame,
-        old_formats[other].frame,
-        new_format.frame,
-        new_formats[other].frame,
-      )
-    )
-    prove every other in visible {
-      newly_overlap(
-        old_format.frame,
-        old_formats[other].frame,
-        new_format.frame,
-        new_formats[other].frame,
-      ) == reasons.newly_covers(at, other, was, from, now, to)
-    }
-
-    prove every behind: Int {
-      (newly_behind == behind) == reasons.looks_worse(:overlap(at, behind), was, from, now, to)
-    }
-
-    if newly_behind is some(other) { concerns.push(:overlap(at, other)) }
-    visible.push(at)
+    if overlapped[at] is some(behind) { concerns.push(:overlap(at, behind)) }
+    if changed_with[at] is some(earlier) { concerns.push(:changed_places(at, earlier)) }
 
     old_contrasts = legibility.contrasts(old_content, old_format.look, old_background)
     contrasts = legibility.contrasts(shape.content, new_format.look, background)
     prove if promises.slide_keeps_content(was, now) {
       legibility.has_faded(old_contrasts, contrasts)
-        == reasons.looks_worse(:low_contrast(at), was, from, now, to)
+        == reasons.looks_worse(:low_contrast(at), was, from, now, to, rules)
     }
 
     if legibility.has_faded(old_contrasts, contrasts) { concerns.push(:low_contrast(at)) }
@@ -228,7 +311,7 @@ fn appearance_concerns(was: Slide, from: Theme, now: Slide, to: Theme) -> List<C
     is_hidden = legibility.hidden_runs(shape.content, new_format.look, background)
     prove if promises.slide_keeps_content(was, now) {
       legibility.has_come_to_show(was_hidden, is_hidden)
-        == reasons.looks_worse(:hidden_text_shows(at), was, from, now, to)
+        == reasons.looks_worse(:hidden_text_shows(at), was, from, now, to, rules)
     }
 
     if legibility.has_come_to_show(was_hidden, is_hidden) { concerns.push(:hidden_text_shows(at)) }
@@ -236,12 +319,12 @@ fn appearance_concerns(was: Slide, from: Theme, now: Slide, to: Theme) -> List<C
     if (old_content, shape.content) is (:text(old_runs), :text(runs)) {
       fullness = legibility.fullness(runs, new_format)
       if fullness > 1.0 and fullness > legibility.fullness(old_runs, old_format) {
-        prove reasons.looks_worse(:text_overflows(at), was, from, now, to)
+        prove reasons.looks_worse(:text_overflows(at), was, from, now, to, rules)
         concerns.push(:text_overflows(at))
       }
     } else if new_format.frame.area() * 2 < old_format.frame.area() {
       prove if promises.slide_keeps_content(was, now) {
-        reasons.looks_worse(:chart_shrank(at), was, from, now, to)
+        reasons.looks_worse(:chart_shrank(at), was, from, now, to, rules)
       }
 
       concerns.push(:chart_shrank(at))
@@ -261,12 +344,22 @@ fn slide_concerns(was: Slide, from: Theme, now: Slide, to: Theme, rules: Rules) 
     reasons.keeps_hidden(was, from, now, to)
   } by {
     prove every at: Int {
-      not reasons.looks_worse(:hidden_text_shows(at), was, from, now, to)
+      not reasons.looks_worse(:hidden_text_shows(at), was, from, now, to, rules)
     }
   }
 
+  claim if promises.slides_are_comparable(was, from, now, to) and result.is_empty() {
+    reasons.keeps_order(was, from, now, to, rules)
+  } by {
+    prove every at: Int, earlier: Int {
+      not reasons.looks_worse(:changed_places(at, earlier), was, from, now, to, rules)
+    }
+
+    proof reasons.some_change_is_first(was, from, now, to, rules)
+  }
+
   placement_concerns(was, from, now, to, rules)
-    + appearance_concerns(was, from, now, to)
+    + appearance_concerns(was, from, now, to, rules)
     + emptiness_concerns(was, from, now, to)
 }
 

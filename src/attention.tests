@@ -222,6 +222,98 @@ test "a shape is listed with just the first that it newly overlaps, and blank on
   expect concerns_of(layout_of([("text", :body, left)]), shapes, only_body()) == [:overlap(3, 1)]
 }
 
+fn chart_and_text(role: Role, graph: Frame, text: Frame) -> Layout {
+  layout_of([("graph", :chart, graph), ("text", role, text)])
+}
+
+fn chart_with(text: Str) -> List<Shape> {
+  [shape_in("graph", sales_chart()), shape_in("text", words(text))]
+}
+
+test "two shapes change places just when the cells of one came before the other's, and now after" (
+  was: (Block, Block),
+  now: (Block, Block),
+) {
+  old_layout = chart_and_text(:body, was.0.frame(), was.1.frame())
+  new_layout = chart_and_text(:body, now.0.frame(), now.1.frame())
+  expect concerns_of(old_layout, chart_with("Up"), new_layout).has(:changed_places(1, 0))
+    == ((leads(was.0, was.1) and leads(now.1, now.0))
+      or (leads(was.1, was.0) and leads(now.0, now.1)))
+}
+
+// They share no cell, and one of the first's is straight above one of the second's, or to its left.
+fn leads(first: Block, second: Block) -> Bool {
+  not first.cells().has_any(second.cells())
+    and first.cells()
+      .any(a => second.cells().any(b => (a.0 == b.0 and a.1 < b.1) or (a.1 == b.1 and a.0 < b.0)))
+}
+
+test "titles, captions, footers, and blank or loose shapes don't change places" {
+  role = each(Role.title, :subtitle, :body, :caption, :footer, :content)
+  old_layout = chart_and_text(role, left, right)
+  mirrored = chart_and_text(role, right, left)
+  expect concerns_of(old_layout, chart_with("Up"), mirrored)
+    == if role is :title | :caption | :footer { [] } else { [:changed_places(1, 0)] }
+  expect concerns_of(old_layout, chart_with(" "), mirrored) == []
+
+  above = layout_of([("graph", :chart, Frame { ..right, y: 0, height: 200 })])
+  below = layout_of([("graph", :chart, Frame { ..right, y: 900, height: 100 })])
+  expect concerns_of(
+    above,
+    [shape_in("graph", sales_chart()), loose_shape(right, words("Up"))],
+    below,
+  ) == []
+}
+
+test "it's the old role that counts in changing places, and a dragged shape's own frame" {
+  expect concerns_of(
+    chart_and_text(:body, left, right),
+    chart_with("Up"),
+    chart_and_text(:caption, right, left),
+  ) == [:role_changed(1, :body, :caption), :changed_places(1, 0)]
+  expect concerns_of(
+    chart_and_text(:caption, left, right),
+    chart_with("Up"),
+    chart_and_text(:body, right, left),
+  ) == [:role_changed(1, :caption, :body)]
+
+  dragged = Shape {
+    place: :placeholder(Binding { name: "text", frame: bottom }),
+    content: words("Up"),
+  }
+
+  shapes = [shape_in("graph", sales_chart()), dragged]
+  expect concerns_of(chart_and_text(:body, left, right), shapes, chart_and_text(:body, right, left))
+    == []
+}
+
+test "shapes that change places are listed unless the rules name both" {
+  old_layout = chart_and_text(:body, left, right)
+  mirrored = chart_and_text(:body, right, left)
+  one = sending(each(`{"graph": "graph"}`, `{"text": "text"}`))
+  both = sending(`{"graph": "graph", "text": "text"}`)
+  expect concerns_of(old_layout, chart_with("Up"), mirrored, rules: one) == [:changed_places(1, 0)]
+  expect concerns_of(old_layout, chart_with("Up"), mirrored, rules: both) == []
+}
+
+test "a shape is listed with the first that it changed places with, between overlap and contrast" {
+  old_layout = layout_of([("a", :chart, left), ("b", :subtitle, top), ("c", :body, right)])
+  new_layout = Layout {
+    ..layout_of([("a", :chart, right), ("b", :subtitle, bottom), ("c", :body, left)]),
+    background: black,
+  }
+
+  light = Style { color: red }
+  shapes = [
+    Shape { ..loose_shape(Frame { ..left, y: 160, height: 60 }, words("Note")), style: light },
+    Shape { ..shape_in("b", words("May")), style: light },
+    Shape { ..shape_in("a", sales_chart()), style: light },
+    shape_in("c", words("Up")),
+  ]
+  expect concerns_of(old_layout, shapes, new_layout)
+    == [:changed_places(2, 1), :overlap(3, 0), :changed_places(3, 1), :low_contrast(3)]
+}
+
 test "a placeholder that holds a blank shape is empty" {
   shapes = [shape_in("text", words(" "))]
   columns = layout_of([("text", :body, left), ("more", :body, right)])

@@ -118,6 +118,21 @@ pub spec fn newly_covers(
     )
 }
 
+// Of the shapes that `at` newly covers, `behind` is the first.
+pub spec fn first_covered(
+  at: Int,
+  behind: Int,
+  was: Slide,
+  from: Theme,
+  now: Slide,
+  to: Theme,
+) -> Bool {
+  opaque
+
+  newly_covers(at, behind, was, from, now, to)
+    and every other in 0..behind { not newly_covers(at, other, was, from, now, to) }
+}
+
 // `a` is wholly above `b` and shares some of its width, or wholly to its left and shares some of
 // its height.
 pub spec fn comes_before(a: Frame, b: Frame) -> Bool {
@@ -152,9 +167,56 @@ spec fn falls_behind(
     and comes_before(format_at(now, to, second).frame, format_at(now, to, first).frame)
 }
 
+pub spec fn change_places(
+  a: Int,
+  b: Int,
+  was: Slide,
+  from: Theme,
+  now: Slide,
+  to: Theme,
+  rules: Rules,
+) -> Bool {
+  falls_behind(a, b, was, from, now, to, rules) or falls_behind(b, a, was, from, now, to, rules)
+}
+
+// Of the shapes before `at` on the slide, `earlier` is the first that it has changed places with.
+pub spec fn first_changed_places(
+  at: Int,
+  earlier: Int,
+  was: Slide,
+  from: Theme,
+  now: Slide,
+  to: Theme,
+  rules: Rules,
+) -> Bool {
+  opaque
+
+  earlier < at
+    and change_places(at, earlier, was, from, now, to, rules)
+    and every other in 0..earlier { not change_places(at, other, was, from, now, to, rules) }
+}
+
 // No two shapes have changed places unasked.
 pub spec fn keeps_order(was: Slide, from: Theme, now: Slide, to: Theme, rules: Rules) -> Bool {
   every first: Int, second: Int { not falls_behind(first, second, was, from, now, to, rules) }
+}
+
+// If any two shapes change places, then two are listed for it.
+pub proof fn some_change_is_first(was: Slide, from: Theme, now: Slide, to: Theme, rules: Rules) {
+  require every at: Int, earlier: Int {
+    not first_changed_places(at, earlier, was, from, now, to, rules)
+  }
+
+  claim keeps_order(was, from, now, to, rules)
+
+  prove every at in 0..now.shapes.size, other in 0..at {
+    not change_places(at, other, was, from, now, to, rules)
+  } by {
+    first = range_list(0, at).find_where(each => change_places(at, each, was, from, now, to, rules))
+    if first is some(earlier) {
+      prove first_changed_places(at, earlier, was, from, now, to, rules)
+    }
+  }
 }
 
 spec fn is_fainter(old_ratio: F64, ratio: F64) -> Bool { ratio < 3.0 and ratio < old_ratio }
@@ -223,10 +285,17 @@ spec fn is_under_half(was: Frame, now: Frame) -> Bool {
 }
 
 // Whether the concern is true of how its shape looks.
-pub spec fn looks_worse(concern: Concern, was: Slide, from: Theme, now: Slide, to: Theme) -> Bool {
+pub spec fn looks_worse(
+  concern: Concern,
+  was: Slide,
+  from: Theme,
+  now: Slide,
+  to: Theme,
+  rules: Rules,
+) -> Bool {
   match concern {
-    :overlap(at, behind) => newly_covers(at, behind, was, from, now, to)
-      and every other in 0..behind { not newly_covers(at, other, was, from, now, to) }
+    :overlap(at, behind) => first_covered(at, behind, was, from, now, to)
+    :changed_places(at, earlier) => first_changed_places(at, earlier, was, from, now, to, rules)
     :low_contrast(at) => shows(was, now, at)
       and fades(
         was.shapes[at].content,
@@ -304,7 +373,7 @@ pub spec fn are_concerns_of(
   every concern: Concern {
     concerns.has(concern)
       == (is_misplaced(concern, was, from, now, to, rules)
-        or looks_worse(concern, was, from, now, to)
+        or looks_worse(concern, was, from, now, to, rules)
         or is_left_empty(concern, was, from, now, to))
   }
 }

@@ -33,6 +33,8 @@ fn describe(concern: Concern, slide: Slide) -> Text {
     :role_changed(at, from, to) =>
       "{shape_label(slide, at)} went from a {from.name} placeholder to a {to.name} placeholder"
     :overlap(at, behind) => "{shape_label(slide, at)} now overlaps {shape_label(slide, behind)}"
+    :changed_places(at, earlier) =>
+      "{shape_label(slide, at)} has changed places with {shape_label(slide, earlier)}"
     :low_contrast(at) => "{shape_label(slide, at)} is hard to read on its background"
     :hidden_text_shows(at) => "{shape_label(slide, at)} has hidden text that now shows"
     :text_overflows(at) => "{shape_label(slide, at)} may have more text than fits"

@@ -20,6 +20,13 @@ pub fn Frame.overlaps(self, other: Frame) -> Bool {
   @x < other.right() and other.x < @right() and @y < other.bottom() and other.y < @bottom()
 }
 
+// Whether it's wholly above the other and shares some of its width, or wholly to its left and
+// shares some of its height.
+pub fn Frame.comes_before(self, other: Frame) -> Bool {
+  (@bottom() <= other.y and @x < other.right() and other.x < @right())
+    or (@right() <= other.x and @y < other.bottom() and other.y < @bottom())
+}
+
 pub fn Frame.common_area(self, other: Frame) -> Int {
   if not @overlaps(other) { return 0 }
   width = min(@right(), other.right()) - max(@x, other.x)
