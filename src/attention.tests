@@ -4,8 +4,8 @@ import ./fixtures {
   shape_in, theme_of, top, words,
 }
 import ./move
-import ./style { Color, Style }
-import ./theme { Frame, Layout, Placeholder }
+import ./style { Color, Points, Style }
+import ./theme { Extent, Frame, Layout, Offset, Placeholder }
 
 fn concerns_of(
   old_layout: Layout,
@@ -412,6 +412,42 @@ test "text is listed from when it just overflows" {
   less = layout_of([("text", :body, Frame { ..middle, height: 199 })])
   expect concerns_of(only_body(), shapes, enough) == []
   expect concerns_of(only_body(), shapes, less) == [:text_overflows(0)]
+}
+
+// A layout for text of this size, in a frame that's as wide as `middle`.
+fn text_box(y: Offset, height: Extent, size: Points) -> Layout {
+  placeholder = Placeholder {
+    role: :body,
+    frame: Frame { ..middle, y, height },
+    style: Style { size },
+  }
+
+  Layout { placeholders: Map.of_pairs([("text", placeholder)]) }
+}
+
+fn lines_of(line: Str, count: Size) -> List<Shape> {
+  [shape_in("text", words(List.filled(count, line).join("\n")))]
+}
+
+test "text that overflowed is listed if it runs further past its frame, or off the slide" {
+  shapes = lines_of(
+    "Visits rose in every region this month, and most of the rise came from the holiday campaign.",
+    8,
+  )
+
+  // It overflowed by 26.4 points, and now does by 82.8, or by as much at the foot of the slide.
+  new_layout = each(text_box(250, 700, 24), text_box(780, 200, 14))
+  expect concerns_of(text_box(200, 200, 14), shapes, new_layout) == [:text_overflows(0)]
+}
+
+test "text that fits exactly, or overflows by fewer points than it did, isn't listed" {
+  (count, old_layout, new_layout) = each(
+    (9, text_box(200, 700, 12), text_box(200, 240, 12)),
+    (3, text_box(200, 80, 24), text_box(200, 60, 18)),
+    (6, text_box(200, 400, 40), text_box(200, 110, 12)),
+  )
+
+  expect concerns_of(old_layout, lines_of("a", count), new_layout) == []
 }
 
 test "text overflows in any script, and with any kind of line break" {
