@@ -414,15 +414,13 @@ test "text is listed from when it just overflows" {
   expect concerns_of(only_body(), shapes, less) == [:text_overflows(0)]
 }
 
-// A layout for text of this size, in a frame that's as wide as `middle`.
-fn text_box(y: Offset, height: Extent, size: Points) -> Layout {
-  placeholder = Placeholder {
-    role: :body,
-    frame: Frame { ..middle, y, height },
-    style: Style { size },
-  }
-
+fn sized(size: Points, frame: Frame) -> Layout {
+  placeholder = Placeholder { role: :body, frame, style: Style { size } }
   Layout { placeholders: Map.of_pairs([("text", placeholder)]) }
+}
+
+fn text_box(y: Offset, height: Extent, size: Points) -> Layout {
+  sized(size, Frame { ..middle, y, height })
 }
 
 fn lines_of(line: Str, count: Size) -> List<Shape> {
@@ -448,6 +446,79 @@ test "text that fits exactly, or overflows by fewer points than it did, isn't li
   )
 
   expect concerns_of(old_layout, lines_of("a", count), new_layout) == []
+}
+
+// Lays the paragraphs out a line at a time, and returns how far they run past the bottom of the
+// frame and of the slide, in thousandths of a point.
+fn overruns(letter_counts: [Letters], size: Points, frame: Frame) -> (Int, Int) {
+  var end = 540 * frame.y
+  for letters in letter_counts {
+    var to_place = 50 * size.units * letters
+    while to_place > 0 {
+      to_place -= 960 * frame.width
+      end += 120 * size.units
+    }
+  }
+
+  (max(end - 540 * (frame.y + frame.height), 0), max(end - 540 * 1000, 0))
+}
+
+fn is_listed_for_fit(letter_counts: [Letters], was: (Points, Frame), now: (Points, Frame)) -> Bool {
+  text = letter_counts.map(letters => "a".repeat(letters)).join("\n")
+  concerns_of(sized(was.0, was.1), [shape_in("text", words(text))], sized(now.0, now.1))
+    .has(:text_overflows(0))
+}
+
+type Letters = Int where 1 <= it <= 200
+type Paragraphs = List<Letters> where 1 <= it.size <= 8
+type Tenths = Int where 60 <= it <= 400
+
+fn points(tenths: Tenths) -> Points { Points.units(tenths) }
+
+test "text is listed just when it runs further past the bottom of its frame, or of the slide" (
+  letter_counts: Paragraphs,
+  sizes: (Tenths, Tenths),
+  blocks: (Block, Block),
+  keeps_size: Bool,
+) {
+  was = (points(sizes.0), blocks.0.frame())
+  now = (points(if keeps_size { sizes.0 } else { sizes.1 }), blocks.1.frame())
+  before = overruns(letter_counts, was.0, was.1)
+  after = overruns(letter_counts, now.0, now.1)
+  expect is_listed_for_fit(letter_counts, was, now) == (after.0 > before.0 or after.1 > before.1)
+}
+
+test "at any size, text fits a frame of exactly its height or its width, and no smaller one" {
+  roomy = (points(60), Frame { x: 0, y: 0, width: 1000, height: 1000 })
+  for tenths in 60..=400 {
+    size = points(tenths)
+    for lines in 1..=10 {
+      if 120 * tenths * lines % 540 != 0 { continue }
+      exact = Frame { ..roomy.1, height: 120 * tenths * lines / 540 }
+      less = Frame { ..exact, height: exact.height - 1 }
+      expect not is_listed_for_fit(List.filled(lines, 1), roomy, (size, exact))
+      expect is_listed_for_fit(List.filled(lines, 1), roomy, (size, less))
+    }
+
+    // These frames are tall enough for one line, and not for two.
+    for letters in 2..=48 {
+      if 50 * tenths * letters % 960 != 0 { continue }
+      exact = Frame { x: 0, y: 0, width: 50 * tenths * letters / 960, height: tenths / 3 }
+      less = Frame { ..exact, width: exact.width - 1 }
+      expect not is_listed_for_fit([letters], roomy, (size, exact))
+      expect is_listed_for_fit([letters], roomy, (size, less))
+    }
+  }
+}
+
+test "a thousandth of the slide still counts at the largest size that a deck can hold" {
+  size: Points = 922_337_203_685_477_580.7
+  thin = Frame { x: 0, y: 0, width: 1, height: 500 }
+  shorter = Frame { ..thin, height: 499 }
+  expect is_listed_for_fit([200, 200], (size, thin), (size, shorter))
+  expect is_listed_for_fit([200, 200], (size, thin), (size, Frame { ..thin, y: 1 }))
+  expect not is_listed_for_fit([200, 200], (size, shorter), (size, thin))
+  expect not is_listed_for_fit([200, 200], (size, thin), (size, thin))
 }
 
 test "text overflows in any script, and with any kind of line break" {
