@@ -28,7 +28,7 @@
 13. My `sizes` never touch a shape that's in a placeholder in the new deck, or one of a role that I
     didn't name.
 14. My `sizes` change nothing about a shape but its size.
-15. A slide where shapes change places unasked is always listed.
+15. A slide where shapes change places unasked, or text overflows further, is always listed.
 
 ## Other rules
 - Every slide moves, even if no new layout fits it, so all the old layouts go.
@@ -66,9 +66,12 @@
 - A run that isn't blank is hidden if its color is exactly its slide's background color, and a
   chart's labels count as one run. A shape is listed, once, if any run was hidden and no longer is.
   That line comes after its "hard to read" line, and before its line about fit or room.
-- Text may not fit if it's estimated to overflow, and by more than it did. The estimate takes a
-  slide to be 960 by 540 points, and a Chinese, Japanese or Korean character or an emoji to be as
-  wide as two letters. Any of Unicode's line breaks starts a line, and CR LF counts as one.
+- Text "may have more text than fits" exactly when it runs more points past the bottom of its frame
+  than it did, or more points past the bottom of the slide than it did. It starts at its frame's
+  top. Nothing is lost to rounding, in the lines or the heights, so an exact fit isn't listed.
+- The estimate of text's height takes a slide to be 960 by 540 points, and a Chinese, Japanese or
+  Korean character or an emoji to be as wide as two letters. Any of Unicode's line breaks starts a
+  line, and CR LF counts as one.
 - A chart is listed if it has less than half its old area.
 - Two shapes' share is the area that their frames have in common, divided by the smaller frame's
   area. They newly overlap if they didn't overlap before, or if their share has grown by a tenth or

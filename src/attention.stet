@@ -317,8 +317,7 @@ fn appearance_concerns(
     if legibility.has_come_to_show(was_hidden, is_hidden) { concerns.push(:hidden_text_shows(at)) }
 
     if (old_content, shape.content) is (:text(old_runs), :text(runs)) {
-      fullness = legibility.fullness(runs, new_format)
-      if fullness > 1.0 and fullness > legibility.fullness(old_runs, old_format) {
+      if legibility.overflows_further(old_runs, old_format, runs, new_format) {
         prove reasons.looks_worse(:text_overflows(at), was, from, now, to, rules)
         concerns.push(:text_overflows(at))
       }
@@ -358,6 +357,14 @@ fn slide_concerns(was: Slide, from: Theme, now: Slide, to: Theme, rules: Rules) 
     proof reasons.some_change_is_first(was, from, now, to, rules)
   }
 
+  claim if promises.slides_are_comparable(was, from, now, to) and result.is_empty() {
+    reasons.keeps_text_on_slide(was, from, now, to)
+  } by {
+    prove every at: Int {
+      not reasons.looks_worse(:text_overflows(at), was, from, now, to, rules)
+    }
+  }
+
   placement_concerns(was, from, now, to, rules)
     + appearance_concerns(was, from, now, to, rules)
     + emptiness_concerns(was, from, now, to)
@@ -388,6 +395,15 @@ pub fn review(before: Deck, after: Deck, rules: Rules = Rules {}) -> List<List<C
     every at in 0..result.size {
       if result[at].is_empty() {
         reasons.keeps_order(before.slides[at], before.theme, after.slides[at], after.theme, rules)
+      }
+    }
+  }
+
+  // Nor may its text have run off the slide.
+  claim if promises.are_comparable(before, after) {
+    every at in 0..result.size {
+      if result[at].is_empty() {
+        reasons.keeps_text_on_slide(before.slides[at], before.theme, after.slides[at], after.theme)
       }
     }
   }

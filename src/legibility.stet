@@ -1,8 +1,10 @@
 // Estimates whether a shape can still be read, and finds the text that's meant not to be.
 
+import big
 import colors
 import unicode
 import ./deck { Content, Run }
+import ./reasons
 import ./style { Color, Look }
 import ./theme { Format, full_extent }
 
@@ -52,14 +54,14 @@ pub fn has_come_to_show(was_hidden: [Bool], is_hidden: [Bool]) -> Bool {
 }
 
 // A deck has no fonts in it, so text is measured with typical proportions, on a standard wide
-// slide.
-const slide_width_points = 960.0
-const slide_height_points = 540.0
-const char_width_per_point = 0.5
-const line_height_per_point = 1.2
+// slide. Lengths are in hundredths of a point, in which all of them are whole numbers.
+const thousandth_of_width = 96    // The slide is 960 points wide,
+const thousandth_of_height = 54   // and 540 high.
+const letter_width_per_tenth = 5  // A letter's width is half its size,
+const line_height_per_tenth = 12  // and a line's height is 1.2 times it.
 
-// A paragraph as it would be on one line, in points.
-type Paragraph { width: F64 = 0.0, font_size: F64 = 0.0 }
+// A paragraph as it would be on one line. Its font size is in tenths of a point.
+pub data Paragraph { width: i128 = 0, font_size: Int = 0 }
 
 fn is_line_break(char: Char) -> Bool {
   char is '\n' | '\r' | '\u{b}' | '\u{c}' | '\u{85}' | '\u{2028}' | '\u{2029}'
@@ -70,10 +72,10 @@ fn width_in_letters(char: Char) -> Int {
   if char == '\t' { 1 } else { unicode.char_width(char) }
 }
 
-fn paragraphs(runs: [Run], look: Look) -> List<Paragraph> {
+pub fn paragraphs(runs: [Run], look: Look) -> List<Paragraph> {
   var finished = List<Paragraph>(), current = Paragraph {}, previous: Char = ' '
   for run in runs {
-    size = F64(run.style.over(look).size)
+    size = run.style.over(look).size.units
     for char in run.text.chars {
       is_end_of_cr_lf = previous == '\r' and char == '\n'
       previous = char
@@ -83,7 +85,7 @@ fn paragraphs(runs: [Run], look: Look) -> List<Paragraph> {
       if is_line_break(char) {
         finished.push(replace(edit current, Paragraph {}))
       } else {
-        current.width += F64(width_in_letters(char)) * size * char_width_per_point
+        current.width += i128(size) * width_in_letters(char) * letter_width_per_tenth
       }
     }
   }
@@ -91,15 +93,41 @@ fn paragraphs(runs: [Run], look: Look) -> List<Paragraph> {
   finished + [current]
 }
 
-// Returns the share of its frame's height that the text needs, which is over 1 if it overflows.
-pub fn fullness(runs: [Run], format: Format) -> F64 {
-  width = F64(format.frame.width) / F64(full_extent) * slide_width_points
-  height = F64(format.frame.height) / F64(full_extent) * slide_height_points
-  var needed = 0.0
-  for paragraph in paragraphs(runs, format.look) {
-    lines = max((paragraph.width / width).ceil(), 1.0)
-    needed += lines * paragraph.font_size * line_height_per_point
+// Returns the height that the text needs. Sizes have no limit, so this may outgrow even an i128.
+fn text_height(runs: [Run], format: Format) -> big.Integer {
+  claim result.value() == reasons.height_of(paragraphs(runs, format.look), format.frame)
+
+  width = format.frame.width * thousandth_of_width
+  var sizes = big.Integer.from_int(0)
+  all = paragraphs(runs, format.look)
+  for at, paragraph in all {
+    invariant sizes.value() * line_height_per_tenth == reasons.height_of(all[..at], format.frame)
+
+    lines = max((paragraph.width + width - 1) / width, 1)
+    sizes = sizes.add(big.Integer.from_i128(lines).mul_int(paragraph.font_size))
   }
 
-  needed / height
+  sizes.mul_int(line_height_per_tenth)
+}
+
+// Whether text runs past the end of its room, and further than it did. The rooms are in thousandths
+// of the slide's height.
+fn runs_further(old_height: big.Integer, old_room: Int, height: big.Integer, room: Int) -> Bool {
+  excess = height.sub_int(room * thousandth_of_height)
+  excess.sign() > 0 and excess.compare(old_height.sub_int(old_room * thousandth_of_height)) > 0
+}
+
+// Whether the text runs further past the bottom of its frame than it did, or of the slide.
+pub fn overflows_further(old_runs: [Run], was: Format, runs: [Run], now: Format) -> Bool {
+  claim result == reasons.overflows(old_runs, was, runs, now)
+
+  // Most text fits its frame, which lies within the slide, so this saves measuring it twice.
+  height = text_height(runs, now)
+  if height.to_int() is some(needed) and needed <= now.frame.height * thousandth_of_height {
+    return false
+  }
+
+  old_height = text_height(old_runs, was)
+  runs_further(old_height, was.frame.height, height, now.frame.height)
+    or runs_further(old_height, full_extent - was.frame.y, height, full_extent - now.frame.y)
 }

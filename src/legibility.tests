@@ -19,16 +19,16 @@ test "each run has its own contrast, unless it's blank" {
 }
 
 test "text wraps, and a paragraph is as tall as its largest run" {
-  // This is 480 by 54 points, so a line holds 48 characters, and takes 24 points.
+  // This is 480 points wide, so a line holds 48 characters, and takes 24 points.
   format = Format { frame: Frame { x: 0, y: 0, width: 500, height: 100 }, look }
   large = Run { text: "b", style: Style { size: 45 } }
-  expect fullness([], format) == 0.0
-  expect fullness([Run { text: "é".repeat(48) }], format).to_fixed(2) == "0.44"
-  expect fullness([Run { text: "é".repeat(49) }], format).to_fixed(2) == "0.89"
-  expect fullness([Run { text: "a\n\nb" }], format).to_fixed(2) == "1.33"
-  expect fullness([Run { text: "a" }, large], format).to_fixed(2) == "1.00"
-  expect fullness([large, Run { text: "a" }], format).to_fixed(2) == "1.00"
-  expect fullness([large, Run { text: "\na" }], format).to_fixed(2) == "1.44"
+  expect text_height([], format).to_int() == 0
+  expect text_height([Run { text: "é".repeat(48) }], format).to_int() == 2400
+  expect text_height([Run { text: "é".repeat(49) }], format).to_int() == 4800
+  expect text_height([Run { text: "a\n\nb" }], format).to_int() == 7200
+  expect text_height([Run { text: "a" }, large], format).to_int() == 5400
+  expect text_height([large, Run { text: "a" }], format).to_int() == 5400
+  expect text_height([large, Run { text: "\na" }], format).to_int() == 7800
 }
 
 // A piece of text, and plain letters and LFs that take the same room.
@@ -58,7 +58,7 @@ test "text needs the same room however it's spelled, and wherever its runs end" 
   // A line holds one letter, so that each letter's width shows in the height.
   format = Format { frame: Frame { x: 0, y: 0, width: 11, height: 100 }, look }
   text = pieces.map(piece => piece.text).join("")
-  expected = fullness([Run { text: pieces.map(piece => piece.plain).join("") }], format)
-  expect fullness([Run { text }], format) == expected
-  expect fullness(text.char_list().map(char => Run { text: "{char}" }), format) == expected
+  expected = text_height([Run { text: pieces.map(piece => piece.plain).join("") }], format)
+  expect text_height([Run { text }], format) == expected
+  expect text_height(text.char_list().map(char => Run { text: "{char}" }), format) == expected
 }

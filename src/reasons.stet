@@ -1,9 +1,10 @@
 // When a slide needs attention, for the claims in attention.stet. This is written from NOTES.md. Of
-// the program's code it calls just the two measures, `contrast` and `fullness`, which are tested.
+// the program's code it calls just the two measures, `contrast` and `paragraphs`, which are
+// tested.
 
 import ./attention { Concern }
-import ./deck { Content, Deck, Shape, Slide }
-import ./legibility { contrast, fullness }
+import ./deck { Content, Deck, Run, Shape, Slide }
+import ./legibility { Paragraph, contrast, paragraphs }
 import ./promises { format_of, is_blank, is_set_loose, master_frame, place_of, role_of, target_of }
 import ./rules { Rules }
 import ./style { Color, Look }
@@ -273,11 +274,39 @@ pub spec fn is_as_asked(was: Slide, from: Theme, now: Slide, rules: Rules) -> Bo
     }
 }
 
-spec fn overflows(was: Content, old_format: Format, now: Content, format: Format) -> Bool {
-  was is :text(old_runs)
-    and now is :text(runs)
-    and fullness(runs, format) > 1.0
-    and fullness(runs, format) > fullness(old_runs, old_format)
+// Lengths of text are in hundredths of a point, and a thousandth of the slide's width is 96 of
+// them.
+spec fn lines_needed(width: Int, frame: Frame) -> Int { max(width.ceil_div(96 * frame.width), 1) }
+
+// A line is 1.2 times as high as its size, which is in tenths of a point.
+pub spec fn height_of(text: [Paragraph], frame: Frame) -> Int {
+  text.sum(each => lines_needed(each.width, frame) * each.font_size * 12)
+}
+
+// How far text that starts at its frame's top runs past a line across the slide. That's given in
+// thousandths of the slide's height, each of which is 54 hundredths of a point.
+spec fn overrun(runs: [Run], format: Format, line: Int) -> Int {
+  max(format.frame.y * 54 + height_of(paragraphs(runs, format.look), format.frame) - line * 54, 0)
+}
+
+pub spec fn overflows(old_runs: [Run], was: Format, runs: [Run], now: Format) -> Bool {
+  opaque
+
+  overrun(runs, now, now.frame.y + now.frame.height)
+      > overrun(old_runs, was, was.frame.y + was.frame.height)
+    or overrun(runs, now, 1000) > overrun(old_runs, was, 1000)
+}
+
+// Text that ended above the slide's bottom edge still does.
+pub spec fn keeps_text_on_slide(was: Slide, from: Theme, now: Slide, to: Theme) -> Bool {
+  every at: Int {
+    if shows(was, now, at)
+        and was.shapes[at].content is :text(old_runs)
+        and now.shapes[at].content is :text(runs)
+        and overrun(old_runs, format_at(was, from, at), 1000) == 0 {
+      overrun(runs, format_at(now, to, at), 1000) == 0
+    }
+  }
 }
 
 spec fn is_under_half(was: Frame, now: Frame) -> Bool {
@@ -309,12 +338,9 @@ pub spec fn looks_worse(
       is_hidden(was, from, at, run) and not is_hidden(now, to, at, run)
     }
     :text_overflows(at) => shows(was, now, at)
-      and overflows(
-        was.shapes[at].content,
-        format_at(was, from, at),
-        now.shapes[at].content,
-        format_at(now, to, at),
-      )
+      and was.shapes[at].content is :text(old_runs)
+      and now.shapes[at].content is :text(runs)
+      and overflows(old_runs, format_at(was, from, at), runs, format_at(now, to, at))
     :chart_shrank(at) => shows(was, now, at)
       and now.shapes[at].content is :chart(_)
       and is_under_half(format_at(was, from, at).frame, format_at(now, to, at).frame)
