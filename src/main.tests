@@ -223,6 +223,45 @@ test "the rules are an input, which has to be there and isn't overwritten" with 
   })
 }
 
+fn given_twice(option: Str) -> CommandResult { refusal(2, "{option} was given twice (see --help)") }
+
+test "a second --rules is refused, and the first isn't overwritten" with scenarios {
+  second = each("first.json", "second.json")
+  out = each("first.json", "new.deck")
+  with_tool(() => {
+    for name in ["first.json", "second.json"] { write_file(name, "\{}") }
+    command = "move report.deck -t harbor.deck --rules first.json --rules={second} --out {out}"
+    expect run_command(command) == given_twice("--rules")
+    expect read_file_bytes("first.json") == "\{}".bytes
+    expect read_file_bytes("new.deck") is none
+  })
+}
+
+test "a second --theme is refused in any spelling, and the first isn't overwritten" with scenarios {
+  first = each("-t ", "-t", "--theme ", "--theme=") + "harbor.deck"
+  second = each("-t ", "--theme ") + each("harbor.deck", "report.deck")
+  with_tool(() => {
+    expect run_command("move report.deck {first} {second} -o harbor.deck") == given_twice("--theme")
+    expect read_file_bytes("harbor.deck") == packed(harbor_json)
+  })
+}
+
+test "a second --out is refused in any spelling, and nothing is written" with scenarios {
+  command = each("pack report.json", "move report.deck -t harbor.deck")
+  outs = "{each("-o", "--out")} a.deck {each("-o", "--out")} {each("a", "b")}.deck"
+  with_tool(() => {
+    expect run_command("{command} {outs}") == given_twice("--out")
+    expect read_file_bytes("a.deck") is none and read_file_bytes("b.deck") is none
+  })
+}
+
+test "--drop-unused-layouts may be given twice" with scenarios {
+  command = "move report.deck -t harbor.deck -o new.deck --drop-unused-layouts"
+  with_tool(() => {
+    expect run_command("{command} --drop-unused-layouts") == run_command(command)
+  })
+}
+
 test "rules with a fault are refused by name, and an earlier output is left alone" with scenarios {
   with_tool(() => {
     write_file("rules.json", `{"fonts": {"Times New Roman": 12}}`)
