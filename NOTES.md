@@ -14,8 +14,8 @@
 4. A layout is never removed while a slide uses it, and no two shapes share a placeholder.
 5. Each slide gets the layout that fits it best, unless my rules name its old one. I'm told of each
    slide where something found no placeholder, unless I asked for it to be loose.
-6. My input files, including my rules, are never overwritten, and the new deck is written whole or
-   not at all.
+6. No file that I name as an input, including my rules, is ever overwritten, and the new deck is
+   written whole or not at all.
 7. A deck reads back as it was written, and a damaged one is refused.
 8. Text that I hid by its background's color never comes to show without its slide being listed.
 9. When a layout is chosen for me, no other layout's pairing leaves fewer titles, subtitles, pieces

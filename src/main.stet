@@ -235,7 +235,8 @@ fn main() -> u8 {
     move_file never failed and pack never failed and unpack never failed
   }
 
-  command = cli.read<Command>("deckmove") catch e { return cli.report(e) }
+  // A repeat would hide the first file from the check that --out isn't an input.
+  command = cli.read<Command>("deckmove", reject_repeats: true) catch e { return cli.report(e) }
   {
     match command {
       :move(source, options) => move_file(source, options)
