@@ -4,7 +4,7 @@ import ./fixtures {
 }
 import ./move
 import ./style { Style }
-import ./theme { Layout }
+import ./theme { Frame, Layout }
 
 test excerpt {
   "Up\n  and away"                     => `"Up and away"`
@@ -80,6 +80,18 @@ test "a chart and its text are listed when the columns are mirrored" {
   expect report_on(old_layout, shapes, mirrored) == """
     Slide 1: "Old" -> "New"
       shape 2 ("More search ads") has changed places with shape 1 (bar chart)
+    Moved 1 slide. 1 needs attention.
+
+    """
+}
+
+test "a label is listed when its chart moves from under it" {
+  label = loose_shape(Frame { x: 300, y: 220, width: 170, height: 60 }, words("Record month"))
+  wide = layout_of([("graph", :chart, Frame { x: 50, y: 300, width: 900, height: 400 })])
+  shapes = [shape_in("graph", sales_chart()), label]
+  expect report_on(layout_of([("graph", :chart, left)]), shapes, wide) == """
+    Slide 1: "Old" -> "New"
+      shape 2 ("Record month") was left behind by shape 1 (bar chart)
     Moved 1 slide. 1 needs attention.
 
     """
