@@ -399,6 +399,15 @@ pub fn review(before: Deck, after: Deck, rules: Rules = Rules {}) -> List<List<C
     }
   }
 
+  // Nor may a chart have left its label behind.
+  claim if promises.are_comparable(before, after) {
+    every at in 0..result.size {
+      if result[at].is_empty() {
+        reasons.keeps_labels(before.slides[at], before.theme, after.slides[at], after.theme)
+      }
+    }
+  }
+
   // Nor may its text have run off the slide.
   claim if promises.are_comparable(before, after) {
     every at in 0..result.size {

@@ -220,6 +220,30 @@ pub proof fn some_change_is_first(was: Slide, from: Theme, now: Slide, to: Theme
   }
 }
 
+// Shape `at` is text that hasn't moved, and at least half of it lay on shape `chart`, which has.
+pub spec fn is_left_behind(
+  at: Int,
+  chart: Int,
+  was: Slide,
+  from: Theme,
+  now: Slide,
+  to: Theme,
+) -> Bool {
+  if not shows(was, now, at) or not shows(was, now, chart) { return false }
+  label = format_at(was, from, at).frame
+  under = format_at(was, from, chart).frame
+  now.shapes[at].content is :text(_)
+    and now.shapes[chart].content is :chart(_)
+    and format_at(now, to, at).frame == label
+    and format_at(now, to, chart).frame != under
+    and 2 * area_in_both(label, under) >= label.width * label.height
+}
+
+// No chart has left a label behind.
+pub spec fn keeps_labels(was: Slide, from: Theme, now: Slide, to: Theme) -> Bool {
+  every at: Int, chart: Int { not is_left_behind(at, chart, was, from, now, to) }
+}
+
 spec fn is_fainter(old_ratio: F64, ratio: F64) -> Bool { ratio < 3.0 and ratio < old_ratio }
 
 pub spec fn fades(
