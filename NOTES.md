@@ -28,7 +28,8 @@
 13. My `sizes` never touch a shape that's in a placeholder in the new deck, or one of a role that I
     didn't name.
 14. My `sizes` change nothing about a shape but its size.
-15. A slide where shapes change places unasked, or text overflows further, is always listed.
+15. A slide where shapes change places unasked, a label is left behind, or text overflows further is
+    always listed.
 
 ## Other rules
 - Every slide moves, even if no new layout fits it, so all the old layouts go.
@@ -83,6 +84,9 @@
   placeholder in both decks count, and not those that were titles, captions or footers.
 - The later shape on the slide is listed, with the first earlier one that it changed places with,
   just after any line about overlap.
+- Text is left behind if it isn't blank, its frame is unchanged, and at least half of its area lay
+  on a chart whose frame has changed at all. It stays where it is, and is listed with the first such
+  chart on the slide, in front or behind, just after any line about changing places.
 - `--drop-unused-layouts` keeps every layout if the deck has no slides.
 - `--out` follows links, and replaces any file that isn't an input. `move` refuses the file or pipe
   that its list is printed to, such as /dev/stdout.

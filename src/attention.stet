@@ -14,6 +14,7 @@ pub type Concern =
   | role_changed(shape: Int, from: Role, to: Role)
   | overlap(shape: Int, behind: Int)
   | changed_places(shape: Int, earlier: Int)
+  | left_behind(shape: Int, chart: Int)
   | low_contrast(shape: Int)
   | hidden_text_shows(shape: Int)
   | text_overflows(shape: Int)
@@ -24,7 +25,7 @@ pub type Concern =
 spec fn is_before(concern: Concern, end: Int) -> Bool {
   match concern {
     :unplaced(at) | :role_changed(at, _, _) | :overlap(at, _) => at < end
-    :changed_places(at, _) => at < end
+    :changed_places(at, _) | :left_behind(at, _) => at < end
     :low_contrast(at) | :hidden_text_shows(at) => at < end
     :text_overflows(at) | :chart_shrank(at) => at < end
     :left_empty(_) => false
@@ -261,6 +262,37 @@ fn changes_of_place(
   })
 }
 
+// Returns, for each piece of text that stayed where it was, the first chart that has moved from
+// under at least half of it.
+fn departed_charts(
+  was: Slide,
+  from: Theme,
+  now: Slide,
+  to: Theme,
+  old_formats: [Format],
+  new_formats: [Format],
+) -> List<Int?> {
+  proved require are_formats_of(old_formats, was, from) and are_formats_of(new_formats, now, to)
+  claim result.size == now.shapes.size and every at in 0..result.size, chart: Int {
+    (result[at] == chart) == reasons.first_left_behind(at, chart, was, from, now, to)
+  }
+
+  moved_charts = List
+    .filled_by(now.shapes.size, at => at)
+    .filter(
+      at => now.shapes[at].content is :chart(_) and new_formats[at].frame != old_formats[at].frame
+    )
+
+  List.filled_by(now.shapes.size, at => {
+    content = now.shapes[at].content
+    label = old_formats[at].frame
+    if content is :chart(_) or content.is_blank() or new_formats[at].frame != label { return none }
+    moved_charts.first_where(
+      chart => label.common_area(old_formats[chart].frame) * 2 >= label.area()
+    )
+  })
+}
+
 // Only what the move made worse is listed, since the rest was there in the original.
 fn appearance_concerns(
   was: Slide,
@@ -281,6 +313,7 @@ fn appearance_concerns(
   background = now.background_in(to)
   overlapped = new_overlaps(was, from, now, to, old_formats, new_formats)
   changed_with = changes_of_place(was, from, now, to, rules, old_formats, new_formats)
+  departed = departed_charts(was, from, now, to, old_formats, new_formats)
   var concerns = List<Concern>()
   for at, shape in now.shapes {
     invariant if promises.slide_keeps_content(was, now) {
@@ -297,6 +330,7 @@ fn appearance_concerns(
 
     if overlapped[at] is some(behind) { concerns.push(:overlap(at, behind)) }
     if changed_with[at] is some(earlier) { concerns.push(:changed_places(at, earlier)) }
+    if departed[at] is some(chart) { concerns.push(:left_behind(at, chart)) }
 
     old_contrasts = legibility.contrasts(old_content, old_format.look, old_background)
     contrasts = legibility.contrasts(shape.content, new_format.look, background)
@@ -355,6 +389,16 @@ fn slide_concerns(was: Slide, from: Theme, now: Slide, to: Theme, rules: Rules) 
     }
 
     proof reasons.some_change_is_first(was, from, now, to, rules)
+  }
+
+  claim if promises.slides_are_comparable(was, from, now, to) and result.is_empty() {
+    reasons.keeps_labels(was, from, now, to)
+  } by {
+    prove every at: Int, chart: Int {
+      not reasons.looks_worse(:left_behind(at, chart), was, from, now, to, rules)
+    }
+
+    proof reasons.some_chart_is_first(was, from, now, to)
   }
 
   claim if promises.slides_are_comparable(was, from, now, to) and result.is_empty() {

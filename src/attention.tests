@@ -314,6 +314,67 @@ test "a shape is listed with the first that it changed places with, between over
     == [:changed_places(2, 1), :overlap(3, 0), :changed_places(3, 1), :low_contrast(3)]
 }
 
+fn only_graph(frame: Frame) -> Layout { layout_of([("graph", :chart, frame)]) }
+
+test "text is left behind just when it stays, and half of its cells were on a chart that doesn't" (
+  graph: (Block, Block),
+  label: (Block, Block),
+  stays: (Bool, Bool),
+) {
+  new_graph = if stays.0 { graph.0 } else { graph.1 }
+  new_label = if stays.1 { label.0 } else { label.1 }
+  old_layout = chart_and_text(:caption, graph.0.frame(), label.0.frame())
+  new_layout = chart_and_text(:caption, new_graph.frame(), new_label.frame())
+  cells = label.0.cells()
+  expect concerns_of(old_layout, chart_with("Up"), new_layout).has(:left_behind(1, 0))
+    == (new_label.cells() == cells
+      and new_graph.cells() != graph.0.cells()
+      and cells.intersection(graph.0.cells()).size >= cells.difference(graph.0.cells()).size)
+}
+
+test "text is left behind from exactly half, by the least change, unless it's blank or a chart" {
+  half_on = Frame { x: 400, y: 220, width: 160, height: 60 }
+  nudged = only_graph(each(Frame { ..left, y: 201 }, Frame { ..left, height: 699 }))
+  graph = shape_in("graph", sales_chart())
+  expect concerns_of(only_graph(left), [graph, loose_shape(half_on, words("Up"))], nudged)
+    == [:left_behind(1, 0)]
+
+  other = each(
+    loose_shape(Frame { ..half_on, x: 401 }, words("Up")),
+    loose_shape(half_on, words(" ")),
+    loose_shape(half_on, sales_chart()),
+  )
+
+  expect concerns_of(only_graph(left), [graph, other], nudged) == []
+}
+
+test "the first chart that moved is named, in front or behind, even if the rules moved it" {
+  old_layout = layout_of([("a", :chart, left), ("b", :chart, left), ("c", :chart, left)])
+  new_layout = layout_of([("a", :chart, left), ("b", :chart, right), ("c", :chart, right)])
+  label = loose_shape(Frame { ..left, height: 100 }, words("Up"))
+  charts = ["a", "b", "c"].map(name => shape_in(name, sales_chart()))
+  rules = sending(`{"a": "a", "b": "b", "c": "c"}`)
+  expect concerns_of(old_layout, charts + [label], new_layout, rules: rules) == [:left_behind(3, 1)]
+  expect concerns_of(old_layout, [label] + charts, new_layout, rules: rules) == [:left_behind(0, 2)]
+}
+
+test "being left behind comes between changing places and contrast" {
+  label = Frame { x: 300, y: 400, width: 100, height: 100 }
+  old_layout = layout_of([("sub", :subtitle, top), ("graph", :chart, left), ("text", :body, label)])
+  new_layout = Layout {
+    ..layout_of([
+      ("sub", :subtitle, Frame { ..left, y: 600, height: 100 }),
+      ("graph", :chart, right),
+      ("text", :body, label),
+    ]),
+    background: black,
+  }
+
+  shapes = [shape_in("sub", words("May"))] + chart_with("Up")
+  expect concerns_of(old_layout, shapes, new_layout).last_items(3)
+    == [:changed_places(2, 0), :left_behind(2, 1), :low_contrast(2)]
+}
+
 test "a placeholder that holds a blank shape is empty" {
   shapes = [shape_in("text", words(" "))]
   columns = layout_of([("text", :body, left), ("more", :body, right)])

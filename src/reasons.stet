@@ -239,9 +239,38 @@ pub spec fn is_left_behind(
     and 2 * area_in_both(label, under) >= label.width * label.height
 }
 
+// Of the charts that have left shape `at` behind, `chart` is the first on the slide.
+pub spec fn first_left_behind(
+  at: Int,
+  chart: Int,
+  was: Slide,
+  from: Theme,
+  now: Slide,
+  to: Theme,
+) -> Bool {
+  opaque
+
+  is_left_behind(at, chart, was, from, now, to)
+    and every other in 0..chart { not is_left_behind(at, other, was, from, now, to) }
+}
+
 // No chart has left a label behind.
 pub spec fn keeps_labels(was: Slide, from: Theme, now: Slide, to: Theme) -> Bool {
   every at: Int, chart: Int { not is_left_behind(at, chart, was, from, now, to) }
+}
+
+// If any chart leaves a label behind, then one is named for it.
+pub proof fn some_chart_is_first(was: Slide, from: Theme, now: Slide, to: Theme) {
+  require every at: Int, chart: Int { not first_left_behind(at, chart, was, from, now, to) }
+  claim keeps_labels(was, from, now, to)
+
+  prove every at in 0..now.shapes.size, other in 0..now.shapes.size {
+    not is_left_behind(at, other, was, from, now, to)
+  } by {
+    first = range_list(0, now.shapes.size)
+      .find_where(each => is_left_behind(at, each, was, from, now, to))
+    if first is some(chart) { prove first_left_behind(at, chart, was, from, now, to) }
+  }
 }
 
 spec fn is_fainter(old_ratio: F64, ratio: F64) -> Bool { ratio < 3.0 and ratio < old_ratio }
@@ -349,6 +378,7 @@ pub spec fn looks_worse(
   match concern {
     :overlap(at, behind) => first_covered(at, behind, was, from, now, to)
     :changed_places(at, earlier) => first_changed_places(at, earlier, was, from, now, to, rules)
+    :left_behind(at, chart) => first_left_behind(at, chart, was, from, now, to)
     :low_contrast(at) => shows(was, now, at)
       and fades(
         was.shapes[at].content,

@@ -35,6 +35,8 @@ fn describe(concern: Concern, slide: Slide) -> Text {
     :overlap(at, behind) => "{shape_label(slide, at)} now overlaps {shape_label(slide, behind)}"
     :changed_places(at, earlier) =>
       "{shape_label(slide, at)} has changed places with {shape_label(slide, earlier)}"
+    :left_behind(at, chart) =>
+      "{shape_label(slide, at)} was left behind by {shape_label(slide, chart)}"
     :low_contrast(at) => "{shape_label(slide, at)} is hard to read on its background"
     :hidden_text_shows(at) => "{shape_label(slide, at)} has hidden text that now shows"
     :text_overflows(at) => "{shape_label(slide, at)} may have more text than fits"
