@@ -8,6 +8,7 @@ const report_json: [u8] = embed "../samples/report.json"
 const harbor_json: [u8] = embed "../samples/harbor.json"
 const harbor_rules_json: [u8] = embed "../samples/harbor-rules.json"
 const charts_json: [u8] = embed "../cases/charts.json"
+const columns_json: [u8] = embed "../cases/columns.json"
 const cove_json: [u8] = embed "../cases/cove.json"
 const cove_moved_json: [u8] = embed "../cases/cove-moved.json"
 const footers_json: [u8] = embed "../cases/footers.json"
@@ -17,6 +18,9 @@ const night_rules_json: [u8] = embed "../cases/night-rules.json"
 const night_moved_json: [u8] = embed "../cases/night-moved.json"
 const north_json: [u8] = embed "../cases/north.json"
 const review_json: [u8] = embed "../cases/review.json"
+const rows_json: [u8] = embed "../cases/rows.json"
+const rows_layouts_json: [u8] = embed "../cases/rows-layouts.json"
+const rows_pairs_json: [u8] = embed "../cases/rows-pairs.json"
 const south_json: [u8] = embed "../cases/south.json"
 
 fn packed(source: [u8]) -> List<u8> { deck_file.encode(json.decode_strict<Deck>(source)) }
@@ -396,6 +400,65 @@ test "a size that's too large is listed, and so is a sized shape with no placeho
 
         """,
     }
+  })
+}
+
+// Moves a report of columns, labels and long text onto rows and other frames, as new.deck.
+fn move_to_rows(rules: [u8]) -> CommandResult {
+  write_file("columns.deck", packed(columns_json))
+  write_file("rows.deck", packed(rows_json))
+  write_file("rules.json", rules)
+  run_command("move columns.deck --theme rows.deck --rules rules.json --out new.deck")
+}
+
+fn places_on(slide_number: Int) -> List<Text> {
+  saved_deck("new.deck").slides[slide_number - 1].shapes
+    .map(shape => Text(shape.placeholder_name() else "loose"))
+}
+
+// The list ends with these lines whether or not the rules name pairs.
+const overflows_and_labels = """
+  Slide 6: "Short" -> "Large"
+    shape 1 ("Visits rose in every region th...") may have more text than fits
+  Slide 7: "High" -> "Low"
+    shape 1 ("Visits rose in every region th...") may have more text than fits
+  Slide 8: "Chart" -> "Wide chart"
+    shape 2 ("Record month") was left behind by shape 1 (bar chart)
+  Slide 9: "Chart" -> "Wide chart"
+    shape 2 ("Half on") was left behind by shape 1 (bar chart)
+  Moved 13 slides. 5 need attention.
+
+  """
+
+test "headings keep their text, and swaps, overflow and stranded labels are listed" with scenarios {
+  swap = """
+    Slide 3: "Chart and text" -> "Text and chart"
+      shape 4 ("More search ads") has changed places with shape 2 (bar chart)
+
+    """
+  with_tool(() => {
+    expect move_to_rows(rows_layouts_json) == CommandResult { stdout: swap + overflows_and_labels }
+    expect places_on(1) == ["top head", "top", "bottom head", "bottom"]
+    expect places_on(2) == ["top", "bottom"]
+    expect places_on(4) == ["left head", "left", "right head", "right"]
+    expect saved_deck("new.deck").slides[7].shapes[1]
+      == saved_deck("columns.deck").slides[7].shapes[1]
+    expect run_command("move columns.deck --theme columns.deck --out new.deck")
+      == CommandResult { stdout: "Moved 13 slides. 0 need attention.\n" }
+  })
+}
+
+test "named pairs outrank reading order, and their swap is listed if only one is named"
+    with scenarios {
+  swap = """
+    Slide 2: "Columns" -> "Plain rows"
+      shape 2 ("Second") has changed places with shape 1 ("First")
+
+    """
+  with_tool(() => {
+    expect move_to_rows(rows_pairs_json) == CommandResult { stdout: swap + overflows_and_labels }
+    expect places_on(1) == ["bottom head", "bottom", "top head", "top"]
+    expect places_on(2) == ["bottom", "top"]
   })
 }
 

@@ -67,3 +67,33 @@ check_move() {
 
 check_move 40 10000 1
 check_move 1 1 500
+
+# Makes a slide of a thousand columns or rows, by the axis that they lie along. Its shapes are in
+# reading order, and its layout's placeholders aren't.
+make_bands() {
+  awk -v axis="$1" 'BEGIN {
+    frame = axis == "x" ? "\"x\":%d,\"y\":0,\"width\":1,\"height\":1000" \
+      : "\"x\":0,\"y\":%d,\"width\":1000,\"height\":1"
+    printf "{\"theme\":{\"master\":{\"background\":\"white\",\"frame\":{" frame "},", 0
+    printf "\"text\":{\"font\":\"Arial\",\"size\":18,\"color\":\"black\"}},"
+    printf "\"layouts\":{\"L\":{\"placeholders\":{"
+    for (p = 0; p < 1000; p++) {
+      at = p * (axis == "x" ? 389 : 611) % 1000
+      printf "%s\"%s%d\":{\"role\":\"body\",\"frame\":{" frame "}}", p ? "," : "", axis, at, at
+    }
+    printf "}}}},\"slides\":[{\"layout\":\"L\",\"shapes\":["
+    for (p = 0; p < 1000; p++) {
+      printf "%s{\"place\":{\"placeholder\":{\"name\":\"%s%d\"}},", p ? "," : "", axis, p
+      printf "\"content\":{\"text\":[{\"text\":\"Up\"}]}}"
+    }
+    print "]}]}"
+  }'
+}
+
+# The columns move onto the rows in reading order.
+make_bands x > columns.json
+make_bands y > rows.json
+"$PROGRAM" pack columns.json --out columns.deck
+"$PROGRAM" pack rows.json --out rows.deck
+"$PROGRAM" move columns.deck --theme rows.deck --out new.deck > report
+cmp new.deck rows.deck
