@@ -1,10 +1,7 @@
 # Notes
 
 ## Open questions
-- **Should `sizes` replace a size that I set on a shape on purpose?** The ticket gives the size to
-  each loose shape of a named role, but rule 2 and SPEC.md keep a deliberate change, and the ticket
-  doesn't set them aside. So a footer that I made 14 points, where it inherited 10, stays at 14
-  whatever `sizes` says. That alone doesn't get its slide listed.
+None.
 
 ## Rules that must always hold
 1. Every piece of text and every chart is still on its slide, exactly once, even if no placeholder
@@ -106,6 +103,7 @@
 - `sizes` gives a size to each shape that's loose in the new deck and has a named role, even a chart
   or a blank one, unless it has a deliberate size of its own. One that only repeated the old style
   isn't deliberate. A run's deliberate size is kept too, and its shape still gets the size.
+  Keeping a deliberate size doesn't by itself get the slide listed.
 - That size is the shape's own override, even if it equals the new master's. So a later move of the
   new deck treats it as any other: it's kept if it differs from what the shape inherits there.
 - `sizes` plays no part in the choice of layout or the pairing. Text or a chart that comes loose
