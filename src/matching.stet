@@ -323,10 +323,6 @@ fn Matching.uncross(edit self, slots: [Slot], layout: Layout, master: Master) {
   loop {
     var has_traded = false
     for row, first in filled {
-      invariant has_traded or every done in filled[..row], other in filled {
-        not are_crossed(done, other, @targets, layout, master)
-      }
-
       for column, second in filled {
         invariant has_traded or every done in filled[..row], other in filled {
           not are_crossed(done, other, @targets, layout, master)
