@@ -43,7 +43,7 @@ None.
   with the same left and right edges, the one further left gets the higher. From rows to columns,
   the higher gets the one further left. This outranks placeholders' names, but not a pair that my
   rules name, and plays no part in the choice of layout.
-- "Further left" and "higher" go by the left and the top edge, so two that start level have no order.
+- "Further left" goes by the left edge, and "higher" by the top one. A tie there gives no order.
 - An old placeholder that's empty or blank counts in the choice of layout. Within a layout it never
   displaces a filled one, and only gets a placeholder that those leave over.
 - A title only goes in a title, and a footer in a footer. Body text and charts move freely to and
