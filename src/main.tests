@@ -118,13 +118,21 @@ test "move puts the report on the client's layouts, and lists what needs attenti
   })
 }
 
-// Packs a deck and a theme, and moves the one onto the other as new.deck.
-fn pack_and_move(source: [u8], theme: [u8]) -> CommandResult {
+// Packs a deck and a theme, and moves the one onto the other as new.deck. cases/README.md says
+// which go together.
+fn pack_and_move(source: [u8], theme: [u8], rules: [u8]? = none) -> CommandResult {
   write_file("source.json", source)
   write_file("theme.json", theme)
   expect run_command("pack source.json --out source.deck") == CommandResult {}
   expect run_command("pack theme.json --out theme.deck") == CommandResult {}
-  run_command("move source.deck --theme theme.deck --out new.deck")
+
+  var command = "move source.deck --theme theme.deck --out new.deck"
+  if rules is some(contents) {
+    write_file("rules.json", contents)
+    command.add(" --rules rules.json")
+  }
+
+  run_command(command)
 }
 
 test "a chart keeps a placeholder, though other layouts have room for footers or captions"
@@ -300,22 +308,20 @@ test "a rule is checked though no slide uses its layout" with scenarios {
   })
 }
 
-// Moves the monthly report onto the night theme, as new.deck.
-fn move_to_night(rules: [u8]) -> CommandResult {
-  write_file("monthly.deck", packed(monthly_json))
-  write_file("night.deck", packed(night_json))
-  write_file("rules.json", rules)
-  run_command("move monthly.deck --theme night.deck --rules rules.json --out new.deck")
-}
-
 test "rules of every kind settle a deck, and a later refusal leaves it alone" with scenarios {
   with_tool(() => {
-    expect move_to_night(night_rules_json)
+    expect pack_and_move(monthly_json, night_json, night_rules_json)
       == CommandResult { stdout: "Moved 4 slides. 0 need attention.\n" }
-    expect move_to_night(
-      `{"layouts": {"Chart": {"to": "One", "placeholders": {"chart": "middle"}}}}`
+    expect pack_and_move(
+      monthly_json,
+      night_json,
+      `{"layouts": {"Chart": {"to": "One", "placeholders": {"chart": "middle"}}}}`,
     ) == refusal(1, "rules.json: layout Chart: the theme's layout One has no placeholder middle")
-    expect move_to_night(`{"layouts": {"Cover": {"to": "One", "placeholders": {"sub": "head"}}}}`)
+    expect pack_and_move(
+      monthly_json,
+      night_json,
+      `{"layouts": {"Cover": {"to": "One", "placeholders": {"sub": "head"}}}}`,
+    )
       == refusal(
         1,
         "rules.json: layout Cover: the subtitle placeholder sub can't be sent to the title placeholder head",
@@ -332,7 +338,7 @@ test "what the rules didn't ask for is listed, even if it came of them" with sce
      "colors": \{"#003366": "#202830"}}
     """
   with_tool(() => {
-    expect move_to_night(rules) == CommandResult {
+    expect pack_and_move(monthly_json, night_json, rules) == CommandResult {
       stdout: """
         Slide 1: "Text" -> "One"
           shape 3 ("December") has no placeholder, and stays where it was
@@ -351,20 +357,12 @@ test "what the rules didn't ask for is listed, even if it came of them" with sce
   })
 }
 
-// Moves a report with small footers and captions onto a master that has no style for them.
-fn move_to_cove(rules: Str) -> CommandResult {
-  write_file("footers.deck", packed(footers_json))
-  write_file("cove.deck", packed(cove_json))
-  write_file("rules.json", rules)
-  run_command("move footers.deck --theme cove.deck --rules rules.json --out new.deck")
-}
-
 test "sizes make loose footers and captions fit, and a later refusal leaves the deck alone"
     with scenarios {
   layouts = `"layouts": {"Chart": {"to": "Plain", "placeholders": {"source": null, "foot": null}}}`
   sizes = `"sizes": {"footer": 9, "caption": 10.5, "subtitle": 14}`
   with_tool(() => {
-    expect move_to_cove("\{{layouts}}") == CommandResult {
+    expect pack_and_move(footers_json, cove_json, "\{{layouts}}") == CommandResult {
       stdout: """
         Slide 1: "Chart" -> "Plain"
           shape 3 ("Source: site logs") may have more text than fits
@@ -376,11 +374,11 @@ test "sizes make loose footers and captions fit, and a later refusal leaves the 
         """,
     }
 
-    expect move_to_cove("\{{layouts}, {sizes}}")
+    expect pack_and_move(footers_json, cove_json, "\{{layouts}, {sizes}}")
       == CommandResult { stdout: "Moved 2 slides. 0 need attention.\n" }
-    expect move_to_cove(`{"sizes": {"footnote": 9}}`)
+    expect pack_and_move(footers_json, cove_json, `{"sizes": {"footnote": 9}}`)
       == refusal(1, "rules.json: sizes: footnote isn't a role")
-    expect move_to_cove(`{"sizes": {"footer": 9, "caption": 0}}`)
+    expect pack_and_move(footers_json, cove_json, `{"sizes": {"footer": 9, "caption": 0}}`)
       == refusal(1, "rules.json: sizes: caption must be more than 0")
     expect read_file_bytes("new.deck") == packed(cove_moved_json)
   })
@@ -390,7 +388,7 @@ test "a size that's too large is listed, and so is a sized shape with no placeho
     with scenarios {
   rules = `{"layouts": {"Chart": {"to": "Plain"}}, "sizes": {"footer": 24, "caption": 12}}`
   with_tool(() => {
-    expect move_to_cove(rules) == CommandResult {
+    expect pack_and_move(footers_json, cove_json, rules) == CommandResult {
       stdout: """
         Slide 1: "Chart" -> "Plain"
           shape 3 ("Source: site logs") has no placeholder, and stays where it was
@@ -401,14 +399,6 @@ test "a size that's too large is listed, and so is a sized shape with no placeho
         """,
     }
   })
-}
-
-// Moves a report of columns, labels and long text onto rows and other frames, as new.deck.
-fn move_to_rows(rules: [u8]) -> CommandResult {
-  write_file("columns.deck", packed(columns_json))
-  write_file("rows.deck", packed(rows_json))
-  write_file("rules.json", rules)
-  run_command("move columns.deck --theme rows.deck --rules rules.json --out new.deck")
 }
 
 fn places_on(slide_number: Int) -> List<Text> {
@@ -437,13 +427,14 @@ test "headings keep their text, and swaps, overflow and stranded labels are list
 
     """
   with_tool(() => {
-    expect move_to_rows(rows_layouts_json) == CommandResult { stdout: swap + overflows_and_labels }
+    expect pack_and_move(columns_json, rows_json, rows_layouts_json)
+      == CommandResult { stdout: swap + overflows_and_labels }
     expect places_on(1) == ["top head", "top", "bottom head", "bottom"]
     expect places_on(2) == ["top", "bottom"]
     expect places_on(4) == ["left head", "left", "right head", "right"]
     expect saved_deck("new.deck").slides[7].shapes[1]
-      == saved_deck("columns.deck").slides[7].shapes[1]
-    expect run_command("move columns.deck --theme columns.deck --out new.deck")
+      == saved_deck("source.deck").slides[7].shapes[1]
+    expect run_command("move source.deck --theme source.deck --out new.deck")
       == CommandResult { stdout: "Moved 13 slides. 0 need attention.\n" }
   })
 }
@@ -456,7 +447,8 @@ test "named pairs outrank reading order, and their swap is listed if only one is
 
     """
   with_tool(() => {
-    expect move_to_rows(rows_pairs_json) == CommandResult { stdout: swap + overflows_and_labels }
+    expect pack_and_move(columns_json, rows_json, rows_pairs_json)
+      == CommandResult { stdout: swap + overflows_and_labels }
     expect places_on(1) == ["bottom head", "bottom", "top head", "top"]
     expect places_on(2) == ["bottom", "top"]
   })
