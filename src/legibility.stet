@@ -67,7 +67,8 @@ fn is_line_break(char: Char) -> Bool {
   char is '\n' | '\r' | '\u{b}' | '\u{c}' | '\u{85}' | '\u{2028}' | '\u{2029}'
 }
 
-// A Chinese character or an emoji is as wide as two letters, and an accent adds nothing.
+// A Chinese character or most emoji are as wide as two letters, and an accent adds nothing. An
+// emoji that's made of several characters is measured by its parts.
 fn width_in_letters(char: Char) -> Int {
   if char == '\t' { 1 } else { unicode.char_width(char) }
 }

@@ -32,24 +32,26 @@ test "text wraps, and a paragraph is as tall as its largest run" {
 }
 
 // A piece of text, and plain letters and LFs that take the same room.
-table Spelling | text: Str   | plain: Str {
-  letter       | "a"         | "a"
-  space        | " "         | "a"
-  tab          | "\t"        | "a"
-  accented     | "\u{e9}"    | "a"
-  decomposed   | "e\u{301}"  | "a"
-  japanese     | "売"        | "aa"
-  korean       | "한"        | "aa"
-  emoji        | "\u{1f4c8}" | "aa"
-  zero_width   | "a\u{200b}" | "a"
-  lf           | "a\n"       | "a\n"
-  cr_lf        | "\r\n"      | "\n"
-  cr           | "\r"        | "\n"
-  vertical_tab | "\u{b}"     | "\n"
-  form_feed    | "\u{c}"     | "\n"
-  next_line    | "\u{85}"    | "\n"
-  line         | "\u{2028}"  | "\n"
-  paragraph    | "\u{2029}"  | "\n"
+table Spelling | text: Str            | plain: Str {
+  letter       | "a"                  | "a"
+  space        | " "                  | "a"
+  tab          | "\t"                 | "a"
+  accented     | "\u{e9}"             | "a"
+  decomposed   | "e\u{301}"           | "a"
+  japanese     | "売"                 | "aa"
+  korean       | "한"                 | "aa"
+  emoji        | "\u{1f4c8}"          | "aa"
+  warning_sign | "\u{26a0}\u{fe0f}"   | "a"
+  toned_thumb  | "\u{1f44d}\u{1f3fd}" | "aaaa"
+  zero_width   | "a\u{200b}"          | "a"
+  lf           | "a\n"                | "a\n"
+  cr_lf        | "\r\n"               | "\n"
+  cr           | "\r"                 | "\n"
+  vertical_tab | "\u{b}"              | "\n"
+  form_feed    | "\u{c}"              | "\n"
+  next_line    | "\u{85}"             | "\n"
+  line         | "\u{2028}"           | "\n"
+  paragraph    | "\u{2029}"           | "\n"
 }
 
 test "text needs the same room however it's spelled, and wherever its runs end" (

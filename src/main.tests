@@ -7,6 +7,7 @@ import ./theme { Placeholder }
 const report_json: [u8] = embed "../samples/report.json"
 const harbor_json: [u8] = embed "../samples/harbor.json"
 const harbor_rules_json: [u8] = embed "../samples/harbor-rules.json"
+const badges_json: [u8] = embed "../cases/badges.json"
 const charts_json: [u8] = embed "../cases/charts.json"
 const columns_json: [u8] = embed "../cases/columns.json"
 const cove_json: [u8] = embed "../cases/cove.json"
@@ -22,6 +23,9 @@ const rows_json: [u8] = embed "../cases/rows.json"
 const rows_layouts_json: [u8] = embed "../cases/rows-layouts.json"
 const rows_pairs_json: [u8] = embed "../cases/rows-pairs.json"
 const south_json: [u8] = embed "../cases/south.json"
+const tags_json: [u8] = embed "../cases/tags.json"
+const tags_rules_json: [u8] = embed "../cases/tags-rules.json"
+const tags_moved_json: [u8] = embed "../cases/tags-moved.json"
 
 fn packed(source: [u8]) -> List<u8> { deck_file.encode(json.decode_strict<Deck>(source)) }
 
@@ -120,13 +124,14 @@ test "move puts the report on the client's layouts, and lists what needs attenti
 
 // Packs a deck and a theme, and moves the one onto the other as new.deck. cases/README.md says
 // which go together.
-fn pack_and_move(source: [u8], theme: [u8], rules: [u8]? = none) -> CommandResult {
+fn pack_and_move(source: [u8], theme: [u8], rules: [u8]? = none, flags: Str = "") -> CommandResult {
   write_file("source.json", source)
   write_file("theme.json", theme)
   expect run_command("pack source.json --out source.deck") == CommandResult {}
   expect run_command("pack theme.json --out theme.deck") == CommandResult {}
 
   var command = "move source.deck --theme theme.deck --out new.deck"
+  if not flags.is_empty() { command.add(" {flags}") }
   if rules is some(contents) {
     write_file("rules.json", contents)
     command.add(" --rules rules.json")
@@ -451,6 +456,51 @@ test "named pairs outrank reading order, and their swap is listed if only one is
       == CommandResult { stdout: swap + overflows_and_labels }
     expect places_on(1) == ["bottom head", "bottom", "top head", "top"]
     expect places_on(2) == ["bottom", "top"]
+  })
+}
+
+test "a tie, a blank shape, deliberate sizes and wide characters move as NOTES.md says"
+    with scenarios {
+  with_tool(() => {
+    expect pack_and_move(badges_json, tags_json, tags_rules_json, "--drop-unused-layouts")
+      == CommandResult {
+        stdout: """
+          Slide 3: "Sourced" -> "Plain"
+            shape 2 ("Site logs") went from a caption placeholder to a body placeholder
+          Slide 5: "Badge" -> "Tag"
+            shape 1 ("売売売売売売") may have more text than fits
+          Slide 7: "Badge" -> "Tag"
+            shape 1 ("👍🏽👍🏽👍🏽") may have more text than fits
+          Moved 7 slides. 3 need attention.
+
+          """,
+      }
+
+    expect read_file_bytes("new.deck") == packed(tags_moved_json)
+  })
+}
+
+test "a flaw in the JSON, or a theme that isn't a deck, leaves the earlier deck alone"
+    with scenarios {
+  var twice = json.decode_strict<Deck>(badges_json)
+  twice.slides[1].shapes[1] = twice.slides[1].shapes[0]
+  with_tool(() => {
+    expect pack_and_move(badges_json, tags_json).exit_code == 0
+    earlier = read_file_bytes("new.deck")
+    write_file("twice.json", json.encode(twice))
+    expect run_command("pack twice.json --out new.deck")
+      == refusal(1, "twice.json: slide 2: two shapes are in placeholder body")
+    expect run_command("move source.deck --theme theme.json --out new.deck")
+      == refusal(1, "theme.json: this isn't a deck")
+    expect read_file_bytes("new.deck") == earlier
+  })
+}
+
+test "a deck with no slides gets all of the theme's layouts, and an empty list" with scenarios {
+  with_tool(() => {
+    expect pack_and_move(tags_json, badges_json, flags: "--drop-unused-layouts")
+      == CommandResult { stdout: "Moved 0 slides. 0 need attention.\n" }
+    expect saved_deck("new.deck") == Deck { theme: saved_deck("theme.deck").theme }
   })
 }
 

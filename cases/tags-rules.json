@@ -1,0 +1,1 @@
+{"loose": ["footer"], "sizes": {"footer": 9}, "layouts": {"Sourced": {"to": "Plain"}}}
