@@ -1,9 +1,8 @@
 import ./deck { Binding, Run, Shape }
 import ./fixtures {
-  black, bottom, gray, loose_shape, white, layout_of, left, middle, red, right, sales_chart,
-  shape_in, theme_of, top, words,
+  black, bottom, gray, layout_of, left, loose_shape, middle, move_one_slide, red, right,
+  sales_chart, shape_in, top, white, words,
 }
-import ./move
 import ./style { Color, Points, Style }
 import ./theme { Extent, Frame, Layout, Offset, Placeholder }
 
@@ -14,13 +13,8 @@ fn concerns_of(
   background: Color? = none,
   rules: Str = "\{}",
 ) -> List<Concern> {
-  before = Deck {
-    theme: theme_of("Arial", [("Old", old_layout)]),
-    slides: [Slide { layout: "Old", background, shapes }],
-  }
-
   parsed = Rules.parse(rules)
-  after = move.move_deck(before, theme_of("Georgia", [("New", new_layout)]), parsed)
+  (before, after) = move_one_slide(old_layout, shapes, new_layout, background, parsed)
   review(before, after, parsed)[0]
 }
 

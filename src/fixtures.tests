@@ -1,6 +1,8 @@
 // Small themes and slides that several modules' tests share.
 
-import ./deck { Binding, Chart, Content, Loose, Run, Series, Shape }
+import ./deck { Binding, Chart, Content, Deck, Loose, Run, Series, Shape, Slide }
+import ./move
+import ./rules { Rules }
 import ./style { Color, Look, Style }
 import ./theme { Frame, Layout, Master, Placeholder, Role, Theme }
 
@@ -26,16 +28,17 @@ pub fn layout_of(placeholders: [(Str, Role, Frame)]) -> Layout {
 }
 
 // Black 18-point text in this font on white, with bold 32-point titles.
-pub fn theme_of(font: Str, layouts: [(Str, Layout)]) -> Theme {
-  Theme {
-    master: Master {
-      background: white,
-      frame: middle,
-      text: Look { font, size: 18, color: black },
-      roles: [Placeholder { role: :title, frame: top, style: Style { size: 32, bold: true } }],
-    },
-    layouts: Map.of(layouts, ((name, layout)) => (name, layout)),
+pub fn master_with(font: Str) -> Master {
+  Master {
+    background: white,
+    frame: middle,
+    text: Look { font, size: 18, color: black },
+    roles: [Placeholder { role: :title, frame: top, style: Style { size: 32, bold: true } }],
   }
+}
+
+pub fn theme_of(font: Str, layouts: [(Str, Layout)]) -> Theme {
+  Theme { master: master_with(font), layouts: Map.of(layouts, ((name, layout)) => (name, layout)) }
 }
 
 pub fn words(text: Str) -> Content { :text([Run { text }]) }
@@ -54,4 +57,22 @@ pub fn shape_in(name: Str, content: Content) -> Shape {
 
 pub fn loose_shape(frame: Frame, content: Content) -> Shape {
   Shape { place: :loose(Loose { frame }), content }
+}
+
+// Moves a deck of one slide from the layout Old to the layout New, and returns it before and after.
+pub fn move_one_slide(
+  old_layout: Layout,
+  shapes: List<Shape>,
+  new_layout: Layout,
+  background: Color? = none,
+  rules: Rules = Rules {},
+  new_master: Master = master_with("Georgia"),
+) -> (Deck, Deck) {
+  before = Deck {
+    theme: theme_of("Arial", [("Old", old_layout)]),
+    slides: [Slide { layout: "Old", background, shapes }],
+  }
+
+  to = Theme { master: new_master, layouts: Map.of_pairs([("New", new_layout)]) }
+  (before, move.move_deck(before, to, rules))
 }

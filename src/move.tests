@@ -2,8 +2,8 @@ import ./attention
 import ./deck { can_hold }
 import ./drawn { DrawnDeck, DrawnRules, DrawnTheme }
 import ./fixtures {
-  black, bottom, layout_of, left, loose_shape, middle, red, right, sales_chart, shape_in, theme_of,
-  top, white, words,
+  black, bottom, layout_of, left, loose_shape, middle, move_one_slide, red, right, sales_chart,
+  shape_in, theme_of, top, white, words,
 }
 import ./ranking
 import ./style { Color, Points, Style }
@@ -285,12 +285,8 @@ test "columns become rows, and rows columns, in reading order, whatever their na
   old_layout = banded(is_columns, bands.map(band => band.0))
   new_layout = banded(not is_columns, bands.map(band => band.1))
   shapes = old_layout.placeholders.map((name, _) => shape_in(name, words("Up")))
-  before = Deck {
-    theme: theme_of("Arial", [("Old", old_layout)]),
-    slides: [Slide { layout: "Old", shapes }],
-  }
-
-  expect move_deck(before, theme_of("Georgia", [("New", new_layout)])).slides[0].shapes
+  (_, after) = move_one_slide(old_layout, shapes, new_layout)
+  expect after.slides[0].shapes
     == new_layout.placeholders.map((name, _) => shape_in(name, words("Up")))
 }
 

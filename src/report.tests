@@ -1,8 +1,8 @@
 import ./deck { Run, Shape }
 import ./fixtures {
-  black, layout_of, left, loose_shape, right, sales_chart, shape_in, theme_of, top, white, words,
+  black, layout_of, left, loose_shape, master_with, move_one_slide, right, sales_chart, shape_in,
+  theme_of, top, white, words,
 }
-import ./move
 import ./style { Style }
 import ./theme { Frame, Layout }
 
@@ -47,37 +47,24 @@ test "a deck that needs no attention gets just the last line" {
 test "white text on a white slide is listed when it shows on a dark one" {
   head = layout_of([("title", :title, top)])
   runs = [Run { text: "Costs " }, Run { text: "margin 40%", style: Style { color: white } }]
-  before = Deck {
-    theme: theme_of("Arial", [("Head", head)]),
-    slides: [Slide { layout: "Head", shapes: [shape_in("title", :text(runs))] }],
-  }
-
-  var dark = theme_of("Arial", [("Heading", head)])
-  dark.master.background = black
-  dark.master.text.color = white
-  expect report(before, move.move_deck(before, dark)) == """
-    Slide 1: "Head" -> "Heading"
+  var dark = master_with("Arial")
+  dark.background = black
+  dark.text.color = white
+  (before, after) = move_one_slide(head, [shape_in("title", :text(runs))], head, new_master: dark)
+  expect report(before, after) == """
+    Slide 1: "Old" -> "New"
       shape 1 ("Costs margin 40%") has hidden text that now shows
     Moved 1 slide. 1 needs attention.
 
     """
 }
 
-// Moves one slide from the layout Old to the layout New, and returns the list.
-fn report_on(old_layout: Layout, shapes: List<Shape>, new_layout: Layout) -> Text {
-  before = Deck {
-    theme: theme_of("Arial", [("Old", old_layout)]),
-    slides: [Slide { layout: "Old", shapes }],
-  }
-
-  report(before, move.move_deck(before, theme_of("Arial", [("New", new_layout)])))
-}
-
 test "a chart and its text are listed when the columns are mirrored" {
   old_layout = layout_of([("graph", :chart, left), ("text", :body, right)])
   mirrored = layout_of([("text", :body, left), ("graph", :chart, right)])
   shapes = [shape_in("graph", sales_chart()), shape_in("text", words("More search ads"))]
-  expect report_on(old_layout, shapes, mirrored) == """
+  (before, after) = move_one_slide(old_layout, shapes, mirrored)
+  expect report(before, after) == """
     Slide 1: "Old" -> "New"
       shape 2 ("More search ads") has changed places with shape 1 (bar chart)
     Moved 1 slide. 1 needs attention.
@@ -89,7 +76,8 @@ test "a label is listed when its chart moves from under it" {
   label = loose_shape(Frame { x: 300, y: 220, width: 170, height: 60 }, words("Record month"))
   wide = layout_of([("graph", :chart, Frame { x: 50, y: 300, width: 900, height: 400 })])
   shapes = [shape_in("graph", sales_chart()), label]
-  expect report_on(layout_of([("graph", :chart, left)]), shapes, wide) == """
+  (before, after) = move_one_slide(layout_of([("graph", :chart, left)]), shapes, wide)
+  expect report(before, after) == """
     Slide 1: "Old" -> "New"
       shape 2 ("Record month") was left behind by shape 1 (bar chart)
     Moved 1 slide. 1 needs attention.
