@@ -20,10 +20,53 @@ fn concerns_of(
 
 fn only_body() -> Layout { layout_of([("text", :body, middle)]) }
 
+fn only_content(color: Color) -> Layout {
+  placeholder = Placeholder { role: :content, style: Style { color } }
+  Layout { placeholders: Map.of_pairs([("any", placeholder)]) }
+}
+
+fn chart_and_text(role: Role, graph: Frame, text: Frame) -> Layout {
+  layout_of([("graph", :chart, graph), ("text", role, text)])
+}
+
+fn chart_with(text: Str) -> List<Shape> {
+  [shape_in("graph", sales_chart()), shape_in("text", words(text))]
+}
+
+fn colored(text: Str, color: Color) -> Run { Run { text, style: Style { color } } }
+
+fn sending(pairs: Str, loose: Str = "[]") -> Text {
+  `{"layouts": {"Old": {"to": "New", "placeholders": ` + pairs + `}}, "loose": ` + loose + "}"
+}
+
+// A frame on a grid of five by five cells, by any two of its columns and any two of its rows.
+type Line = Int where 0 <= it < 5
+data Block { columns: (Line, Line), rows: (Line, Line) }
+
+fn Block.frame(self) -> Frame {
+  Frame {
+    x: 200 * min(@columns.0, @columns.1),
+    y: 200 * min(@rows.0, @rows.1),
+    width: 200 * ((@columns.0 - @columns.1).abs() + 1),
+    height: 200 * ((@rows.0 - @rows.1).abs() + 1),
+  }
+}
+
+fn Block.cells(self) -> Set<(Int, Int)> {
+  var cells = Set<(Int, Int)>()
+  for column in min(@columns.0, @columns.1)..=max(@columns.0, @columns.1) {
+    for row in min(@rows.0, @rows.1)..=max(@rows.0, @rows.1) { cells.add((column, row)) }
+  }
+
+  cells
+}
+
 test "a slide that fits needs no attention" {
   new_layout = layout_of([("any", :content, middle), ("foot", :footer, bottom)])
   expect concerns_of(only_body(), [shape_in("text", words("Up"))], new_layout) == []
 }
+
+// --- No placeholder, or one of another role ---
 
 test "text and charts that get no placeholder are listed, but a blank shape isn't" {
   old_layout = layout_of([("title", :title, top), ("text", :body, left), ("graph", :chart, right)])
@@ -33,6 +76,14 @@ test "text and charts that get no placeholder are listed, but a blank shape isn'
     shape_in("graph", sales_chart()),
   ]
   expect concerns_of(old_layout, shapes, Layout {}) == [:unplaced(0), :unplaced(2)]
+}
+
+test "text that takes another role is listed" {
+  expect concerns_of(
+    layout_of([("sub", :subtitle, middle)]),
+    [shape_in("sub", words("May"))],
+    only_body(),
+  ) == [:role_changed(0, :subtitle, :body)]
 }
 
 test "a shape whose role is loose isn't listed for that, but for whatever comes of it" {
@@ -46,10 +97,6 @@ test "a shape whose role is loose isn't listed for that, but for whatever comes 
   expect concerns_of(old_layout, shapes, old_layout, rules: rules) == [:left_empty("note")]
   expect concerns_of(old_layout, shapes, only_body(), rules: rules)
     == [:unplaced(0), :overlap(2, 1)]
-}
-
-fn sending(pairs: Str, loose: Str = "[]") -> Text {
-  `{"layouts": {"Old": {"to": "New", "placeholders": ` + pairs + `}}, "loose": ` + loose + "}"
 }
 
 test "a null and a named pair aren't listed, but the same things are if the pairing did them" {
@@ -75,54 +122,7 @@ test "a shape that's sent where it can't be held is listed unless it's blank, ev
   expect concerns_of(old_layout, [shape_in("any", words(" "))], only_chart, rules: rules) == []
 }
 
-test "hidden text is listed if a replaced color shows it" {
-  shapes = [shape_in("text", :text([colored("margin", white)]))]
-  rules = `{"colors": {"white": "black"}}`
-  expect concerns_of(only_body(), shapes, only_body(), rules: rules) == [:hidden_text_shows(0)]
-}
-
-test "text that takes another role is listed" {
-  expect concerns_of(
-    layout_of([("sub", :subtitle, middle)]),
-    [shape_in("sub", words("May"))],
-    only_body(),
-  ) == [:role_changed(0, :subtitle, :body)]
-}
-
-test "an empty placeholder is listed unless the slide had one before" {
-  columns = layout_of([("text", :body, left), ("more", :body, right)])
-  shapes = [shape_in("text", words("Up"))]
-  expect concerns_of(layout_of([("text", :body, left)]), shapes, columns) == [:left_empty("more")]
-  expect concerns_of(columns, shapes, columns) == []
-}
-
-test "an empty column is listed when it takes the place of an unused source line" {
-  sourced = layout_of([("text", :body, middle), ("source", :caption, bottom)])
-  columns = layout_of([("text", :content, left), ("more", :content, right)])
-  expect concerns_of(sourced, [shape_in("text", words("Up"))], columns) == [:left_empty("more")]
-}
-
-test "empty placeholders are all listed from when their total area grows by a fifth of the slide" {
-  // These three have an area of 30,000, and the two new ones have 230,000 or 229,999.
-  small = Frame { x: 0, y: 0, width: 100, height: 100 }
-  old_layout = layout_of([("a", :body, small), ("b", :body, small), ("c", :body, small)])
-  first = ("a", Role.body, Frame { ..small, width: 500, height: 459 })
-  enough = layout_of([first, ("b", :body, Frame { ..small, width: 500, height: 1 })])
-  less = layout_of([first, ("b", :body, Frame { ..small, width: 499, height: 1 })])
-  expect concerns_of(old_layout, [], enough) == [:left_empty("a"), :left_empty("b")]
-  expect concerns_of(old_layout, [], less) == []
-}
-
-test "an empty placeholder has the area that its layout gives it, and a footer has none" {
-  line = layout_of([("text", :body, bottom)])
-  from_master = Layout { placeholders: Map.of_pairs([("text", Placeholder { role: :body })]) }
-  dragged = Shape { place: :placeholder(Binding { name: "text", frame: left }), content: words("") }
-  expect concerns_of(line, [dragged], from_master) == [:left_empty("text")]
-
-  large_footer = layout_of([("text", :body, bottom), ("foot", :footer, middle)])
-  expect concerns_of(line, [], large_footer) == []
-  expect concerns_of(large_footer, [], only_body()) == [:left_empty("text")]
-}
+// --- Overlap ---
 
 test "an overlap is listed only if it's new" {
   shapes = [shape_in("text", words("Up")), loose_shape(right, sales_chart())]
@@ -162,26 +162,15 @@ test "the first shape behind is named, whether its overlap grew or is new" {
   expect concerns_of(layout_of([("text", :body, left)]), shapes, only_body()) == [:overlap(3, 1)]
 }
 
-// A frame on a grid of five by five cells, by any two of its columns and any two of its rows.
-type Line = Int where 0 <= it < 5
-data Block { columns: (Line, Line), rows: (Line, Line) }
-
-fn Block.frame(self) -> Frame {
-  Frame {
-    x: 200 * min(@columns.0, @columns.1),
-    y: 200 * min(@rows.0, @rows.1),
-    width: 200 * ((@columns.0 - @columns.1).abs() + 1),
-    height: 200 * ((@rows.0 - @rows.1).abs() + 1),
-  }
-}
-
-fn Block.cells(self) -> Set<(Int, Int)> {
-  var cells = Set<(Int, Int)>()
-  for column in min(@columns.0, @columns.1)..=max(@columns.0, @columns.1) {
-    for row in min(@rows.0, @rows.1)..=max(@rows.0, @rows.1) { cells.add((column, row)) }
-  }
-
-  cells
+test "a shape is listed with just the first that it newly overlaps, and blank ones don't count" {
+  upper = Frame { ..right, height: 100 }
+  shapes = [
+    loose_shape(right, words(" ")),
+    loose_shape(upper, words("First")),
+    loose_shape(right, words("Second")),
+    shape_in("text", words("Up")),
+  ]
+  expect concerns_of(layout_of([("text", :body, left)]), shapes, only_body()) == [:overlap(3, 1)]
 }
 
 // Any block's number of cells divides this, so shares are whole numbers of these parts.
@@ -205,23 +194,13 @@ test "two shapes are listed just when they begin to share cells, or share a tent
     == ((before == 0 and after > 0) or after - before >= parts_in_whole / 10)
 }
 
-test "a shape is listed with just the first that it newly overlaps, and blank ones don't count" {
-  upper = Frame { ..right, height: 100 }
-  shapes = [
-    loose_shape(right, words(" ")),
-    loose_shape(upper, words("First")),
-    loose_shape(right, words("Second")),
-    shape_in("text", words("Up")),
-  ]
-  expect concerns_of(layout_of([("text", :body, left)]), shapes, only_body()) == [:overlap(3, 1)]
-}
+// --- Changing places ---
 
-fn chart_and_text(role: Role, graph: Frame, text: Frame) -> Layout {
-  layout_of([("graph", :chart, graph), ("text", role, text)])
-}
-
-fn chart_with(text: Str) -> List<Shape> {
-  [shape_in("graph", sales_chart()), shape_in("text", words(text))]
+// They share no cell, and one of the first's is straight above one of the second's, or to its left.
+fn leads(first: Block, second: Block) -> Bool {
+  not first.cells().has_any(second.cells())
+    and first.cells()
+      .any(a => second.cells().any(b => (a.0 == b.0 and a.1 < b.1) or (a.1 == b.1 and a.0 < b.0)))
 }
 
 test "two shapes change places just when the cells of one came before the other's, and now after" (
@@ -233,13 +212,6 @@ test "two shapes change places just when the cells of one came before the other'
   expect concerns_of(old_layout, chart_with("Up"), new_layout).has(:changed_places(1, 0))
     == ((leads(was.0, was.1) and leads(now.1, now.0))
       or (leads(was.1, was.0) and leads(now.0, now.1)))
-}
-
-// They share no cell, and one of the first's is straight above one of the second's, or to its left.
-fn leads(first: Block, second: Block) -> Bool {
-  not first.cells().has_any(second.cells())
-    and first.cells()
-      .any(a => second.cells().any(b => (a.0 == b.0 and a.1 < b.1) or (a.1 == b.1 and a.0 < b.0)))
 }
 
 test "titles, captions, footers, and blank or loose shapes don't change places" {
@@ -308,6 +280,8 @@ test "a shape is listed with the first that it changed places with, between over
     == [:changed_places(2, 1), :overlap(3, 0), :changed_places(3, 1), :low_contrast(3)]
 }
 
+// --- Labels that are left behind ---
+
 fn only_graph(frame: Frame) -> Layout { layout_of([("graph", :chart, frame)]) }
 
 test "text is left behind just when it stays, and half of its cells were on a chart that doesn't" (
@@ -369,11 +343,7 @@ test "being left behind comes between changing places and contrast" {
     == [:changed_places(2, 0), :left_behind(2, 1), :low_contrast(2)]
 }
 
-test "a placeholder that holds a blank shape is empty" {
-  shapes = [shape_in("text", words(" "))]
-  columns = layout_of([("text", :body, left), ("more", :body, right)])
-  expect concerns_of(only_body(), shapes, columns) == [:left_empty("text"), :left_empty("more")]
-}
+// --- Contrast ---
 
 test "text that has faded into its background is listed, unless it was as faint before" {
   dark = Layout { ..only_body(), background: black }
@@ -381,11 +351,6 @@ test "text that has faded into its background is listed, unless it was as faint 
 
   hidden = Shape { ..shape_in("text", words("Up")), style: Style { color: white } }
   expect concerns_of(only_body(), [hidden], only_body()) == []
-}
-
-fn only_content(color: Color) -> Layout {
-  placeholder = Placeholder { role: :content, style: Style { color } }
-  Layout { placeholders: Map.of_pairs([("any", placeholder)]) }
 }
 
 test "text and charts are faint from just under a contrast of 3" {
@@ -411,7 +376,7 @@ test "a run that was fainter before doesn't hide that another has faded" {
   expect concerns_of(only_body(), [shape_in("text", :text(runs))], dark) == [:low_contrast(0)]
 }
 
-fn colored(text: Str, color: Color) -> Run { Run { text, style: Style { color } } }
+// --- Hidden text ---
 
 test "hidden text is listed once if it shows, however faintly, and only an exact match is hidden" {
   background = each(black, gray(0xfe))
@@ -429,6 +394,12 @@ test "hidden text is listed once if it shows, however faintly, and only an exact
 test "text and a chart's labels are hidden by an inherited color too" {
   shapes = [shape_in("any", each(words("Up"), sales_chart()))]
   expect concerns_of(only_content(white), shapes, only_content(black)) == [:hidden_text_shows(0)]
+}
+
+test "hidden text is listed if a replaced color shows it" {
+  shapes = [shape_in("text", :text([colored("margin", white)]))]
+  rules = `{"colors": {"white": "black"}}`
+  expect concerns_of(only_body(), shapes, only_body(), rules: rules) == [:hidden_text_shows(0)]
 }
 
 test "text isn't listed while it stays hidden, on the slide's own background or in new colors" {
@@ -450,6 +421,8 @@ test "a run that shows is listed though another is now hidden, between contrast 
     == [:hidden_text_shows(0), :chart_shrank(0)]
 }
 
+// --- Room for text and charts ---
+
 test "a smaller frame is listed if the text overflows, or the chart loses over half its room" {
   large = layout_of([("any", :content, middle)])
   small = layout_of([("any", :content, top)])
@@ -460,13 +433,20 @@ test "a smaller frame is listed if the text overflows, or the chart loses over h
   expect concerns_of(large, [shape_in("any", sales_chart())], small) == [:chart_shrank(0)]
 }
 
-test "text is listed from when it just overflows" {
-  // Five lines of 18 points take 108 points, which is 200 thousandths of the slide.
-  shapes = [shape_in("text", words("a\nb\nc\nd\ne"))]
-  enough = layout_of([("text", :body, Frame { ..middle, height: 201 })])
-  less = layout_of([("text", :body, Frame { ..middle, height: 199 })])
-  expect concerns_of(only_body(), shapes, enough) == []
-  expect concerns_of(only_body(), shapes, less) == [:text_overflows(0)]
+test "a chart is listed from just under half its old area" {
+  shapes = [shape_in("graph", sales_chart())]
+  whole = layout_of([("graph", :chart, middle)])
+  half = layout_of([("graph", :chart, Frame { ..middle, width: 450 })])
+  less = layout_of([("graph", :chart, Frame { ..middle, width: 449 })])
+  expect concerns_of(whole, shapes, half) == []
+  expect concerns_of(whole, shapes, less) == [:chart_shrank(0)]
+}
+
+test "text overflows in any script, and with any kind of line break" {
+  // This holds four lines, each of 96 Latin letters or 48 Japanese characters.
+  short = layout_of([("text", :body, Frame { ..middle, height: 170 })])
+  text = each("売".repeat(300), "Up\r".repeat(12), "Up\u{b}".repeat(12), "Up\u{2028}".repeat(12))
+  expect concerns_of(only_body(), [shape_in("text", words(text))], short) == [:text_overflows(0)]
 }
 
 fn sized(size: Points, frame: Frame) -> Layout {
@@ -503,6 +483,12 @@ test "text that fits exactly, or overflows by fewer points than it did, isn't li
   expect concerns_of(old_layout, lines_of("a", count), new_layout) == []
 }
 
+type Letters = Int where 1 <= it <= 200
+type Paragraphs = List<Letters> where 1 <= it.size <= 8
+type Tenths = Int where 60 <= it <= 400
+
+fn points(tenths: Tenths) -> Points { Points.units(tenths) }
+
 // Lays the paragraphs out a line at a time, and returns how far they run past the bottom of the
 // frame and of the slide, in thousandths of a point.
 fn overruns(letter_counts: [Letters], size: Points, frame: Frame) -> (Int, Int) {
@@ -523,12 +509,6 @@ fn is_listed_for_fit(letter_counts: [Letters], was: (Points, Frame), now: (Point
   concerns_of(sized(was.0, was.1), [shape_in("text", words(text))], sized(now.0, now.1))
     .has(:text_overflows(0))
 }
-
-type Letters = Int where 1 <= it <= 200
-type Paragraphs = List<Letters> where 1 <= it.size <= 8
-type Tenths = Int where 60 <= it <= 400
-
-fn points(tenths: Tenths) -> Points { Points.units(tenths) }
 
 test "text is listed just when it runs further past the bottom of its frame, or of the slide" (
   letter_counts: Paragraphs,
@@ -576,18 +556,45 @@ test "a thousandth of the slide still counts at the largest size that a deck can
   expect not is_listed_for_fit([200, 200], (size, thin), (size, thin))
 }
 
-test "text overflows in any script, and with any kind of line break" {
-  // This holds four lines, each of 96 Latin letters or 48 Japanese characters.
-  short = layout_of([("text", :body, Frame { ..middle, height: 170 })])
-  text = each("売".repeat(300), "Up\r".repeat(12), "Up\u{b}".repeat(12), "Up\u{2028}".repeat(12))
-  expect concerns_of(only_body(), [shape_in("text", words(text))], short) == [:text_overflows(0)]
+// --- Empty placeholders ---
+
+test "an empty placeholder is listed unless the slide had one before" {
+  columns = layout_of([("text", :body, left), ("more", :body, right)])
+  shapes = [shape_in("text", words("Up"))]
+  expect concerns_of(layout_of([("text", :body, left)]), shapes, columns) == [:left_empty("more")]
+  expect concerns_of(columns, shapes, columns) == []
 }
 
-test "a chart is listed from just under half its old area" {
-  shapes = [shape_in("graph", sales_chart())]
-  whole = layout_of([("graph", :chart, middle)])
-  half = layout_of([("graph", :chart, Frame { ..middle, width: 450 })])
-  less = layout_of([("graph", :chart, Frame { ..middle, width: 449 })])
-  expect concerns_of(whole, shapes, half) == []
-  expect concerns_of(whole, shapes, less) == [:chart_shrank(0)]
+test "a placeholder that holds a blank shape is empty" {
+  shapes = [shape_in("text", words(" "))]
+  columns = layout_of([("text", :body, left), ("more", :body, right)])
+  expect concerns_of(only_body(), shapes, columns) == [:left_empty("text"), :left_empty("more")]
+}
+
+test "an empty column is listed when it takes the place of an unused source line" {
+  sourced = layout_of([("text", :body, middle), ("source", :caption, bottom)])
+  columns = layout_of([("text", :content, left), ("more", :content, right)])
+  expect concerns_of(sourced, [shape_in("text", words("Up"))], columns) == [:left_empty("more")]
+}
+
+test "empty placeholders are all listed from when their total area grows by a fifth of the slide" {
+  // These three have an area of 30,000, and the two new ones have 230,000 or 229,999.
+  small = Frame { x: 0, y: 0, width: 100, height: 100 }
+  old_layout = layout_of([("a", :body, small), ("b", :body, small), ("c", :body, small)])
+  first = ("a", Role.body, Frame { ..small, width: 500, height: 459 })
+  enough = layout_of([first, ("b", :body, Frame { ..small, width: 500, height: 1 })])
+  less = layout_of([first, ("b", :body, Frame { ..small, width: 499, height: 1 })])
+  expect concerns_of(old_layout, [], enough) == [:left_empty("a"), :left_empty("b")]
+  expect concerns_of(old_layout, [], less) == []
+}
+
+test "an empty placeholder has the area that its layout gives it, and a footer has none" {
+  line = layout_of([("text", :body, bottom)])
+  from_master = Layout { placeholders: Map.of_pairs([("text", Placeholder { role: :body })]) }
+  dragged = Shape { place: :placeholder(Binding { name: "text", frame: left }), content: words("") }
+  expect concerns_of(line, [dragged], from_master) == [:left_empty("text")]
+
+  large_footer = layout_of([("text", :body, bottom), ("foot", :footer, middle)])
+  expect concerns_of(line, [], large_footer) == []
+  expect concerns_of(large_footer, [], only_body()) == [:left_empty("text")]
 }
