@@ -1,6 +1,6 @@
 import ./deck { Binding, Run, Shape }
 import ./fixtures {
-  black, bottom, gray, layout_of, left, loose_shape, middle, move_one_slide, red, right,
+  black, bottom, gray, layout_with, left, loose_shape, middle, move_one_slide, red, right,
   sales_chart, shape_in, top, white, words,
 }
 import ./style { Color, Points, Style }
@@ -18,7 +18,7 @@ fn concerns_of(
   review(before, after, parsed)[0]
 }
 
-fn only_body() -> Layout { layout_of([("text", :body, middle)]) }
+fn only_body() -> Layout { layout_with([("text", :body, middle)]) }
 
 fn only_content(color: Color) -> Layout {
   placeholder = Placeholder { role: :content, style: Style { color } }
@@ -26,7 +26,7 @@ fn only_content(color: Color) -> Layout {
 }
 
 fn chart_and_text(role: Role, graph: Frame, text: Frame) -> Layout {
-  layout_of([("graph", :chart, graph), ("text", role, text)])
+  layout_with([("graph", :chart, graph), ("text", role, text)])
 }
 
 fn chart_with(text: Str) -> List<Shape> {
@@ -62,14 +62,15 @@ fn Block.cells(self) -> Set<(Int, Int)> {
 }
 
 test "a slide that fits needs no attention" {
-  new_layout = layout_of([("any", :content, middle), ("foot", :footer, bottom)])
+  new_layout = layout_with([("any", :content, middle), ("foot", :footer, bottom)])
   expect concerns_of(only_body(), [shape_in("text", words("Up"))], new_layout) == []
 }
 
 // --- No placeholder, or one of another role ---
 
 test "text and charts that get no placeholder are listed, but a blank shape isn't" {
-  old_layout = layout_of([("title", :title, top), ("text", :body, left), ("graph", :chart, right)])
+  old_layout =
+    layout_with([("title", :title, top), ("text", :body, left), ("graph", :chart, right)])
   shapes = [
     shape_in("title", words("Sales")),
     shape_in("text", words(" ")),
@@ -80,14 +81,15 @@ test "text and charts that get no placeholder are listed, but a blank shape isn'
 
 test "text that takes another role is listed" {
   expect concerns_of(
-    layout_of([("sub", :subtitle, middle)]),
+    layout_with([("sub", :subtitle, middle)]),
     [shape_in("sub", words("May"))],
     only_body(),
   ) == [:role_changed(0, :subtitle, :body)]
 }
 
 test "a shape whose role is loose isn't listed for that, but for whatever comes of it" {
-  old_layout = layout_of([("title", :title, top), ("text", :body, left), ("note", :caption, right)])
+  old_layout =
+    layout_with([("title", :title, top), ("text", :body, left), ("note", :caption, right)])
   shapes = [
     shape_in("title", words("Sales")),
     shape_in("text", words("Up")),
@@ -100,7 +102,7 @@ test "a shape whose role is loose isn't listed for that, but for whatever comes 
 }
 
 test "a null and a named pair aren't listed, but the same things are if the pairing did them" {
-  old_layout = layout_of([("title", :title, top), ("sub", :subtitle, middle)])
+  old_layout = layout_with([("title", :title, top), ("sub", :subtitle, middle)])
   shapes = [shape_in("title", words("Sales")), shape_in("sub", words("May"))]
   expect concerns_of(old_layout, shapes, only_body(), rules: sending(`{"title": null}`))
     == [:role_changed(1, :subtitle, :body)]
@@ -110,13 +112,13 @@ test "a null and a named pair aren't listed, but the same things are if the pair
 
 test "a shape that's sent where it can't be held is listed unless it's blank, even if its role is loose" {
   loose = each("[]", `["content"]`)
-  old_layout = layout_of([("any", :content, middle)])
+  old_layout = layout_with([("any", :content, middle)])
   rules = sending(`{"any": "text"}`, loose)
   expect concerns_of(old_layout, [shape_in("any", words("Up"))], only_body(), rules: rules) == []
   expect concerns_of(old_layout, [shape_in("any", sales_chart())], only_body(), rules: rules)
     == [:unplaced(0), :left_empty("text")]
 
-  only_chart = layout_of([("text", :chart, middle)])
+  only_chart = layout_with([("text", :chart, middle)])
   expect concerns_of(old_layout, [shape_in("any", words("Up"))], only_chart, rules: rules)
     == [:unplaced(0), :left_empty("text")]
   expect concerns_of(old_layout, [shape_in("any", words(" "))], only_chart, rules: rules) == []
@@ -126,8 +128,8 @@ test "a shape that's sent where it can't be held is listed unless it's blank, ev
 
 test "an overlap is listed only if it's new" {
   shapes = [shape_in("text", words("Up")), loose_shape(right, sales_chart())]
-  narrow = layout_of([("text", :body, left)])
-  touching = layout_of([("text", :body, Frame { ..left, width: right.x - left.x })])
+  narrow = layout_with([("text", :body, left)])
+  touching = layout_with([("text", :body, Frame { ..left, width: right.x - left.x })])
   expect concerns_of(narrow, shapes, only_body()) == [:overlap(1, 0)]
   expect concerns_of(narrow, shapes, touching) == []
   expect concerns_of(only_body(), shapes, only_body()) == []
@@ -136,14 +138,14 @@ test "an overlap is listed only if it's new" {
 test "a box that touched the title is listed when a taller title covers it" {
   box = Frame { x: 700, y: 149, width: 200, height: 50 }
   shapes = [shape_in("title", words("Plans")), loose_shape(box, words("Draft"))]
-  taller = layout_of([("title", :title, Frame { ..top, height: 150 })])
-  expect concerns_of(layout_of([("title", :title, top)]), shapes, taller) == [:overlap(1, 0)]
+  taller = layout_with([("title", :title, Frame { ..top, height: 150 })])
+  expect concerns_of(layout_with([("title", :title, top)]), shapes, taller) == [:overlap(1, 0)]
 }
 
 test "an overlap is listed from when its share grows by exactly a tenth" {
   // The title's edge goes from 10 to 60 thousandths into the box, which is 2% to 12% of 500.
-  old_layout = layout_of([("title", :title, top)])
-  taller = layout_of([("title", :title, Frame { ..top, height: 150 })])
+  old_layout = layout_with([("title", :title, top)])
+  taller = layout_with([("title", :title, Frame { ..top, height: 150 })])
   title = shape_in("title", words("Plans"))
   box = Frame { x: 700, y: 140, width: 100, height: 500 }
   expect concerns_of(old_layout, [title, loose_shape(box, words("Draft"))], taller)
@@ -159,7 +161,7 @@ test "the first shape behind is named, whether its overlap grew or is new" {
   same = loose_shape(Frame { x: 50, y: 200, width: 100, height: 100 }, words("Same"))
   (first, second) = each((grown, new), (new, grown))
   shapes = [same, first, second, shape_in("text", words("Up"))]
-  expect concerns_of(layout_of([("text", :body, left)]), shapes, only_body()) == [:overlap(3, 1)]
+  expect concerns_of(layout_with([("text", :body, left)]), shapes, only_body()) == [:overlap(3, 1)]
 }
 
 test "a shape is listed with just the first that it newly overlaps, and blank ones don't count" {
@@ -170,7 +172,7 @@ test "a shape is listed with just the first that it newly overlaps, and blank on
     loose_shape(right, words("Second")),
     shape_in("text", words("Up")),
   ]
-  expect concerns_of(layout_of([("text", :body, left)]), shapes, only_body()) == [:overlap(3, 1)]
+  expect concerns_of(layout_with([("text", :body, left)]), shapes, only_body()) == [:overlap(3, 1)]
 }
 
 // Any block's number of cells divides this, so shares are whole numbers of these parts.
@@ -185,8 +187,8 @@ test "two shapes are listed just when they begin to share cells, or share a tent
   was: (Block, Block),
   now: (Block, Block),
 ) {
-  old_layout = layout_of([("title", :title, was.0.frame()), ("text", :body, was.1.frame())])
-  new_layout = layout_of([("title", :title, now.0.frame()), ("text", :body, now.1.frame())])
+  old_layout = layout_with([("title", :title, was.0.frame()), ("text", :body, was.1.frame())])
+  new_layout = layout_with([("title", :title, now.0.frame()), ("text", :body, now.1.frame())])
   shapes = [shape_in("title", words("Up")), shape_in("text", words("Up"))]
   before = parts_shared(was.0, was.1)
   after = parts_shared(now.0, now.1)
@@ -222,8 +224,8 @@ test "titles, captions, footers, and blank or loose shapes don't change places" 
     == if role is :title | :caption | :footer { [] } else { [:changed_places(1, 0)] }
   expect concerns_of(old_layout, chart_with(" "), mirrored) == []
 
-  above = layout_of([("graph", :chart, Frame { ..right, y: 0, height: 200 })])
-  below = layout_of([("graph", :chart, Frame { ..right, y: 900, height: 100 })])
+  above = layout_with([("graph", :chart, Frame { ..right, y: 0, height: 200 })])
+  below = layout_with([("graph", :chart, Frame { ..right, y: 900, height: 100 })])
   expect concerns_of(
     above,
     [shape_in("graph", sales_chart()), loose_shape(right, words("Up"))],
@@ -263,9 +265,9 @@ test "shapes that change places are listed unless the rules name both" {
 }
 
 test "a shape is listed with the first that it changed places with, between overlap and contrast" {
-  old_layout = layout_of([("a", :chart, left), ("b", :subtitle, top), ("c", :body, right)])
+  old_layout = layout_with([("a", :chart, left), ("b", :subtitle, top), ("c", :body, right)])
   new_layout = Layout {
-    ..layout_of([("a", :chart, right), ("b", :subtitle, bottom), ("c", :body, left)]),
+    ..layout_with([("a", :chart, right), ("b", :subtitle, bottom), ("c", :body, left)]),
     background: black,
   }
 
@@ -282,7 +284,7 @@ test "a shape is listed with the first that it changed places with, between over
 
 // --- Labels that are left behind ---
 
-fn only_graph(frame: Frame) -> Layout { layout_of([("graph", :chart, frame)]) }
+fn only_graph(frame: Frame) -> Layout { layout_with([("graph", :chart, frame)]) }
 
 test "text is left behind just when it stays, and half of its cells were on a chart that doesn't" (
   graph: (Block, Block),
@@ -317,8 +319,8 @@ test "text is left behind from exactly half, by the least change, unless it's bl
 }
 
 test "the first chart that moved is named, in front or behind, even if the rules moved it" {
-  old_layout = layout_of([("a", :chart, left), ("b", :chart, left), ("c", :chart, left)])
-  new_layout = layout_of([("a", :chart, left), ("b", :chart, right), ("c", :chart, right)])
+  old_layout = layout_with([("a", :chart, left), ("b", :chart, left), ("c", :chart, left)])
+  new_layout = layout_with([("a", :chart, left), ("b", :chart, right), ("c", :chart, right)])
   label = loose_shape(Frame { ..left, height: 100 }, words("Up"))
   charts = ["a", "b", "c"].map(name => shape_in(name, sales_chart()))
   rules = sending(`{"a": "a", "b": "b", "c": "c"}`)
@@ -328,9 +330,10 @@ test "the first chart that moved is named, in front or behind, even if the rules
 
 test "being left behind comes between changing places and contrast" {
   label = Frame { x: 300, y: 400, width: 100, height: 100 }
-  old_layout = layout_of([("sub", :subtitle, top), ("graph", :chart, left), ("text", :body, label)])
+  old_layout =
+    layout_with([("sub", :subtitle, top), ("graph", :chart, left), ("text", :body, label)])
   new_layout = Layout {
-    ..layout_of([
+    ..layout_with([
       ("sub", :subtitle, Frame { ..left, y: 600, height: 100 }),
       ("graph", :chart, right),
       ("text", :body, label),
@@ -411,12 +414,12 @@ test "text isn't listed while it stays hidden, on the slide's own background or 
 
 test "a run that shows is listed though another is now hidden, between contrast and fit" {
   runs = [colored("Up\n".repeat(8), white), Run { text: "Sales" }]
-  small = Layout { ..layout_of([("text", :body, top)]), background: black }
+  small = Layout { ..layout_with([("text", :body, top)]), background: black }
   expect concerns_of(only_body(), [shape_in("text", :text(runs))], small)
     == [:low_contrast(0), :hidden_text_shows(0), :text_overflows(0)]
 
   labels = Shape { ..shape_in("any", sales_chart()), style: Style { color: white } }
-  strip = Layout { ..layout_of([("any", :chart, top)]), background: black }
+  strip = Layout { ..layout_with([("any", :chart, top)]), background: black }
   expect concerns_of(only_content(black), [labels], strip)
     == [:hidden_text_shows(0), :chart_shrank(0)]
 }
@@ -424,8 +427,8 @@ test "a run that shows is listed though another is now hidden, between contrast 
 // --- Room for text and charts ---
 
 test "a smaller frame is listed if the text overflows, or the chart loses over half its room" {
-  large = layout_of([("any", :content, middle)])
-  small = layout_of([("any", :content, top)])
+  large = layout_with([("any", :content, middle)])
+  small = layout_with([("any", :content, top)])
   long = [shape_in("any", words("Up\n".repeat(8)))]
   expect concerns_of(large, long, small) == [:text_overflows(0)]
   expect concerns_of(small, long, small) == []
@@ -435,16 +438,16 @@ test "a smaller frame is listed if the text overflows, or the chart loses over h
 
 test "a chart is listed from just under half its old area" {
   shapes = [shape_in("graph", sales_chart())]
-  whole = layout_of([("graph", :chart, middle)])
-  half = layout_of([("graph", :chart, Frame { ..middle, width: 450 })])
-  less = layout_of([("graph", :chart, Frame { ..middle, width: 449 })])
+  whole = layout_with([("graph", :chart, middle)])
+  half = layout_with([("graph", :chart, Frame { ..middle, width: 450 })])
+  less = layout_with([("graph", :chart, Frame { ..middle, width: 449 })])
   expect concerns_of(whole, shapes, half) == []
   expect concerns_of(whole, shapes, less) == [:chart_shrank(0)]
 }
 
 test "text overflows in any script, and with any kind of line break" {
   // This holds four lines, each of 96 Latin letters or 48 Japanese characters.
-  short = layout_of([("text", :body, Frame { ..middle, height: 170 })])
+  short = layout_with([("text", :body, Frame { ..middle, height: 170 })])
   text = each("売".repeat(300), "Up\r".repeat(12), "Up\u{b}".repeat(12), "Up\u{2028}".repeat(12))
   expect concerns_of(only_body(), [shape_in("text", words(text))], short) == [:text_overflows(0)]
 }
@@ -559,42 +562,42 @@ test "a thousandth of the slide still counts at the largest size that a deck can
 // --- Empty placeholders ---
 
 test "an empty placeholder is listed unless the slide had one before" {
-  columns = layout_of([("text", :body, left), ("more", :body, right)])
+  columns = layout_with([("text", :body, left), ("more", :body, right)])
   shapes = [shape_in("text", words("Up"))]
-  expect concerns_of(layout_of([("text", :body, left)]), shapes, columns) == [:left_empty("more")]
+  expect concerns_of(layout_with([("text", :body, left)]), shapes, columns) == [:left_empty("more")]
   expect concerns_of(columns, shapes, columns) == []
 }
 
 test "a placeholder that holds a blank shape is empty" {
   shapes = [shape_in("text", words(" "))]
-  columns = layout_of([("text", :body, left), ("more", :body, right)])
+  columns = layout_with([("text", :body, left), ("more", :body, right)])
   expect concerns_of(only_body(), shapes, columns) == [:left_empty("text"), :left_empty("more")]
 }
 
 test "an empty column is listed when it takes the place of an unused source line" {
-  sourced = layout_of([("text", :body, middle), ("source", :caption, bottom)])
-  columns = layout_of([("text", :content, left), ("more", :content, right)])
+  sourced = layout_with([("text", :body, middle), ("source", :caption, bottom)])
+  columns = layout_with([("text", :content, left), ("more", :content, right)])
   expect concerns_of(sourced, [shape_in("text", words("Up"))], columns) == [:left_empty("more")]
 }
 
 test "empty placeholders are all listed from when their total area grows by a fifth of the slide" {
   // These three have an area of 30,000, and the two new ones have 230,000 or 229,999.
   small = Frame { x: 0, y: 0, width: 100, height: 100 }
-  old_layout = layout_of([("a", :body, small), ("b", :body, small), ("c", :body, small)])
+  old_layout = layout_with([("a", :body, small), ("b", :body, small), ("c", :body, small)])
   first = ("a", Role.body, Frame { ..small, width: 500, height: 459 })
-  enough = layout_of([first, ("b", :body, Frame { ..small, width: 500, height: 1 })])
-  less = layout_of([first, ("b", :body, Frame { ..small, width: 499, height: 1 })])
+  enough = layout_with([first, ("b", :body, Frame { ..small, width: 500, height: 1 })])
+  less = layout_with([first, ("b", :body, Frame { ..small, width: 499, height: 1 })])
   expect concerns_of(old_layout, [], enough) == [:left_empty("a"), :left_empty("b")]
   expect concerns_of(old_layout, [], less) == []
 }
 
 test "an empty placeholder has the area that its layout gives it, and a footer has none" {
-  line = layout_of([("text", :body, bottom)])
+  line = layout_with([("text", :body, bottom)])
   from_master = Layout { placeholders: Map.of_pairs([("text", Placeholder { role: :body })]) }
   dragged = Shape { place: :placeholder(Binding { name: "text", frame: left }), content: words("") }
   expect concerns_of(line, [dragged], from_master) == [:left_empty("text")]
 
-  large_footer = layout_of([("text", :body, bottom), ("foot", :footer, middle)])
+  large_footer = layout_with([("text", :body, bottom), ("foot", :footer, middle)])
   expect concerns_of(line, [], large_footer) == []
   expect concerns_of(large_footer, [], only_body()) == [:left_empty("text")]
 }

@@ -1,11 +1,11 @@
 import ./fixtures {
-  black, layout_of, left, loose_shape, red, right, sales_chart, shape_in, theme_of, top, white,
+  black, layout_with, left, loose_shape, red, right, sales_chart, shape_in, theme_with, top, white,
   words,
 }
 
 fn sample_theme() -> Theme {
-  layout = layout_of([("title", :title, top), ("graph", :chart, left), ("any", :content, right)])
-  theme_of("Arial", [("Main", layout)])
+  layout = layout_with([("title", :title, top), ("graph", :chart, left), ("any", :content, right)])
+  theme_with("Arial", [("Main", layout)])
 }
 
 fn deck_of(shapes: List<Shape>, layout: Str = "Main") -> Deck {

@@ -1,11 +1,11 @@
 import json
 import ./deck { Slide }
 import ./drawn { DrawnDeck }
-import ./fixtures { layout_of, left, loose_shape, sales_chart, shape_in, theme_of, top, words }
+import ./fixtures { layout_with, left, loose_shape, sales_chart, shape_in, theme_with, top, words }
 
 fn sample_deck() -> Deck {
   Deck {
-    theme: theme_of("Arial", [("Main", layout_of([("title", :title, top)]))]),
+    theme: theme_with("Arial", [("Main", layout_with([("title", :title, top)]))]),
     slides: [
       Slide {
         layout: "Main",

@@ -18,7 +18,7 @@ pub const left = Frame { x: 50, y: 200, width: 430, height: 700 }
 pub const right = Frame { x: 520, y: 200, width: 430, height: 700 }
 pub const bottom = Frame { x: 50, y: 920, width: 900, height: 60 }
 
-pub fn layout_of(placeholders: [(Str, Role, Frame)]) -> Layout {
+pub fn layout_with(placeholders: [(Str, Role, Frame)]) -> Layout {
   Layout {
     placeholders: Map.of(
       placeholders,
@@ -37,7 +37,7 @@ pub fn master_with(font: Str) -> Master {
   }
 }
 
-pub fn theme_of(font: Str, layouts: [(Str, Layout)]) -> Theme {
+pub fn theme_with(font: Str, layouts: [(Str, Layout)]) -> Theme {
   Theme { master: master_with(font), layouts: Map.of(layouts, ((name, layout)) => (name, layout)) }
 }
 
@@ -69,7 +69,7 @@ pub fn move_one_slide(
   new_master: Master = master_with("Georgia"),
 ) -> (Deck, Deck) {
   before = Deck {
-    theme: theme_of("Arial", [("Old", old_layout)]),
+    theme: theme_with("Arial", [("Old", old_layout)]),
     slides: [Slide { layout: "Old", background, shapes }],
   }
 

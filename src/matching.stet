@@ -28,7 +28,7 @@ pub fn slots_of(slide: Slide, theme: Theme) -> List<Slot> {
   }
 
   claim every slot in result {
-    promises.area_of(slot.name, theme.layouts[slide.layout], theme.master)
+    promises.role_and_frame_of(slot.name, theme.layouts[slide.layout], theme.master)
       == (slot.role, slot.frame)
   }
 
@@ -286,8 +286,8 @@ spec fn are_crossed(
   promises.are_crossed(
     (first.role, first.frame),
     (second.role, second.frame),
-    promises.area_of(targets.get(first.name), layout, master),
-    promises.area_of(targets.get(second.name), layout, master),
+    promises.role_and_frame_of(targets.get(first.name), layout, master),
+    promises.role_and_frame_of(targets.get(second.name), layout, master),
   )
 }
 
@@ -368,10 +368,10 @@ pub fn match_slide(slide: Slide, from: Theme, to: Theme, rules: Rules) -> Matchi
           and promises.place_of(first) is some(a)
           and promises.place_of(second) is some(b) {
         not promises.are_crossed(
-          promises.area_of(a, from.layouts[slide.layout], from.master),
-          promises.area_of(b, from.layouts[slide.layout], from.master),
-          promises.area_of(result.targets.get(a), to.layouts[result.layout], to.master),
-          promises.area_of(result.targets.get(b), to.layouts[result.layout], to.master),
+          promises.role_and_frame_of(a, from.layouts[slide.layout], from.master),
+          promises.role_and_frame_of(b, from.layouts[slide.layout], from.master),
+          promises.role_and_frame_of(result.targets.get(a), to.layouts[result.layout], to.master),
+          promises.role_and_frame_of(result.targets.get(b), to.layouts[result.layout], to.master),
         )
       }
     }

@@ -1,7 +1,7 @@
 import random
 import ./deck { Shape }
 import ./fixtures {
-  bottom, layout_of, left, middle, right, sales_chart, shape_in, theme_of, top, words,
+  bottom, layout_with, left, middle, right, sales_chart, shape_in, theme_with, top, words,
 }
 import ./ranking
 
@@ -11,32 +11,34 @@ fn best_for(
   layouts: [(Str, Layout)],
   rules: Str = "\{}",
 ) -> Matching {
-  from = theme_of("Arial", [("Old", before)])
+  from = theme_with("Arial", [("Old", before)])
   match_slide(
     Slide { layout: "Old", shapes },
     from,
-    theme_of("Georgia", layouts),
+    theme_with("Georgia", layouts),
     Rules.parse(rules),
   )
 }
 
 fn text_in(names: [Str]) -> List<Shape> { names.map(name => shape_in(name, words("Text"))) }
 
-fn one_column() -> Layout { layout_of([("head", :title, top), ("main", :body, middle)]) }
+fn one_column() -> Layout {
+  layout_with([("head", :title, top), ("main", :body, middle)])
+}
 
 fn two_columns() -> Layout {
-  layout_of([("head", :title, top), ("b", :body, right), ("a", :body, left)])
+  layout_with([("head", :title, top), ("b", :body, right), ("a", :body, left)])
 }
 
 test "columns are matched by where they are, and not by name or order" {
-  before = layout_of([("t", :title, top), ("b", :body, left), ("a", :body, right)])
+  before = layout_with([("t", :title, top), ("b", :body, left), ("a", :body, right)])
   best = best_for(before, text_in(["t", "a", "b"]), [("One", one_column()), ("Two", two_columns())])
   expect best.layout == "Two"
   expect best.targets == Map.of_pairs([("t", "head"), ("b", "a"), ("a", "b")])
 }
 
 test "a layout with a placeholder to spare loses to one without" {
-  before = layout_of([("t", :title, top), ("text", :body, left)])
+  before = layout_with([("t", :title, top), ("text", :body, left)])
   layouts = [("Two", two_columns()), ("One", one_column())]
   expect best_for(before, text_in(["t", "text"]), layouts).layout == "One"
 }
@@ -44,20 +46,20 @@ test "a layout with a placeholder to spare loses to one without" {
 test "of two layouts with the same roles, the one with the nearer shapes wins" {
   upper = Frame { x: 50, y: 200, width: 900, height: 330 }
   lower = Frame { x: 50, y: 570, width: 900, height: 330 }
-  rows = layout_of([("head", :title, top), ("a", :body, upper), ("b", :body, lower)])
+  rows = layout_with([("head", :title, top), ("a", :body, upper), ("b", :body, lower)])
   layouts = [("Rows", rows), ("Columns", two_columns())]
   expect best_for(two_columns(), text_in(["head", "a", "b"]), layouts).layout == "Columns"
   expect best_for(rows, text_in(["head", "a", "b"]), layouts).layout == "Rows"
 }
 
 test "headings keep their text from columns to rows, and from rows to columns" {
-  columns = layout_of([
+  columns = layout_with([
     ("left head", :subtitle, Frame { x: 50, y: 200, width: 430, height: 70 }),
     ("left", :body, Frame { x: 50, y: 280, width: 430, height: 600 }),
     ("right head", :subtitle, Frame { x: 520, y: 200, width: 430, height: 70 }),
     ("right", :body, Frame { x: 520, y: 280, width: 430, height: 600 }),
   ])
-  rows = layout_of([
+  rows = layout_with([
     ("top head", :subtitle, Frame { x: 50, y: 190, width: 900, height: 60 }),
     ("top", :body, Frame { x: 50, y: 250, width: 900, height: 250 }),
     ("bottom head", :subtitle, Frame { x: 50, y: 520, width: 900, height: 60 }),
@@ -74,10 +76,10 @@ const upper_row = Frame { x: 50, y: 200, width: 900, height: 350 }
 const lower_row = Frame { x: 50, y: 550, width: 900, height: 350 }
 
 // By their names alone, the left column would get the lower row.
-fn named_columns() -> Layout { layout_of([("a", :body, left), ("b", :body, right)]) }
+fn named_columns() -> Layout { layout_with([("a", :body, left), ("b", :body, right)]) }
 
 fn named_rows() -> Layout {
-  layout_of([("b", :body, upper_row), ("a", :body, lower_row)])
+  layout_with([("b", :body, upper_row), ("a", :body, lower_row)])
 }
 
 test "reading order outranks names, but not a pair that the rules name" {
@@ -93,7 +95,7 @@ test "reading order outranks names, but not a pair that the rules name" {
 
 test "reading order changes no slide's layout" {
   // Names would favor the second layout, if only the pairing in reading order were counted.
-  half_named = layout_of([("a", :body, upper_row), ("c", :body, lower_row)])
+  half_named = layout_with([("a", :body, upper_row), ("c", :body, lower_row)])
   layouts = [("Half named", half_named), ("Rows", named_rows())]
   expect best_for(named_columns(), text_in(["a", "b"]), layouts).layout == "Rows"
 }
@@ -103,24 +105,24 @@ test "placeholders only trade if both are filled, and their roles and edges agre
   wider = Frame { ..lower_row, width: 901 }
   (before, filled, after) = each(
     (named_columns(), text_in(["a"]), named_rows()),
-    (layout_of([("a", :body, left), ("b", :content, right)]), text_in(["a", "b"]), named_rows()),
-    (layout_of([("a", :body, left), ("b", :body, taller)]), text_in(["a", "b"]), named_rows()),
+    (layout_with([("a", :body, left), ("b", :content, right)]), text_in(["a", "b"]), named_rows()),
+    (layout_with([("a", :body, left), ("b", :body, taller)]), text_in(["a", "b"]), named_rows()),
     (
       named_columns(),
       text_in(["a", "b"]),
-      layout_of([("b", :content, upper_row), ("a", :body, lower_row)]),
+      layout_with([("b", :content, upper_row), ("a", :body, lower_row)]),
     ),
     (
       named_columns(),
       text_in(["a", "b"]),
-      layout_of([("b", :body, upper_row), ("a", :body, wider)]),
+      layout_with([("b", :body, upper_row), ("a", :body, wider)]),
     ),
   )
 
-  slots = slots_of(Slide { layout: "Old", shapes: filled }, theme_of("Arial", [("Old", before)]))
+  slots = slots_of(Slide { layout: "Old", shapes: filled }, theme_with("Arial", [("Old", before)]))
   crossed = Matching { layout: "New", targets: Map.of_pairs([("a", "a"), ("b", "b")]) }
   var matching = copy crossed
-  matching.uncross(slots, after, theme_of("Georgia", [("New", after)]).master)
+  matching.uncross(slots, after, theme_with("Georgia", [("New", after)]).master)
   expect matching == crossed
 }
 
@@ -130,7 +132,7 @@ test "from any pairing of a grid with a grid, trades end with nothing crossed" (
     at => (Role.body, Frame { x: 300 * (at % 3), y: 300 * (at / 3), width: 300, height: 300 }),
   )
   grid = numbered(cells)
-  theme = theme_of("Arial", [("Grid", grid)])
+  theme = theme_with("Arial", [("Grid", grid)])
   names = grid.placeholders.keys()
   slide = Slide { layout: "Grid", shapes: text_in(names.map(name => name[..])) }
   var shuffled = copy names, rng = random.new(seed)
@@ -144,26 +146,26 @@ test "from any pairing of a grid with a grid, trades end with nothing crossed" (
 }
 
 test "text follows its role to the other end of the slide" {
-  before = layout_of([("sub", :subtitle, top), ("source", :caption, bottom)])
-  flipped = layout_of([("a", :caption, top), ("b", :subtitle, bottom)])
+  before = layout_with([("sub", :subtitle, top), ("source", :caption, bottom)])
+  flipped = layout_with([("a", :caption, top), ("b", :subtitle, bottom)])
   expect best_for(before, text_in(["sub", "source"]), [("Flipped", flipped)]).targets
     == Map.of_pairs([("sub", "b"), ("source", "a")])
 }
 
 test "a mirrored layout is better than one that leaves a hole" {
-  before = layout_of([("graph", :chart, left), ("text", :body, right)])
-  mirrored = layout_of([("a", :body, left), ("b", :chart, right)])
-  with_hole = layout_of([("a", :chart, left), ("b", :body, right), ("c", :body, top)])
+  before = layout_with([("graph", :chart, left), ("text", :body, right)])
+  mirrored = layout_with([("a", :body, left), ("b", :chart, right)])
+  with_hole = layout_with([("a", :chart, left), ("b", :body, right), ("c", :body, top)])
   shapes = [shape_in("graph", sales_chart()), shape_in("text", words("Up"))]
   expect best_for(before, shapes, [("Hole", with_hole), ("Mirrored", mirrored)]).layout
     == "Mirrored"
 }
 
 test "a general placeholder's content decides where it can go" {
-  before = layout_of([("any", :content, middle)])
+  before = layout_with([("any", :content, middle)])
   layouts = [
-    ("Text", layout_of([("a", :body, middle)])),
-    ("Chart", layout_of([("a", :chart, left)])),
+    ("Text", layout_with([("a", :body, middle)])),
+    ("Chart", layout_with([("a", :chart, left)])),
   ]
   expect best_for(before, [shape_in("any", sales_chart())], layouts).layout == "Chart"
   expect best_for(before, text_in(["any"]), layouts).layout == "Text"
@@ -172,8 +174,8 @@ test "a general placeholder's content decides where it can go" {
 // Returns the roles that can take this content, when each is all that the new theme offers.
 fn destinations(from: Role, content: Content) -> List<Role> {
   Role.all.filter(to => {
-    offer = [("New", layout_of([("b", to, middle)]))]
-    best_for(layout_of([("a", from, middle)]), [shape_in("a", content)], offer).targets.has("a")
+    offer = [("New", layout_with([("b", to, middle)]))]
+    best_for(layout_with([("a", from, middle)]), [shape_in("a", content)], offer).targets.has("a")
   })
 }
 
@@ -189,7 +191,7 @@ test destinations {
 }
 
 test "a blank shape never takes the place of one with text" {
-  before = layout_of([("blank", :body, middle), ("source", :caption, bottom)])
+  before = layout_with([("blank", :body, middle), ("source", :caption, bottom)])
   shapes = [shape_in("blank", words(" \n")), shape_in("source", words("Site logs"))]
   expect best_for(before, shapes, [("One", one_column())]).targets
     == Map.of_pairs([("source", "main")])
@@ -197,17 +199,17 @@ test "a blank shape never takes the place of one with text" {
 
 test "text keeps its own role, if a general placeholder is no nearer" {
   layouts = [
-    ("General", layout_of([("a", :content, middle)])),
-    ("Text", layout_of([("b", :body, middle)])),
+    ("General", layout_with([("a", :content, middle)])),
+    ("Text", layout_with([("b", :body, middle)])),
   ]
-  expect best_for(layout_of([("a", :body, middle)]), text_in(["a"]), layouts).layout == "Text"
+  expect best_for(layout_with([("a", :body, middle)]), text_in(["a"]), layouts).layout == "Text"
 }
 
 test "one more shape is placed, however much that costs the others" {
   near = Frame { x: 0, y: 0, width: 1, height: 1 }
   far = Frame { x: 999, y: 999, width: 1, height: 1 }
-  before = layout_of([("graph", :chart, near), ("text", :body, far)])
-  crossed = layout_of([("sub", :subtitle, near), ("any", :content, far)])
+  before = layout_with([("graph", :chart, near), ("text", :body, far)])
+  crossed = layout_with([("sub", :subtitle, near), ("any", :content, far)])
   shapes = [shape_in("graph", sales_chart()), shape_in("text", words("Up"))]
   expect best_for(before, shapes, [("Crossed", crossed)]).targets
     == Map.of_pairs([("graph", "any"), ("text", "sub")])
@@ -216,8 +218,8 @@ test "one more shape is placed, however much that costs the others" {
 test "an empty placeholder doesn't push text out of its role" {
   near = Frame { x: 0, y: 0, width: 1, height: 1 }
   far = Frame { x: 999, y: 999, width: 1, height: 1 }
-  before = layout_of([("empty", :caption, near), ("source", :caption, far)])
-  offered = layout_of([("note", :caption, near), ("main", :body, far)])
+  before = layout_with([("empty", :caption, near), ("source", :caption, far)])
+  offered = layout_with([("note", :caption, near), ("main", :body, far)])
   expect best_for(before, text_in(["source"]), [("New", offered)]).targets
     == Map.of_pairs([("source", "note")])
 }
@@ -225,8 +227,8 @@ test "an empty placeholder doesn't push text out of its role" {
 test "an empty placeholder doesn't push text out of the place that fits it" {
   wide = Frame { x: 50, y: 200, width: 600, height: 700 }
   narrow = Frame { x: 680, y: 200, width: 270, height: 700 }
-  before = layout_of([("text", :body, wide), ("graph", :chart, narrow)])
-  offered = layout_of([("main", :content, wide), ("side", :body, narrow)])
+  before = layout_with([("text", :body, wide), ("graph", :chart, narrow)])
+  offered = layout_with([("main", :content, wide), ("side", :body, narrow)])
   expect best_for(before, text_in(["text"]), [("New", offered)]).targets
     == Map.of_pairs([("text", "main")])
 }
@@ -234,10 +236,10 @@ test "an empty placeholder doesn't push text out of the place that fits it" {
 test "any other filled shape outranks two captions or footers" {
   role: Role = each(:title, :subtitle, :body, :chart, :content)
   minor: Role = each(:caption, :footer)
-  before = layout_of([("main", role, top), ("a", minor, left), ("b", minor, right)])
+  before = layout_with([("main", role, top), ("a", minor, left), ("b", minor, right)])
   layouts = [
-    ("Minor", layout_of([("a", minor, left), ("b", minor, right)])),
-    ("Main", layout_of([("main", role, top)])),
+    ("Minor", layout_with([("a", minor, left), ("b", minor, right)])),
+    ("Main", layout_with([("main", role, top)])),
   ]
   content = if role == :chart { sales_chart() } else { words("Up") }
   expect best_for(before, [shape_in("main", content)] + text_in(["a", "b"]), layouts).layout
@@ -246,10 +248,10 @@ test "any other filled shape outranks two captions or footers" {
 }
 
 test "a footer decides between layouts that each leave out a chart or text" {
-  before = layout_of([("graph", :chart, left), ("text", :body, right), ("foot", :footer, bottom)])
+  before = layout_with([("graph", :chart, left), ("text", :body, right), ("foot", :footer, bottom)])
   layouts = [
-    ("Chart", layout_of([("graph", :chart, left)])),
-    ("Text", layout_of([("text", :body, middle), ("foot", :footer, bottom)])),
+    ("Chart", layout_with([("graph", :chart, left)])),
+    ("Text", layout_with([("text", :body, middle), ("foot", :footer, bottom)])),
   ]
   shapes = [shape_in("graph", sales_chart()), shape_in("text", words("Up"))]
   expect best_for(before, shapes, layouts).layout == "Chart"
@@ -257,8 +259,8 @@ test "a footer decides between layouts that each leave out a chart or text" {
 }
 
 test "a caption can still take the one placeholder that body text could have had" {
-  before = layout_of([("text", :body, middle), ("source", :caption, bottom)])
-  note = ("Note", layout_of([("note", :caption, bottom)]))
+  before = layout_with([("text", :body, middle), ("source", :caption, bottom)])
+  note = ("Note", layout_with([("note", :caption, bottom)]))
   shapes = text_in(["text", "source"])
   expect best_for(before, shapes, [note]).targets == Map.of_pairs([("source", "note")])
   expect best_for(before, shapes, [note, ("One", one_column())]).layout == "One"
@@ -272,8 +274,8 @@ test "a tie goes to the same name, and then to the first layout" {
 }
 
 test "a placeholder whose role is loose plays no part, whether it's filled or empty" {
-  before = layout_of([("text", :body, left), ("source", :caption, right)])
-  layouts = [("Noted", before), ("Plain", layout_of([("text", :body, middle)]))]
+  before = layout_with([("text", :body, left), ("source", :caption, right)])
+  layouts = [("Noted", before), ("Plain", layout_with([("text", :body, middle)]))]
   shapes = each(text_in(["text"]), text_in(["text", "source"]))
   expect best_for(before, shapes, layouts).layout == "Noted"
   expect best_for(before, shapes, layouts, `{"loose": ["caption"]}`).layout == "Plain"
@@ -283,8 +285,8 @@ test "a placeholder whose role is loose plays no part, whether it's filled or em
 }
 
 test "a new placeholder can be filled though its role is loose" {
-  before = layout_of([("text", :body, middle), ("source", :caption, bottom)])
-  note = ("Note", layout_of([("note", :caption, bottom)]))
+  before = layout_with([("text", :body, middle), ("source", :caption, bottom)])
+  note = ("Note", layout_with([("note", :caption, bottom)]))
   expect best_for(before, text_in(["text", "source"]), [note], `{"loose": ["caption"]}`).targets
     == Map.of_pairs([("text", "note")])
 }
@@ -297,7 +299,7 @@ test "a named placeholder goes where it's sent, and the rest are paired among th
 }
 
 test "a new placeholder that's named is kept from others, even if its own is empty or can't go" {
-  before = layout_of([("any", :content, left), ("text", :body, middle)])
+  before = layout_with([("any", :content, left), ("text", :body, middle)])
   shapes = text_in(["text"]) + each(text_in([]), [shape_in("any", sales_chart())])
   rules = `{"layouts": {"Old": {"to": "One", "placeholders": {"any": "main"}}}}`
   expect not best_for(before, shapes, [("One", one_column())], rules).targets.has("text")
@@ -370,11 +372,11 @@ test "the choice is as good as the best of all layouts and pairings" (
       frame: drawn[at].1,
     })
 
-    layout = layout_of(openings.map(each => (each.name, each.role, each.frame)))
+    layout = layout_with(openings.map(each => (each.name, each.role, each.frame)))
     layouts.push((names[index], layout))
 
     // The filled slots' pairings can tie, so what's left for the empty ones depends on the choice.
-    master = theme_of("Georgia", layouts).master
+    master = theme_with("Georgia", layouts).master
     targets = match_layout(slots, names[index], layout, master).targets
     filled = slots.filter(slot => slot.is_filled)
     free = openings.filter(each => filled.all(slot => targets.get(slot.name) != each.name))
@@ -384,7 +386,7 @@ test "the choice is as good as the best of all layouts and pairings" (
     scores.push((lost_essentials(slots, targets), unplaced, cost))
   }
 
-  best = best_matching(slots, "Old", theme_of("Georgia", layouts))
+  best = best_matching(slots, "Old", theme_with("Georgia", layouts))
   expect (lost_essentials(slots, best.targets), best.unplaced, best.cost) == scores.min()
 }
 
@@ -406,7 +408,7 @@ test "in any layout, text and charts go where they would if no placeholder had b
 
 fn numbered(placeholders: [(Role, Frame)]) -> Layout {
   names = List.filled_by(placeholders.size, at => "p{at}")
-  layout_of(
+  layout_with(
     List.filled_by(names.size, at => (names[at][..], placeholders[at].0, placeholders[at].1))
   )
 }

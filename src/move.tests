@@ -2,21 +2,21 @@ import ./attention
 import ./deck { can_hold }
 import ./drawn { DrawnDeck, DrawnRules, DrawnTheme }
 import ./fixtures {
-  black, bottom, layout_of, left, loose_shape, middle, move_one_slide, red, right, sales_chart,
-  shape_in, theme_of, top, white, words,
+  black, bottom, layout_with, left, loose_shape, middle, move_one_slide, red, right, sales_chart,
+  shape_in, theme_with, top, white, words,
 }
 import ./ranking
 import ./style { Color, Points, Style }
 import ./theme { Format, Frame, Placeholder, Role }
 
 fn old_theme() -> Theme {
-  layout = layout_of([("title", :title, top), ("text", :body, left), ("graph", :chart, right)])
-  theme_of("Arial", [("Old", layout)])
+  layout = layout_with([("title", :title, top), ("text", :body, left), ("graph", :chart, right)])
+  theme_with("Arial", [("Old", layout)])
 }
 
 // It has no placeholder for a chart.
 fn new_theme() -> Theme {
-  theme_of("Georgia", [("New", layout_of([("head", :title, top), ("main", :body, middle)]))])
+  theme_with("Georgia", [("New", layout_with([("head", :title, top), ("main", :body, middle)]))])
 }
 
 fn moved_slide(slide: Slide, rules: Rules = Rules {}) -> Slide {

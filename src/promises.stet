@@ -353,7 +353,7 @@ pub spec fn follows_rules(before: Deck, after: Deck, rules: Rules) -> Bool {
 }
 
 // The role and the frame that a layout gives the placeholder of this name, if there is one.
-pub spec fn area_of(name: Text?, layout: Layout, master: Master) -> (Role, Frame)? {
+pub spec fn role_and_frame_of(name: Text?, layout: Layout, master: Master) -> (Role, Frame)? {
   placeholder = try layout.placeholders.get(try name)
   (placeholder.role, placeholder.frame else master_frame(master, placeholder.role))
 }
@@ -394,10 +394,10 @@ pub spec fn slide_is_uncrossed(
     if is_left_to_pairing(was.shapes[a], was, rules)
         and is_left_to_pairing(was.shapes[b], was, rules) {
       not are_crossed(
-        area_of(place_of(was.shapes[a]), old_layout, from.master),
-        area_of(place_of(was.shapes[b]), old_layout, from.master),
-        area_of(place_of(now.shapes[a]), new_layout, to.master),
-        area_of(place_of(now.shapes[b]), new_layout, to.master),
+        role_and_frame_of(place_of(was.shapes[a]), old_layout, from.master),
+        role_and_frame_of(place_of(was.shapes[b]), old_layout, from.master),
+        role_and_frame_of(place_of(now.shapes[a]), new_layout, to.master),
+        role_and_frame_of(place_of(now.shapes[b]), new_layout, to.master),
       )
     }
   }

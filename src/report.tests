@@ -1,7 +1,7 @@
 import ./deck { Run, Shape }
 import ./fixtures {
-  black, layout_of, left, loose_shape, master_with, move_one_slide, right, sales_chart, shape_in,
-  theme_of, top, white, words,
+  black, layout_with, left, loose_shape, master_with, move_one_slide, right, sales_chart, shape_in,
+  theme_with, top, white, words,
 }
 import ./style { Style }
 import ./theme { Frame, Layout }
@@ -38,14 +38,14 @@ test "the names of layouts and placeholders can't forge a line" {
 }
 
 test "a deck that needs no attention gets just the last line" {
-  theme = theme_of("Arial", [("Main", Layout {})])
+  theme = theme_with("Arial", [("Main", Layout {})])
   one = Deck { theme, slides: [Slide { layout: "Main", shapes: [] }] }
   expect report(one, one) == "Moved 1 slide. 0 need attention.\n"
   expect report(Deck { theme }, Deck { theme }) == "Moved 0 slides. 0 need attention.\n"
 }
 
 test "white text on a white slide is listed when it shows on a dark one" {
-  head = layout_of([("title", :title, top)])
+  head = layout_with([("title", :title, top)])
   runs = [Run { text: "Costs " }, Run { text: "margin 40%", style: Style { color: white } }]
   var dark = master_with("Arial")
   dark.background = black
@@ -60,8 +60,8 @@ test "white text on a white slide is listed when it shows on a dark one" {
 }
 
 test "a chart and its text are listed when the columns are mirrored" {
-  old_layout = layout_of([("graph", :chart, left), ("text", :body, right)])
-  mirrored = layout_of([("text", :body, left), ("graph", :chart, right)])
+  old_layout = layout_with([("graph", :chart, left), ("text", :body, right)])
+  mirrored = layout_with([("text", :body, left), ("graph", :chart, right)])
   shapes = [shape_in("graph", sales_chart()), shape_in("text", words("More search ads"))]
   (before, after) = move_one_slide(old_layout, shapes, mirrored)
   expect report(before, after) == """
@@ -74,9 +74,9 @@ test "a chart and its text are listed when the columns are mirrored" {
 
 test "a label is listed when its chart moves from under it" {
   label = loose_shape(Frame { x: 300, y: 220, width: 170, height: 60 }, words("Record month"))
-  wide = layout_of([("graph", :chart, Frame { x: 50, y: 300, width: 900, height: 400 })])
+  wide = layout_with([("graph", :chart, Frame { x: 50, y: 300, width: 900, height: 400 })])
   shapes = [shape_in("graph", sales_chart()), label]
-  (before, after) = move_one_slide(layout_of([("graph", :chart, left)]), shapes, wide)
+  (before, after) = move_one_slide(layout_with([("graph", :chart, left)]), shapes, wide)
   expect report(before, after) == """
     Slide 1: "Old" -> "New"
       shape 2 ("Record month") was left behind by shape 1 (bar chart)

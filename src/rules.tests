@@ -1,4 +1,4 @@
-import ./fixtures { black, layout_of, middle, red, theme_of, top, white }
+import ./fixtures { black, layout_with, middle, red, theme_with, top, white }
 
 expect Rules.parse("\{}") == Rules {}
 
@@ -12,10 +12,11 @@ test "colors are read by value, and fonts as they're spelled" {
 }
 
 fn fault_in(source: Str) -> Text {
-  chart = layout_of([("title", :title, top), ("chart", :chart, middle), ("source", :caption, top)])
-  one = layout_of([("head", :title, top), ("main", :content, middle)])
-  from = theme_of("Arial", [("Chart", chart)])
-  to = theme_of("Georgia", [("One", one)])
+  chart =
+    layout_with([("title", :title, top), ("chart", :chart, middle), ("source", :caption, top)])
+  one = layout_with([("head", :title, top), ("main", :content, middle)])
+  from = theme_with("Arial", [("Chart", chart)])
+  to = theme_with("Georgia", [("One", one)])
   Rules.parse(source).check(from, to) catch fault { return "{fault}" }
   "none"
 }
@@ -92,7 +93,7 @@ test pairs_fault {
 fn allowed_targets(from: Role) -> List<Role> {
   rule = LayoutRule { to: "New", placeholders: Map.of_pairs([("a", "b")]) }
   Role.all.filter(
-    to => rule.fault(layout_of([("a", from, middle)]), layout_of([("b", to, middle)])) is none
+    to => rule.fault(layout_with([("a", from, middle)]), layout_with([("b", to, middle)])) is none
   )
 }
 
