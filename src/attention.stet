@@ -6,6 +6,7 @@ import ./matching
 import ./promises
 import ./reasons
 import ./rules { Rules }
+import ./terms
 import ./theme { Format, Frame, Role, Theme, full_extent }
 
 // A shape is given by its index on the slide.
@@ -42,7 +43,7 @@ spec fn lists_unplaced(
   every at in 0..min(was.shapes.size, now.shapes.size) {
     if was.shapes[at].place is :placeholder(_) and now.shapes[at].place is :loose(_) {
       was.shapes[at].content.is_blank()
-        or promises.is_set_loose(was.shapes[at], was, from, rules)
+        or terms.is_set_loose(was.shapes[at], was, from, rules)
         or concerns.has(:unplaced(at))
     }
   }
@@ -111,7 +112,7 @@ fn empty_placeholders(slide: Slide, theme: Theme) -> List<Text> {
   var filled = Set<Text>()
   for at, shape in slide.shapes {
     invariant every name: Text {
-      filled.has(name) == any index in 0..at { reasons.fills(slide.shapes[index], name) }
+      filled.has(name) == any index in 0..at { terms.fills(slide.shapes[index], name) }
     }
 
     if shape.placeholder_name() is some(name) and not shape.content.is_blank() { filled.add(name) }
@@ -125,7 +126,7 @@ fn empty_placeholders(slide: Slide, theme: Theme) -> List<Text> {
 // Returns the sum of the areas that the slide's layout gives these placeholders.
 fn total_area(names: [Text], slide: Slide, theme: Theme) -> Int {
   claim result
-    == names.sum(name => reasons.area_given(name, reasons.layout_of(slide, theme), theme.master))
+    == names.sum(name => reasons.area_given(name, terms.layout_of(slide, theme), theme.master))
 
   layout = slide.layout_in(theme)
   names.sum(name => layout.placeholder(name).format(theme.master).frame.area())
@@ -145,7 +146,7 @@ fn emptiness_concerns(was: Slide, from: Theme, now: Slide, to: Theme) -> List<Co
 
 spec fn are_formats_of(all: [Format], slide: Slide, theme: Theme) -> Bool {
   all.size == slide.shapes.size
-    and every at in 0..all.size { all[at] == reasons.format_at(slide, theme, at) }
+    and every at in 0..all.size { all[at] == terms.format_at(slide, theme, at) }
 }
 
 fn formats(slide: Slide, theme: Theme) -> List<Format> {
@@ -233,9 +234,9 @@ fn changes_of_place(
     invariant ordered.size == at and every index in 0..at {
       (ordered[index] is not none) == reasons.has_order(was, from, now, index)
         and if ordered[index] is some(each) {
-          each.was == reasons.format_at(was, from, index).frame
-            and each.now == reasons.format_at(now, to, index).frame
-            and each.is_named == (promises.target_of(was.shapes[index], was, rules) is not none)
+          each.was == terms.format_at(was, from, index).frame
+            and each.now == terms.format_at(now, to, index).frame
+            and each.is_named == (terms.target_of(was.shapes[index], was, rules) is not none)
         }
     }
 

@@ -4,6 +4,7 @@ import bytes { Bytes }
 import json { Json }
 import ./promises
 import ./style { Color, Style }
+import ./terms
 import ./theme { Format, Frame, Layout, Master, Role, Theme }
 
 // A stretch of text in one style, which overrides its shape's. A line break starts a paragraph.
@@ -122,7 +123,7 @@ pub fn Place.inherited(self, layout: Layout, master: Master) -> Format {
 
 // Returns where the shape ends up and how it looks, with its overrides.
 pub fn Shape.format(self, layout: Layout, master: Master) -> Format {
-  claim result == promises.format_of(self, layout, master)
+  claim result == terms.format_of(self, layout, master)
 
   inherited = @place.inherited(layout, master)
   frame = match @place {

@@ -4,6 +4,7 @@ import graph
 import ./deck { Content, Slide }
 import ./promises
 import ./rules { Rules }
+import ./terms
 import ./theme { Frame, Layout, Master, Role, Theme, full_extent }
 
 // One of the old layout's placeholders, and the use that a slide makes of it.
@@ -19,7 +20,7 @@ pub fn slots_of(slide: Slide, theme: Theme) -> List<Slot> {
 
   claim if promises.slide_is_sound(slide, theme) {
     every shape in slide.shapes {
-      if promises.place_of(shape) is some(name) {
+      if terms.place_of(shape) is some(name) {
         (any slot in result { slot.name == name }) and every slot in result {
           if slot.name == name { slot.has_chart == (shape.content is :chart(_)) }
         }
@@ -28,15 +29,13 @@ pub fn slots_of(slide: Slide, theme: Theme) -> List<Slot> {
   }
 
   claim every slot in result {
-    promises.role_and_frame_of(slot.name, theme.layouts[slide.layout], theme.master)
+    terms.role_and_frame_of(slot.name, theme.layouts[slide.layout], theme.master)
       == (slot.role, slot.frame)
   }
 
   claim if promises.slide_is_sound(slide, theme) {
     every shape in slide.shapes, slot in result {
-      if promises.place_of(shape) == slot.name {
-        slot.is_filled == not promises.is_blank(shape.content)
-      }
+      if terms.place_of(shape) == slot.name { slot.is_filled == not terms.is_blank(shape.content) }
     }
   }
 
@@ -44,10 +43,10 @@ pub fn slots_of(slide: Slide, theme: Theme) -> List<Slot> {
   for at, shape in slide.shapes {
     invariant if promises.slide_is_sound(slide, theme) {
       every done in 0..at {
-        if promises.place_of(slide.shapes[done]) is some(name) {
+        if terms.place_of(slide.shapes[done]) is some(name) {
           contents.get(name) is some(held)
             and (held is :chart(_)) == (slide.shapes[done].content is :chart(_))
-            and promises.is_blank(held) == promises.is_blank(slide.shapes[done].content)
+            and terms.is_blank(held) == terms.is_blank(slide.shapes[done].content)
         }
       }
     }
@@ -286,8 +285,8 @@ spec fn are_crossed(
   promises.are_crossed(
     (first.role, first.frame),
     (second.role, second.frame),
-    promises.role_and_frame_of(targets.get(first.name), layout, master),
-    promises.role_and_frame_of(targets.get(second.name), layout, master),
+    terms.role_and_frame_of(targets.get(first.name), layout, master),
+    terms.role_and_frame_of(targets.get(second.name), layout, master),
   )
 }
 
@@ -355,7 +354,7 @@ pub fn match_slide(slide: Slide, from: Theme, to: Theme, rules: Rules) -> Matchi
       and promises.slide_is_sound(slide, from)
       and promises.can_be_followed(rules, from, to) {
     every shape in slide.shapes {
-      if promises.place_of(shape) is some(name) {
+      if terms.place_of(shape) is some(name) {
         promises.place_follows_rules(shape, slide, from, result.targets.get(name), to, rules)
       }
     }
@@ -365,13 +364,13 @@ pub fn match_slide(slide: Slide, from: Theme, to: Theme, rules: Rules) -> Matchi
     every first in slide.shapes, second in slide.shapes {
       if promises.is_left_to_pairing(first, slide, rules)
           and promises.is_left_to_pairing(second, slide, rules)
-          and promises.place_of(first) is some(a)
-          and promises.place_of(second) is some(b) {
+          and terms.place_of(first) is some(a)
+          and terms.place_of(second) is some(b) {
         not promises.are_crossed(
-          promises.role_and_frame_of(a, from.layouts[slide.layout], from.master),
-          promises.role_and_frame_of(b, from.layouts[slide.layout], from.master),
-          promises.role_and_frame_of(result.targets.get(a), to.layouts[result.layout], to.master),
-          promises.role_and_frame_of(result.targets.get(b), to.layouts[result.layout], to.master),
+          terms.role_and_frame_of(a, from.layouts[slide.layout], from.master),
+          terms.role_and_frame_of(b, from.layouts[slide.layout], from.master),
+          terms.role_and_frame_of(result.targets.get(a), to.layouts[result.layout], to.master),
+          terms.role_and_frame_of(result.targets.get(b), to.layouts[result.layout], to.master),
         )
       }
     }
@@ -442,18 +441,18 @@ pub fn match_slide(slide: Slide, from: Theme, to: Theme, rules: Rules) -> Matchi
 
   prove if is_valid {
     every shape in slide.shapes, slot in slots {
-      if promises.place_of(shape) == slot.name {
-        promises.holds(slot.role, shape.content) and slot.has_chart == (shape.content is :chart(_))
+      if terms.place_of(shape) == slot.name {
+        terms.holds(slot.role, shape.content) and slot.has_chart == (shape.content is :chart(_))
       }
     }
   }
 
   prove if is_valid {
     every shape in slide.shapes, slot in slots {
-      if promises.place_of(shape) == slot.name
+      if terms.place_of(shape) == slot.name
           and rule.placeholders.get(slot.name) is some(some(target))
           and layout.placeholders.get(target) is some(opening)
-          and promises.holds(opening.role, shape.content) {
+          and terms.holds(opening.role, shape.content) {
         fit(slot.role, slot.has_chart, opening.role) is not none
           and matching.targets.get(slot.name) == target
       }

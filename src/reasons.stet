@@ -5,24 +5,13 @@
 import ./attention { Concern }
 import ./deck { Content, Deck, Run, Shape, Slide }
 import ./legibility { Paragraph, contrast, paragraphs }
-import ./promises { format_of, is_blank, is_set_loose, master_frame, place_of, role_of, target_of }
 import ./rules { Rules }
 import ./style { Color, Look }
+import ./terms {
+  area_in_both, background_of, comes_before, fills, format_at, is_blank, is_inside, is_set_loose,
+  layout_of, master_frame, place_of, role_of, share_area, smaller_area, target_of,
+}
 import ./theme { Format, Frame, Layout, Master, Placeholder, Role, Theme }
-
-pub spec fn layout_of(slide: Slide, theme: Theme) -> Layout {
-  theme.layouts.get(slide.layout) else Layout {}
-}
-
-pub spec fn format_at(slide: Slide, theme: Theme, at: Int) -> Format {
-  require 0 <= at < slide.shapes.size
-
-  format_of(slide.shapes[at], layout_of(slide, theme), theme.master)
-}
-
-pub spec fn background_of(slide: Slide, theme: Theme) -> Color {
-  slide.background else layout_of(slide, theme).background else theme.master.background
-}
 
 // There's a shape `at`, and it has something to see.
 pub spec fn shows(was: Slide, now: Slide, at: Int) -> Bool {
@@ -60,19 +49,6 @@ pub spec fn is_misplaced(
   }
 }
 
-spec fn share_area(a: Frame, b: Frame) -> Bool {
-  max(a.x, b.x) < min(a.x + a.width, b.x + b.width)
-    and max(a.y, b.y) < min(a.y + a.height, b.y + b.height)
-}
-
-spec fn area_in_both(a: Frame, b: Frame) -> Int {
-  if not share_area(a, b) { return 0 }
-  (min(a.x + a.width, b.x + b.width) - max(a.x, b.x))
-    * (min(a.y + a.height, b.y + b.height) - max(a.y, b.y))
-}
-
-spec fn smaller_area(a: Frame, b: Frame) -> Int { min(a.width * a.height, b.width * b.height) }
-
 // The frames didn't overlap and now do, or their share is at least the old one plus a tenth. A
 // share is `area_in_both / smaller_area`, and both sides are multiplied by their divisors.
 pub spec fn overlap_more(old_a: Frame, old_b: Frame, a: Frame, b: Frame) -> Bool {
@@ -82,13 +58,6 @@ pub spec fn overlap_more(old_a: Frame, old_b: Frame, a: Frame, b: Frame) -> Bool
   (share_area(a, b) and not share_area(old_a, old_b))
     or area_in_both(a, b) * 10 * old_whole
       >= (10 * area_in_both(old_a, old_b) + old_whole) * smaller_area(a, b)
-}
-
-spec fn is_inside(inner: Frame, outer: Frame) -> Bool {
-  outer.x <= inner.x
-    and outer.y <= inner.y
-    and inner.x + inner.width <= outer.x + outer.width
-    and inner.y + inner.height <= outer.y + outer.height
 }
 
 // A shape that was at least half clear of another can't be buried without that counting.
@@ -132,13 +101,6 @@ pub spec fn first_covered(
 
   newly_covers(at, behind, was, from, now, to)
     and every other in 0..behind { not newly_covers(at, other, was, from, now, to) }
-}
-
-// `a` is wholly above `b` and shares some of its width, or wholly to its left and shares some of
-// its height.
-pub spec fn comes_before(a: Frame, b: Frame) -> Bool {
-  (a.y + a.height <= b.y and max(a.x, b.x) < min(a.x + a.width, b.x + b.width))
-    or (a.x + a.width <= b.x and max(a.y, b.y) < min(a.y + a.height, b.y + b.height))
 }
 
 // Shape `at` isn't blank, is in a placeholder in both decks, and wasn't a title, a caption or a
@@ -400,10 +362,6 @@ pub spec fn looks_worse(
       and is_under_half(format_at(was, from, at).frame, format_at(now, to, at).frame)
     else => false
   }
-}
-
-pub spec fn fills(shape: Shape, name: Text) -> Bool {
-  shape.place is :placeholder(binding) and binding.name == name and not is_blank(shape.content)
 }
 
 spec fn is_hole(name: Text, placeholder: Placeholder, slide: Slide) -> Bool {
