@@ -1,13 +1,14 @@
 // Finds what a person should look at after a move, by comparing each slide with what it was.
 
-import ./deck { Deck, Slide }
+import ./deck { Deck }
 import ./legibility
 import ./matching
 import ./promises
 import ./reasons
 import ./rules { Rules }
+import ./slide_move { SlideMove, ThemedSlide }
 import ./terms
-import ./theme { Format, Frame, Role, Theme, full_extent }
+import ./theme { Format, Frame, Role, full_extent }
 
 // A shape is given by its index on the slide.
 pub type Concern =
@@ -33,42 +34,35 @@ spec fn is_before(concern: Concern, end: Int) -> Bool {
   }
 }
 
-spec fn lists_unplaced(
-  was: Slide,
-  from: Theme,
-  now: Slide,
-  rules: Rules,
-  concerns: [Concern],
-) -> Bool {
-  every at in 0..min(was.shapes.size, now.shapes.size) {
-    if was.shapes[at].place is :placeholder(_) and now.shapes[at].place is :loose(_) {
-      was.shapes[at].content.is_blank()
-        or terms.is_set_loose(was.shapes[at], was, from, rules)
+spec fn lists_unplaced(moved: SlideMove, concerns: [Concern]) -> Bool {
+  every at in 0..min(moved.was.slide.shapes.size, moved.now.slide.shapes.size) {
+    if moved.was.slide.shapes[at].place is :placeholder(_)
+        and moved.now.slide.shapes[at].place is :loose(_) {
+      moved.was.slide.shapes[at].content.is_blank()
+        or terms.is_set_loose(
+          moved.was.slide.shapes[at],
+          moved.was.slide,
+          moved.was.theme,
+          moved.rules,
+        )
         or concerns.has(:unplaced(at))
     }
   }
 }
 
 // What the rules ask for isn't a concern.
-fn placement_concern(
-  at: Int,
-  was: Slide,
-  from: Theme,
-  now: Slide,
-  to: Theme,
-  rules: Rules,
-) -> Concern? {
-  shape = was.shapes[at]
+fn placement_concern(at: Int, moved: SlideMove) -> Concern? {
+  shape = moved.was.slide.shapes[at]
   if shape.content.is_blank() { return none }
   old_name = try shape.placeholder_name()
-  old_role = was.layout_in(from).placeholder(old_name).role
-  choice = rules.choice(was.layout, old_name, old_role)
-  name = now.shapes[at].placeholder_name() else {
+  old_role = moved.was.slide.layout_in(moved.was.theme).placeholder(old_name).role
+  choice = moved.rules.choice(moved.was.slide.layout, old_name, old_role)
+  name = moved.now.slide.shapes[at].placeholder_name() else {
     return if choice is :loose { none } else { :unplaced(at) }
   }
 
   if choice is :sent_to(target) and target == name { return none }
-  role = now.layout_in(to).placeholder(name).role
+  role = moved.now.slide.layout_in(moved.now.theme).placeholder(name).role
   if matching.fit(old_role, shape.content is :chart(_), role) == :substitute {
     :role_changed(at, old_role, role)
   } else {
@@ -76,83 +70,74 @@ fn placement_concern(
   }
 }
 
-fn placement_concerns(
-  was: Slide,
-  from: Theme,
-  now: Slide,
-  to: Theme,
-  rules: Rules,
-) -> List<Concern> {
-  claim lists_unplaced(was, from, now, rules, result)
-  claim if promises.slides_are_comparable(was, from, now, to) {
-    every concern: Concern {
-      result.has(concern) == reasons.is_misplaced(concern, was, from, now, to, rules)
-    }
+fn placement_concerns(moved: SlideMove) -> List<Concern> {
+  claim lists_unplaced(moved, result)
+  claim if promises.is_comparable(moved) {
+    every concern: Concern { result.has(concern) == reasons.is_misplaced(concern, moved) }
   }
 
   var concerns = List<Concern>()
-  for at in 0..was.shapes.size {
-    invariant if promises.slides_are_comparable(was, from, now, to) {
+  for at in 0..moved.was.slide.shapes.size {
+    invariant if promises.is_comparable(moved) {
       every concern: Concern {
-        concerns.has(concern)
-          == (is_before(concern, at) and reasons.is_misplaced(concern, was, from, now, to, rules))
+        concerns.has(concern) == (is_before(concern, at) and reasons.is_misplaced(concern, moved))
       }
     }
 
-    if placement_concern(at, was, from, now, to, rules) is some(concern) { concerns.push(concern) }
+    if placement_concern(at, moved) is some(concern) { concerns.push(concern) }
   }
 
   concerns
 }
 
 // Footers aren't counted, since an empty one leaves no hole.
-fn empty_placeholders(slide: Slide, theme: Theme) -> List<Text> {
-  claim result == reasons.holes(slide, theme)
+fn empty_placeholders(themed: ThemedSlide) -> List<Text> {
+  claim result == reasons.holes(themed)
 
   var filled = Set<Text>()
-  for at, shape in slide.shapes {
+  for at, shape in themed.slide.shapes {
     invariant every name: Text {
-      filled.has(name) == any index in 0..at { terms.fills(slide.shapes[index], name) }
+      filled.has(name) == any index in 0..at { terms.fills(themed.slide.shapes[index], name) }
     }
 
     if shape.placeholder_name() is some(name) and not shape.content.is_blank() { filled.add(name) }
   }
 
-  slide.layout_in(theme).placeholders
+  themed.slide.layout_in(themed.theme).placeholders
     .filter((name, placeholder) => placeholder.role != :footer and not filled.has(name))
     .keys()
 }
 
 // Returns the sum of the areas that the slide's layout gives these placeholders.
-fn total_area(names: [Text], slide: Slide, theme: Theme) -> Int {
+fn total_area(names: [Text], themed: ThemedSlide) -> Int {
   claim result
-    == names.sum(name => reasons.area_given(name, terms.layout_of(slide, theme), theme.master))
+    == names.sum(name => reasons.area_given(name, terms.layout_of(themed), themed.theme.master))
 
-  layout = slide.layout_in(theme)
-  names.sum(name => layout.placeholder(name).format(theme.master).frame.area())
+  layout = themed.slide.layout_in(themed.theme)
+  names.sum(name => layout.placeholder(name).format(themed.theme.master).frame.area())
 }
 
-fn emptiness_concerns(was: Slide, from: Theme, now: Slide, to: Theme) -> List<Concern> {
-  claim every concern: Concern {
-    result.has(concern) == reasons.is_left_empty(concern, was, from, now, to)
-  }
+fn emptiness_concerns(moved: SlideMove) -> List<Concern> {
+  claim every concern: Concern { result.has(concern) == reasons.is_left_empty(concern, moved) }
 
-  old_empty = empty_placeholders(was, from)
-  empty = empty_placeholders(now, to)
-  growth = total_area(empty, now, to) - total_area(old_empty, was, from)
+  old_empty = empty_placeholders(moved.was)
+  empty = empty_placeholders(moved.now)
+  growth = total_area(empty, moved.now) - total_area(old_empty, moved.was)
   if empty.size <= old_empty.size and growth * 5 < full_extent * full_extent { return [] }
   empty.map(name => :left_empty(name))
 }
 
-spec fn are_formats_of(all: [Format], slide: Slide, theme: Theme) -> Bool {
-  all.size == slide.shapes.size
-    and every at in 0..all.size { all[at] == terms.format_at(slide, theme, at) }
+spec fn are_formats_of(all: [Format], themed: ThemedSlide) -> Bool {
+  all.size == themed.slide.shapes.size
+    and every at in 0..all.size { all[at] == terms.format_at(themed, at) }
 }
 
-fn formats(slide: Slide, theme: Theme) -> List<Format> {
-  claim are_formats_of(result, slide, theme)
+fn formats(themed: ThemedSlide) -> List<Format> {
+  claim are_formats_of(result, themed)
 
-  slide.shapes.map(shape => shape.format(slide.layout_in(theme), theme.master))
+  themed.slide.shapes.map(
+    shape => shape.format(themed.slide.layout_in(themed.theme), themed.theme.master)
+  )
 }
 
 // Two frames' share is the part of the smaller one that they have in common. They newly overlap if
@@ -173,25 +158,18 @@ fn newly_overlap(old_a: Frame, old_b: Frame, a: Frame, b: Frame) -> Bool {
 }
 
 // Returns, for each shape, the first one behind it that it newly overlaps.
-fn new_overlaps(
-  was: Slide,
-  from: Theme,
-  now: Slide,
-  to: Theme,
-  old_formats: [Format],
-  new_formats: [Format],
-) -> List<Int?> {
-  proved require are_formats_of(old_formats, was, from) and are_formats_of(new_formats, now, to)
-  claim result.size == now.shapes.size and every at in 0..result.size, behind: Int {
-    (result[at] == behind) == reasons.first_covered(at, behind, was, from, now, to)
+fn new_overlaps(moved: SlideMove, old_formats: [Format], new_formats: [Format]) -> List<Int?> {
+  proved require are_formats_of(old_formats, moved.was) and are_formats_of(new_formats, moved.now)
+  claim result.size == moved.now.slide.shapes.size and every at in 0..result.size, behind: Int {
+    (result[at] == behind) == reasons.first_covered(at, behind, moved)
   }
 
-  is_visible = now.shapes.map(shape => not shape.content.is_blank())
-  List.filled_by(now.shapes.size, at => {
+  is_visible = moved.now.slide.shapes.map(shape => not shape.content.is_blank())
+  List.filled_by(moved.now.slide.shapes.size, at => {
     if not is_visible[at] { return none }
     (old_frame, frame) = (old_formats[at].frame, new_formats[at].frame)
     for other in 0..at {
-      invariant every done in 0..other { not reasons.newly_covers(at, done, was, from, now, to) }
+      invariant every done in 0..other { not reasons.newly_covers(at, done, moved) }
 
       if is_visible[other]
           and newly_overlap(old_frame, old_formats[other].frame, frame, new_formats[other].frame) {
@@ -215,46 +193,39 @@ fn have_changed_places(first: Ordered?, second: Ordered?) -> Bool {
 }
 
 // Returns, for each shape, the first earlier one that it has changed places with.
-fn changes_of_place(
-  was: Slide,
-  from: Theme,
-  now: Slide,
-  to: Theme,
-  rules: Rules,
-  old_formats: [Format],
-  new_formats: [Format],
-) -> List<Int?> {
-  proved require are_formats_of(old_formats, was, from) and are_formats_of(new_formats, now, to)
-  claim result.size == now.shapes.size and every at in 0..result.size, earlier: Int {
-    (result[at] == earlier) == reasons.first_changed_places(at, earlier, was, from, now, to, rules)
+fn changes_of_place(moved: SlideMove, old_formats: [Format], new_formats: [Format]) -> List<Int?> {
+  proved require are_formats_of(old_formats, moved.was) and are_formats_of(new_formats, moved.now)
+  claim result.size == moved.now.slide.shapes.size and every at in 0..result.size, earlier: Int {
+    (result[at] == earlier) == reasons.first_changed_places(at, earlier, moved)
   }
 
   var ordered = List<Ordered?>()
-  for at, shape in now.shapes {
+  for at, shape in moved.now.slide.shapes {
     invariant ordered.size == at and every index in 0..at {
-      (ordered[index] is not none) == reasons.has_order(was, from, now, index)
+      (ordered[index] is not none) == reasons.has_order(moved, index)
         and if ordered[index] is some(each) {
-          each.was == terms.format_at(was, from, index).frame
-            and each.now == terms.format_at(now, to, index).frame
-            and each.is_named == (terms.target_of(was.shapes[index], was, rules) is not none)
+          each.was == terms.format_at(moved.was, index).frame
+            and each.now == terms.format_at(moved.now, index).frame
+            and each.is_named
+              == (terms.target_of(moved.was.slide.shapes[index], moved.was.slide, moved.rules)
+                is not none)
         }
     }
 
     ordered.push(none)
     if shape.content.is_blank() or shape.place is :loose(_) { continue }
-    name = was.shapes[at].placeholder_name() else continue
-    role = was.layout_in(from).placeholder(name).role
+    name = moved.was.slide.shapes[at].placeholder_name() else continue
+    role = moved.was.slide.layout_in(moved.was.theme).placeholder(name).role
     if role is :title | :caption | :footer { continue }
     ordered[at] = Ordered {
       was: old_formats[at].frame,
       now: new_formats[at].frame,
-      is_named: rules.choice(was.layout, name, role) is :sent_to(_),
+      is_named: moved.rules.choice(moved.was.slide.layout, name, role) is :sent_to(_),
     }
   }
 
   prove every a in 0..ordered.size, b in 0..ordered.size {
-    have_changed_places(ordered[a], ordered[b])
-      == reasons.change_places(a, b, was, from, now, to, rules)
+    have_changed_places(ordered[a], ordered[b]) == reasons.change_places(a, b, moved)
   }
 
   List.filled_by(ordered.size, at => {
@@ -265,27 +236,21 @@ fn changes_of_place(
 
 // Returns, for each piece of text that stayed where it was, the first chart that has moved from
 // under at least half of it.
-fn departed_charts(
-  was: Slide,
-  from: Theme,
-  now: Slide,
-  to: Theme,
-  old_formats: [Format],
-  new_formats: [Format],
-) -> List<Int?> {
-  proved require are_formats_of(old_formats, was, from) and are_formats_of(new_formats, now, to)
-  claim result.size == now.shapes.size and every at in 0..result.size, chart: Int {
-    (result[at] == chart) == reasons.first_left_behind(at, chart, was, from, now, to)
+fn departed_charts(moved: SlideMove, old_formats: [Format], new_formats: [Format]) -> List<Int?> {
+  proved require are_formats_of(old_formats, moved.was) and are_formats_of(new_formats, moved.now)
+  claim result.size == moved.now.slide.shapes.size and every at in 0..result.size, chart: Int {
+    (result[at] == chart) == reasons.first_left_behind(at, chart, moved)
   }
 
   moved_charts = List
-    .filled_by(now.shapes.size, at => at)
+    .filled_by(moved.now.slide.shapes.size, at => at)
     .filter(
-      at => now.shapes[at].content is :chart(_) and new_formats[at].frame != old_formats[at].frame
+      at => moved.now.slide.shapes[at].content is :chart(_)
+        and new_formats[at].frame != old_formats[at].frame
     )
 
-  List.filled_by(now.shapes.size, at => {
-    content = now.shapes[at].content
+  List.filled_by(moved.now.slide.shapes.size, at => {
+    content = moved.now.slide.shapes[at].content
     label = old_formats[at].frame
     if content is :chart(_) or content.is_blank() or new_formats[at].frame != label { return none }
     moved_charts.first_where(
@@ -295,36 +260,27 @@ fn departed_charts(
 }
 
 // Only what the move made worse is listed, since the rest was there in the original.
-fn appearance_concerns(
-  was: Slide,
-  from: Theme,
-  now: Slide,
-  to: Theme,
-  rules: Rules,
-) -> List<Concern> {
-  claim if promises.slide_keeps_content(was, now) {
-    every concern: Concern {
-      result.has(concern) == reasons.looks_worse(concern, was, from, now, to, rules)
-    }
+fn appearance_concerns(moved: SlideMove) -> List<Concern> {
+  claim if promises.slide_keeps_content(moved.was.slide, moved.now.slide) {
+    every concern: Concern { result.has(concern) == reasons.looks_worse(concern, moved) }
   }
 
-  old_formats = formats(was, from)
-  new_formats = formats(now, to)
-  old_background = was.background_in(from)
-  background = now.background_in(to)
-  overlapped = new_overlaps(was, from, now, to, old_formats, new_formats)
-  changed_with = changes_of_place(was, from, now, to, rules, old_formats, new_formats)
-  departed = departed_charts(was, from, now, to, old_formats, new_formats)
+  old_formats = formats(moved.was)
+  new_formats = formats(moved.now)
+  old_background = moved.was.slide.background_in(moved.was.theme)
+  background = moved.now.slide.background_in(moved.now.theme)
+  overlapped = new_overlaps(moved, old_formats, new_formats)
+  changed_with = changes_of_place(moved, old_formats, new_formats)
+  departed = departed_charts(moved, old_formats, new_formats)
   var concerns = List<Concern>()
-  for at, shape in now.shapes {
-    invariant if promises.slide_keeps_content(was, now) {
+  for at, shape in moved.now.slide.shapes {
+    invariant if promises.slide_keeps_content(moved.was.slide, moved.now.slide) {
       every concern: Concern {
-        concerns.has(concern)
-          == (is_before(concern, at) and reasons.looks_worse(concern, was, from, now, to, rules))
+        concerns.has(concern) == (is_before(concern, at) and reasons.looks_worse(concern, moved))
       }
     }
 
-    old_content = was.shapes[at].content
+    old_content = moved.was.slide.shapes[at].content
     old_format = old_formats[at]
     new_format = new_formats[at]
     if shape.content.is_blank() { continue }
@@ -335,30 +291,30 @@ fn appearance_concerns(
 
     old_contrasts = legibility.contrasts(old_content, old_format.look, old_background)
     contrasts = legibility.contrasts(shape.content, new_format.look, background)
-    prove if promises.slide_keeps_content(was, now) {
+    prove if promises.slide_keeps_content(moved.was.slide, moved.now.slide) {
       legibility.has_faded(old_contrasts, contrasts)
-        == reasons.looks_worse(:low_contrast(at), was, from, now, to, rules)
+        == reasons.looks_worse(:low_contrast(at), moved)
     }
 
     if legibility.has_faded(old_contrasts, contrasts) { concerns.push(:low_contrast(at)) }
 
     was_hidden = legibility.hidden_runs(old_content, old_format.look, old_background)
     is_hidden = legibility.hidden_runs(shape.content, new_format.look, background)
-    prove if promises.slide_keeps_content(was, now) {
+    prove if promises.slide_keeps_content(moved.was.slide, moved.now.slide) {
       legibility.has_come_to_show(was_hidden, is_hidden)
-        == reasons.looks_worse(:hidden_text_shows(at), was, from, now, to, rules)
+        == reasons.looks_worse(:hidden_text_shows(at), moved)
     }
 
     if legibility.has_come_to_show(was_hidden, is_hidden) { concerns.push(:hidden_text_shows(at)) }
 
     if (old_content, shape.content) is (:text(old_runs), :text(runs)) {
       if legibility.overflows_further(old_runs, old_format, runs, new_format) {
-        prove reasons.looks_worse(:text_overflows(at), was, from, now, to, rules)
+        prove reasons.looks_worse(:text_overflows(at), moved)
         concerns.push(:text_overflows(at))
       }
     } else if new_format.frame.area() * 2 < old_format.frame.area() {
-      prove if promises.slide_keeps_content(was, now) {
-        reasons.looks_worse(:chart_shrank(at), was, from, now, to, rules)
+      prove if promises.slide_keeps_content(moved.was.slide, moved.now.slide) {
+        reasons.looks_worse(:chart_shrank(at), moved)
       }
 
       concerns.push(:chart_shrank(at))
@@ -368,51 +324,35 @@ fn appearance_concerns(
   concerns
 }
 
-fn slide_concerns(was: Slide, from: Theme, now: Slide, to: Theme, rules: Rules) -> List<Concern> {
-  claim lists_unplaced(was, from, now, rules, result)
-  claim if promises.slides_are_comparable(was, from, now, to) {
-    reasons.are_concerns_of(result, was, from, now, to, rules)
+fn slide_concerns(moved: SlideMove) -> List<Concern> {
+  claim lists_unplaced(moved, result)
+  claim if promises.is_comparable(moved) { reasons.are_concerns_of(result, moved) }
+
+  claim if promises.is_comparable(moved) and result.is_empty() { reasons.keeps_hidden(moved) } by {
+    prove every at: Int { not reasons.looks_worse(:hidden_text_shows(at), moved) }
   }
 
-  claim if promises.slides_are_comparable(was, from, now, to) and result.is_empty() {
-    reasons.keeps_hidden(was, from, now, to)
-  } by {
-    prove every at: Int {
-      not reasons.looks_worse(:hidden_text_shows(at), was, from, now, to, rules)
-    }
-  }
-
-  claim if promises.slides_are_comparable(was, from, now, to) and result.is_empty() {
-    reasons.keeps_order(was, from, now, to, rules)
-  } by {
+  claim if promises.is_comparable(moved) and result.is_empty() { reasons.keeps_order(moved) } by {
     prove every at: Int, earlier: Int {
-      not reasons.looks_worse(:changed_places(at, earlier), was, from, now, to, rules)
+      not reasons.looks_worse(:changed_places(at, earlier), moved)
     }
 
-    proof reasons.some_change_is_first(was, from, now, to, rules)
+    proof reasons.some_change_is_first(moved)
   }
 
-  claim if promises.slides_are_comparable(was, from, now, to) and result.is_empty() {
-    reasons.keeps_labels(was, from, now, to)
+  claim if promises.is_comparable(moved) and result.is_empty() { reasons.keeps_labels(moved) } by {
+    prove every at: Int, chart: Int { not reasons.looks_worse(:left_behind(at, chart), moved) }
+
+    proof reasons.some_chart_is_first(moved)
+  }
+
+  claim if promises.is_comparable(moved) and result.is_empty() {
+    reasons.keeps_text_on_slide(moved)
   } by {
-    prove every at: Int, chart: Int {
-      not reasons.looks_worse(:left_behind(at, chart), was, from, now, to, rules)
-    }
-
-    proof reasons.some_chart_is_first(was, from, now, to)
+    prove every at: Int { not reasons.looks_worse(:text_overflows(at), moved) }
   }
 
-  claim if promises.slides_are_comparable(was, from, now, to) and result.is_empty() {
-    reasons.keeps_text_on_slide(was, from, now, to)
-  } by {
-    prove every at: Int {
-      not reasons.looks_worse(:text_overflows(at), was, from, now, to, rules)
-    }
-  }
-
-  placement_concerns(was, from, now, to, rules)
-    + appearance_concerns(was, from, now, to, rules)
-    + emptiness_concerns(was, from, now, to)
+  placement_concerns(moved) + appearance_concerns(moved) + emptiness_concerns(moved)
 }
 
 // Returns each slide's concerns. `after` is what the move made of `before`.
@@ -423,14 +363,14 @@ pub fn review(before: Deck, after: Deck, rules: Rules = Rules {}) -> List<List<C
   }
 
   claim result.size == before.slides.size and every at in 0..result.size {
-    lists_unplaced(before.slides[at], before.theme, after.slides[at], rules, result[at])
+    lists_unplaced(terms.move_at(before, after, rules, at), result[at])
   }
 
   // A slide that isn't listed goes to the client unseen, so it mustn't give away hidden text.
   claim if promises.are_comparable(before, after) {
     every at in 0..result.size {
       if result[at].is_empty() {
-        reasons.keeps_hidden(before.slides[at], before.theme, after.slides[at], after.theme)
+        reasons.keeps_hidden(terms.move_at(before, after, rules, at))
       }
     }
   }
@@ -438,9 +378,7 @@ pub fn review(before: Deck, after: Deck, rules: Rules = Rules {}) -> List<List<C
   // Nor may two of its shapes have changed places unasked.
   claim if promises.are_comparable(before, after) {
     every at in 0..result.size {
-      if result[at].is_empty() {
-        reasons.keeps_order(before.slides[at], before.theme, after.slides[at], after.theme, rules)
-      }
+      if result[at].is_empty() { reasons.keeps_order(terms.move_at(before, after, rules, at)) }
     }
   }
 
@@ -448,7 +386,7 @@ pub fn review(before: Deck, after: Deck, rules: Rules = Rules {}) -> List<List<C
   claim if promises.are_comparable(before, after) {
     every at in 0..result.size {
       if result[at].is_empty() {
-        reasons.keeps_labels(before.slides[at], before.theme, after.slides[at], after.theme)
+        reasons.keeps_labels(terms.move_at(before, after, rules, at))
       }
     }
   }
@@ -457,7 +395,7 @@ pub fn review(before: Deck, after: Deck, rules: Rules = Rules {}) -> List<List<C
   claim if promises.are_comparable(before, after) {
     every at in 0..result.size {
       if result[at].is_empty() {
-        reasons.keeps_text_on_slide(before.slides[at], before.theme, after.slides[at], after.theme)
+        reasons.keeps_text_on_slide(terms.move_at(before, after, rules, at))
       }
     }
   }
@@ -465,14 +403,13 @@ pub fn review(before: Deck, after: Deck, rules: Rules = Rules {}) -> List<List<C
   // Nor may it have a shape that isn't where the rules sent it.
   claim if promises.are_comparable(before, after) and promises.follows_rules(before, after, rules) {
     every at in 0..result.size {
-      if result[at].is_empty() {
-        reasons.is_as_asked(before.slides[at], before.theme, after.slides[at], rules)
-      }
+      if result[at].is_empty() { reasons.is_as_asked(terms.move_at(before, after, rules, at)) }
     }
   }
 
-  List.filled_by(
-    before.slides.size,
-    at => slide_concerns(before.slides[at], before.theme, after.slides[at], after.theme, rules),
-  )
+  List.filled_by(before.slides.size, at => slide_concerns(SlideMove {
+    was: ThemedSlide { slide: before.slides[at], theme: before.theme },
+    now: ThemedSlide { slide: after.slides[at], theme: after.theme },
+    rules,
+  }))
 }

@@ -5,6 +5,7 @@
 
 import ./deck { Content, Deck, Shape, Slide }
 import ./rules { LayoutRule, Rules }
+import ./slide_move { SlideMove }
 import ./style { Color, Look, Points, Style }
 import ./terms {
   holds, is_blank, is_set_loose, master_frame, master_look, overridden, place_of, role_and_frame_of,
@@ -358,10 +359,11 @@ pub spec fn are_comparable(before: Deck, after: Deck) -> Bool {
     and keeps_roles(before, after)
 }
 
-// What a review relies on, which is true of any slide that was read and what a move made of it.
-pub spec fn slides_are_comparable(was: Slide, from: Theme, now: Slide, to: Theme) -> Bool {
-  slide_is_sound(was, from)
-    and slide_is_sound(now, to)
-    and slide_keeps_content(was, now)
-    and slide_keeps_roles(was, from, now, to)
+// This is true of any slide that was read, and what a move made of it.
+pub spec fn is_comparable(moved: SlideMove) -> Bool {
+  (was, now) = (moved.was, moved.now)
+  slide_is_sound(was.slide, was.theme)
+    and slide_is_sound(now.slide, now.theme)
+    and slide_keeps_content(was.slide, now.slide)
+    and slide_keeps_roles(was.slide, was.theme, now.slide, now.theme)
 }

@@ -6,45 +6,48 @@ import ./attention { Concern }
 import ./deck { Content, Deck, Run, Shape, Slide }
 import ./legibility { Paragraph, contrast, paragraphs }
 import ./rules { Rules }
+import ./slide_move { SlideMove, ThemedSlide }
 import ./style { Color, Look }
 import ./terms {
   area_in_both, background_of, comes_before, fills, format_at, is_blank, is_inside, is_set_loose,
-  layout_of, master_frame, place_of, role_of, share_area, smaller_area, target_of,
+  layout_of, master_frame, move_at, place_of, role_of, share_area, smaller_area, target_of,
 }
-import ./theme { Format, Frame, Layout, Master, Placeholder, Role, Theme }
+import ./theme { Format, Frame, Layout, Master, Placeholder, Role }
 
 // There's a shape `at`, and it has something to see.
-pub spec fn shows(was: Slide, now: Slide, at: Int) -> Bool {
-  0 <= at < min(was.shapes.size, now.shapes.size) and not is_blank(now.shapes[at].content)
+pub spec fn shows(moved: SlideMove, at: Int) -> Bool {
+  0 <= at < min(moved.was.slide.shapes.size, moved.now.slide.shapes.size)
+    and not is_blank(moved.now.slide.shapes[at].content)
 }
 
 spec fn trades_role(from: Role, to: Role) -> Bool {
   from != to and (from is :subtitle | :caption or to is :subtitle | :caption)
 }
 
-spec fn is_in_named_pair(was: Shape, slide: Slide, now: Shape, rules: Rules) -> Bool {
-  target_of(was, slide, rules) is some(target) and place_of(now) == target
+spec fn is_in_named_pair(moved: SlideMove, at: Int) -> Bool {
+  require shows(moved, at)
+
+  target_of(moved.was.slide.shapes[at], moved.was.slide, moved.rules) is some(target)
+    and place_of(moved.now.slide.shapes[at]) == target
 }
 
 // What the rules ask for isn't a concern.
-pub spec fn is_misplaced(
-  concern: Concern,
-  was: Slide,
-  from: Theme,
-  now: Slide,
-  to: Theme,
-  rules: Rules,
-) -> Bool {
+pub spec fn is_misplaced(concern: Concern, moved: SlideMove) -> Bool {
   match concern {
-    :unplaced(at) => shows(was, now, at)
-      and was.shapes[at].place is :placeholder(_)
-      and now.shapes[at].place is :loose(_)
-      and not is_set_loose(was.shapes[at], was, from, rules)
-    :role_changed(at, old_role, new_role) => shows(was, now, at)
-      and role_of(was.shapes[at], layout_of(was, from)) == old_role
-      and role_of(now.shapes[at], layout_of(now, to)) == new_role
+    :unplaced(at) => shows(moved, at)
+      and moved.was.slide.shapes[at].place is :placeholder(_)
+      and moved.now.slide.shapes[at].place is :loose(_)
+      and not is_set_loose(
+        moved.was.slide.shapes[at],
+        moved.was.slide,
+        moved.was.theme,
+        moved.rules,
+      )
+    :role_changed(at, old_role, new_role) => shows(moved, at)
+      and role_of(moved.was.slide.shapes[at], layout_of(moved.was)) == old_role
+      and role_of(moved.now.slide.shapes[at], layout_of(moved.now)) == new_role
       and trades_role(old_role, new_role)
-      and not is_in_named_pair(was.shapes[at], was, now.shapes[at], rules)
+      and not is_in_named_pair(moved, at)
     else => false
   }
 }
@@ -69,169 +72,113 @@ pub proof fn burial_counts(old_a: Frame, old_b: Frame, a: Frame, b: Frame) {
   prove area_in_both(a, b) == smaller_area(a, b)
 }
 
-pub spec fn newly_covers(
-  at: Int,
-  behind: Int,
-  was: Slide,
-  from: Theme,
-  now: Slide,
-  to: Theme,
-) -> Bool {
+pub spec fn newly_covers(at: Int, behind: Int, moved: SlideMove) -> Bool {
   behind < at
-    and shows(was, now, at)
-    and shows(was, now, behind)
+    and shows(moved, at)
+    and shows(moved, behind)
     and overlap_more(
-      format_at(was, from, at).frame,
-      format_at(was, from, behind).frame,
-      format_at(now, to, at).frame,
-      format_at(now, to, behind).frame,
+      format_at(moved.was, at).frame,
+      format_at(moved.was, behind).frame,
+      format_at(moved.now, at).frame,
+      format_at(moved.now, behind).frame,
     )
 }
 
 // Of the shapes that `at` newly covers, `behind` is the first.
-pub spec fn first_covered(
-  at: Int,
-  behind: Int,
-  was: Slide,
-  from: Theme,
-  now: Slide,
-  to: Theme,
-) -> Bool {
+pub spec fn first_covered(at: Int, behind: Int, moved: SlideMove) -> Bool {
   opaque
 
-  newly_covers(at, behind, was, from, now, to)
-    and every other in 0..behind { not newly_covers(at, other, was, from, now, to) }
+  newly_covers(at, behind, moved)
+    and every other in 0..behind { not newly_covers(at, other, moved) }
 }
 
 // Shape `at` isn't blank, is in a placeholder in both decks, and wasn't a title, a caption or a
 // footer.
-pub spec fn has_order(was: Slide, from: Theme, now: Slide, at: Int) -> Bool {
-  shows(was, now, at)
-    and role_of(was.shapes[at], layout_of(was, from)) is some(role)
+pub spec fn has_order(moved: SlideMove, at: Int) -> Bool {
+  shows(moved, at)
+    and role_of(moved.was.slide.shapes[at], layout_of(moved.was)) is some(role)
     and role is :subtitle | :body | :chart | :content
-    and now.shapes[at].place is :placeholder(_)
+    and moved.now.slide.shapes[at].place is :placeholder(_)
 }
 
 // Shape `first` came before shape `second` and now comes after it, and the rules don't name both.
-spec fn falls_behind(
-  first: Int,
-  second: Int,
-  was: Slide,
-  from: Theme,
-  now: Slide,
-  to: Theme,
-  rules: Rules,
-) -> Bool {
-  has_order(was, from, now, first)
-    and has_order(was, from, now, second)
-    and (target_of(was.shapes[first], was, rules) is none
-      or target_of(was.shapes[second], was, rules) is none)
-    and comes_before(format_at(was, from, first).frame, format_at(was, from, second).frame)
-    and comes_before(format_at(now, to, second).frame, format_at(now, to, first).frame)
+spec fn falls_behind(first: Int, second: Int, moved: SlideMove) -> Bool {
+  has_order(moved, first)
+    and has_order(moved, second)
+    and (target_of(moved.was.slide.shapes[first], moved.was.slide, moved.rules) is none
+      or target_of(moved.was.slide.shapes[second], moved.was.slide, moved.rules) is none)
+    and comes_before(format_at(moved.was, first).frame, format_at(moved.was, second).frame)
+    and comes_before(format_at(moved.now, second).frame, format_at(moved.now, first).frame)
 }
 
-pub spec fn change_places(
-  a: Int,
-  b: Int,
-  was: Slide,
-  from: Theme,
-  now: Slide,
-  to: Theme,
-  rules: Rules,
-) -> Bool {
-  falls_behind(a, b, was, from, now, to, rules) or falls_behind(b, a, was, from, now, to, rules)
+pub spec fn change_places(a: Int, b: Int, moved: SlideMove) -> Bool {
+  falls_behind(a, b, moved) or falls_behind(b, a, moved)
 }
 
 // Of the shapes before `at` on the slide, `earlier` is the first that it has changed places with.
-pub spec fn first_changed_places(
-  at: Int,
-  earlier: Int,
-  was: Slide,
-  from: Theme,
-  now: Slide,
-  to: Theme,
-  rules: Rules,
-) -> Bool {
+pub spec fn first_changed_places(at: Int, earlier: Int, moved: SlideMove) -> Bool {
   opaque
 
   earlier < at
-    and change_places(at, earlier, was, from, now, to, rules)
-    and every other in 0..earlier { not change_places(at, other, was, from, now, to, rules) }
+    and change_places(at, earlier, moved)
+    and every other in 0..earlier { not change_places(at, other, moved) }
 }
 
 // No two shapes have changed places unasked.
-pub spec fn keeps_order(was: Slide, from: Theme, now: Slide, to: Theme, rules: Rules) -> Bool {
-  every first: Int, second: Int { not falls_behind(first, second, was, from, now, to, rules) }
+pub spec fn keeps_order(moved: SlideMove) -> Bool {
+  every first: Int, second: Int { not falls_behind(first, second, moved) }
 }
 
 // If any two shapes change places, then two are listed for it.
-pub proof fn some_change_is_first(was: Slide, from: Theme, now: Slide, to: Theme, rules: Rules) {
-  require every at: Int, earlier: Int {
-    not first_changed_places(at, earlier, was, from, now, to, rules)
-  }
+pub proof fn some_change_is_first(moved: SlideMove) {
+  require every at: Int, earlier: Int { not first_changed_places(at, earlier, moved) }
 
-  claim keeps_order(was, from, now, to, rules)
+  claim keeps_order(moved)
 
-  prove every at in 0..now.shapes.size, other in 0..at {
-    not change_places(at, other, was, from, now, to, rules)
+  prove every at in 0..moved.now.slide.shapes.size, other in 0..at {
+    not change_places(at, other, moved)
   } by {
-    first = range_list(0, at).find_where(each => change_places(at, each, was, from, now, to, rules))
-    if first is some(earlier) {
-      prove first_changed_places(at, earlier, was, from, now, to, rules)
-    }
+    first = range_list(0, at).find_where(each => change_places(at, each, moved))
+    if first is some(earlier) { prove first_changed_places(at, earlier, moved) }
   }
 }
 
 // Shape `at` is text that hasn't moved, and at least half of it lay on shape `chart`, which has.
-pub spec fn is_left_behind(
-  at: Int,
-  chart: Int,
-  was: Slide,
-  from: Theme,
-  now: Slide,
-  to: Theme,
-) -> Bool {
-  if not shows(was, now, at) or not shows(was, now, chart) { return false }
-  label = format_at(was, from, at).frame
-  under = format_at(was, from, chart).frame
-  now.shapes[at].content is :text(_)
-    and now.shapes[chart].content is :chart(_)
-    and format_at(now, to, at).frame == label
-    and format_at(now, to, chart).frame != under
+pub spec fn is_left_behind(at: Int, chart: Int, moved: SlideMove) -> Bool {
+  if not shows(moved, at) or not shows(moved, chart) { return false }
+  label = format_at(moved.was, at).frame
+  under = format_at(moved.was, chart).frame
+  moved.now.slide.shapes[at].content is :text(_)
+    and moved.now.slide.shapes[chart].content is :chart(_)
+    and format_at(moved.now, at).frame == label
+    and format_at(moved.now, chart).frame != under
     and 2 * area_in_both(label, under) >= label.width * label.height
 }
 
 // Of the charts that have left shape `at` behind, `chart` is the first on the slide.
-pub spec fn first_left_behind(
-  at: Int,
-  chart: Int,
-  was: Slide,
-  from: Theme,
-  now: Slide,
-  to: Theme,
-) -> Bool {
+pub spec fn first_left_behind(at: Int, chart: Int, moved: SlideMove) -> Bool {
   opaque
 
-  is_left_behind(at, chart, was, from, now, to)
-    and every other in 0..chart { not is_left_behind(at, other, was, from, now, to) }
+  is_left_behind(at, chart, moved)
+    and every other in 0..chart { not is_left_behind(at, other, moved) }
 }
 
 // No chart has left a label behind.
-pub spec fn keeps_labels(was: Slide, from: Theme, now: Slide, to: Theme) -> Bool {
-  every at: Int, chart: Int { not is_left_behind(at, chart, was, from, now, to) }
+pub spec fn keeps_labels(moved: SlideMove) -> Bool {
+  every at: Int, chart: Int { not is_left_behind(at, chart, moved) }
 }
 
 // If any chart leaves a label behind, then one is named for it.
-pub proof fn some_chart_is_first(was: Slide, from: Theme, now: Slide, to: Theme) {
-  require every at: Int, chart: Int { not first_left_behind(at, chart, was, from, now, to) }
-  claim keeps_labels(was, from, now, to)
+pub proof fn some_chart_is_first(moved: SlideMove) {
+  require every at: Int, chart: Int { not first_left_behind(at, chart, moved) }
+  claim keeps_labels(moved)
 
-  prove every at in 0..now.shapes.size, other in 0..now.shapes.size {
-    not is_left_behind(at, other, was, from, now, to)
+  prove every at in 0..moved.now.slide.shapes.size, other in 0..moved.now.slide.shapes.size {
+    not is_left_behind(at, other, moved)
   } by {
-    first = range_list(0, now.shapes.size)
-      .find_where(each => is_left_behind(at, each, was, from, now, to))
-    if first is some(chart) { prove first_left_behind(at, chart, was, from, now, to) }
+    first =
+      range_list(0, moved.now.slide.shapes.size).find_where(each => is_left_behind(at, each, moved))
+    if first is some(chart) { prove first_left_behind(at, chart, moved) }
   }
 }
 
@@ -261,30 +208,35 @@ pub spec fn fades(
 
 // Shape `at` has this run, which isn't blank and has exactly its slide's background color. A
 // chart's labels are its run 0.
-spec fn is_hidden(slide: Slide, theme: Theme, at: Int, run: Int) -> Bool {
-  shape = slide.shapes.get(at) else return false
-  color = format_at(slide, theme, at).look.color
-  :text(runs) = shape.content else return run == 0 and color == background_of(slide, theme)
+spec fn is_hidden(themed: ThemedSlide, at: Int, run: Int) -> Bool {
+  shape = themed.slide.shapes.get(at) else return false
+  color = format_at(themed, at).look.color
+  :text(runs) = shape.content else return run == 0 and color == background_of(themed)
   0 <= run < runs.size
     and not runs[run].text.is_blank()
-    and (runs[run].style.color else color) == background_of(slide, theme)
+    and (runs[run].style.color else color) == background_of(themed)
 }
 
 // Whatever was hidden on the slide is hidden still.
-pub spec fn keeps_hidden(was: Slide, from: Theme, now: Slide, to: Theme) -> Bool {
+pub spec fn keeps_hidden(moved: SlideMove) -> Bool {
   every at: Int, run: Int {
-    if is_hidden(was, from, at, run) { is_hidden(now, to, at, run) }
+    if is_hidden(moved.was, at, run) { is_hidden(moved.now, at, run) }
   }
 }
 
 // The slide is on the layout that the rules give it, and each shape that isn't blank is where they
 // send it. Unlike `promises.slide_follows_rules`, this accepts no excuse.
-pub spec fn is_as_asked(was: Slide, from: Theme, now: Slide, rules: Rules) -> Bool {
-  (if rules.layouts.get(was.layout) is some(rule) { now.layout == rule.to })
-    and every at in 0..min(was.shapes.size, now.shapes.size) {
-      (if is_set_loose(was.shapes[at], was, from, rules) { now.shapes[at].place is :loose(_) })
-        and if target_of(was.shapes[at], was, rules) is some(target) {
-          place_of(now.shapes[at]) == target or is_blank(was.shapes[at].content)
+pub spec fn is_as_asked(moved: SlideMove) -> Bool {
+  (if moved.rules.layouts.get(moved.was.slide.layout) is some(rule) {
+    moved.now.slide.layout == rule.to
+  })
+    and every at in 0..min(moved.was.slide.shapes.size, moved.now.slide.shapes.size) {
+      (if is_set_loose(moved.was.slide.shapes[at], moved.was.slide, moved.was.theme, moved.rules) {
+        moved.now.slide.shapes[at].place is :loose(_)
+      })
+        and if target_of(moved.was.slide.shapes[at], moved.was.slide, moved.rules) is some(target) {
+          place_of(moved.now.slide.shapes[at]) == target
+            or is_blank(moved.was.slide.shapes[at].content)
         }
     }
 }
@@ -313,13 +265,13 @@ pub spec fn overflows(old_runs: [Run], was: Format, runs: [Run], now: Format) ->
 }
 
 // Text that ended above the slide's bottom edge still does.
-pub spec fn keeps_text_on_slide(was: Slide, from: Theme, now: Slide, to: Theme) -> Bool {
+pub spec fn keeps_text_on_slide(moved: SlideMove) -> Bool {
   every at: Int {
-    if shows(was, now, at)
-        and was.shapes[at].content is :text(old_runs)
-        and now.shapes[at].content is :text(runs)
-        and overrun(old_runs, format_at(was, from, at), 1000) == 0 {
-      overrun(runs, format_at(now, to, at), 1000) == 0
+    if shows(moved, at)
+        and moved.was.slide.shapes[at].content is :text(old_runs)
+        and moved.now.slide.shapes[at].content is :text(runs)
+        and overrun(old_runs, format_at(moved.was, at), 1000) == 0 {
+      overrun(runs, format_at(moved.now, at), 1000) == 0
     }
   }
 }
@@ -329,37 +281,30 @@ spec fn is_under_half(was: Frame, now: Frame) -> Bool {
 }
 
 // Whether the concern is true of how its shape looks.
-pub spec fn looks_worse(
-  concern: Concern,
-  was: Slide,
-  from: Theme,
-  now: Slide,
-  to: Theme,
-  rules: Rules,
-) -> Bool {
+pub spec fn looks_worse(concern: Concern, moved: SlideMove) -> Bool {
   match concern {
-    :overlap(at, behind) => first_covered(at, behind, was, from, now, to)
-    :changed_places(at, earlier) => first_changed_places(at, earlier, was, from, now, to, rules)
-    :left_behind(at, chart) => first_left_behind(at, chart, was, from, now, to)
-    :low_contrast(at) => shows(was, now, at)
+    :overlap(at, behind) => first_covered(at, behind, moved)
+    :changed_places(at, earlier) => first_changed_places(at, earlier, moved)
+    :left_behind(at, chart) => first_left_behind(at, chart, moved)
+    :low_contrast(at) => shows(moved, at)
       and fades(
-        was.shapes[at].content,
-        format_at(was, from, at).look,
-        background_of(was, from),
-        now.shapes[at].content,
-        format_at(now, to, at).look,
-        background_of(now, to),
+        moved.was.slide.shapes[at].content,
+        format_at(moved.was, at).look,
+        background_of(moved.was),
+        moved.now.slide.shapes[at].content,
+        format_at(moved.now, at).look,
+        background_of(moved.now),
       )
     :hidden_text_shows(at) => any run: Int {
-      is_hidden(was, from, at, run) and not is_hidden(now, to, at, run)
+      is_hidden(moved.was, at, run) and not is_hidden(moved.now, at, run)
     }
-    :text_overflows(at) => shows(was, now, at)
-      and was.shapes[at].content is :text(old_runs)
-      and now.shapes[at].content is :text(runs)
-      and overflows(old_runs, format_at(was, from, at), runs, format_at(now, to, at))
-    :chart_shrank(at) => shows(was, now, at)
-      and now.shapes[at].content is :chart(_)
-      and is_under_half(format_at(was, from, at).frame, format_at(now, to, at).frame)
+    :text_overflows(at) => shows(moved, at)
+      and moved.was.slide.shapes[at].content is :text(old_runs)
+      and moved.now.slide.shapes[at].content is :text(runs)
+      and overflows(old_runs, format_at(moved.was, at), runs, format_at(moved.now, at))
+    :chart_shrank(at) => shows(moved, at)
+      and moved.now.slide.shapes[at].content is :chart(_)
+      and is_under_half(format_at(moved.was, at).frame, format_at(moved.now, at).frame)
     else => false
   }
 }
@@ -368,10 +313,10 @@ spec fn is_hole(name: Text, placeholder: Placeholder, slide: Slide) -> Bool {
   placeholder.role != :footer and not any shape in slide.shapes { fills(shape, name) }
 }
 
-pub spec fn holes(slide: Slide, theme: Theme) -> [Text] {
-  layout_of(slide, theme).placeholders
+pub spec fn holes(themed: ThemedSlide) -> [Text] {
+  layout_of(themed).placeholders
     .entry_list()
-    .filter(entry => is_hole(entry.key, entry.value, slide))
+    .filter(entry => is_hole(entry.key, entry.value, themed.slide))
     .map(entry => entry.key)
 }
 
@@ -382,49 +327,29 @@ pub spec fn area_given(name: Text, layout: Layout, master: Master) -> Int {
   frame.width * frame.height
 }
 
-pub spec fn area_of_holes(slide: Slide, theme: Theme) -> Int {
-  holes(slide, theme).sum(name => area_given(name, layout_of(slide, theme), theme.master))
+pub spec fn area_of_holes(themed: ThemedSlide) -> Int {
+  holes(themed).sum(name => area_given(name, layout_of(themed), themed.theme.master))
 }
 
-pub spec fn is_left_empty(
-  concern: Concern,
-  was: Slide,
-  from: Theme,
-  now: Slide,
-  to: Theme,
-) -> Bool {
+pub spec fn is_left_empty(concern: Concern, moved: SlideMove) -> Bool {
   concern is :left_empty(name)
-    and holes(now, to).has(name)
-    and (holes(now, to).size > holes(was, from).size
-      or area_of_holes(now, to) >= area_of_holes(was, from) + 1000 * 1000 / 5)
+    and holes(moved.now).has(name)
+    and (holes(moved.now).size > holes(moved.was).size
+      or area_of_holes(moved.now) >= area_of_holes(moved.was) + 1000 * 1000 / 5)
 }
 
 // The list has every concern that's true of the slide, and no other.
-pub spec fn are_concerns_of(
-  concerns: [Concern],
-  was: Slide,
-  from: Theme,
-  now: Slide,
-  to: Theme,
-  rules: Rules,
-) -> Bool {
+pub spec fn are_concerns_of(concerns: [Concern], moved: SlideMove) -> Bool {
   every concern: Concern {
     concerns.has(concern)
-      == (is_misplaced(concern, was, from, now, to, rules)
-        or looks_worse(concern, was, from, now, to, rules)
-        or is_left_empty(concern, was, from, now, to))
+      == (is_misplaced(concern, moved)
+        or looks_worse(concern, moved)
+        or is_left_empty(concern, moved))
   }
 }
 
 pub spec fn is_review_of(review: [List<Concern>], before: Deck, after: Deck, rules: Rules) -> Bool {
   review.size == before.slides.size == after.slides.size and every at in 0..review.size {
-    are_concerns_of(
-      review[at],
-      before.slides[at],
-      before.theme,
-      after.slides[at],
-      after.theme,
-      rules,
-    )
+    are_concerns_of(review[at], move_at(before, after, rules, at))
   }
 }

@@ -2,8 +2,9 @@
 // rules, and promise nothing. They call none of the program's code, so that one slip can't change
 // both.
 
-import ./deck { Content, Shape, Slide }
+import ./deck { Content, Deck, Shape, Slide }
 import ./rules { Rules }
+import ./slide_move { SlideMove, ThemedSlide }
 import ./style { Color, Look, Style }
 import ./theme { Format, Frame, Layout, Master, Placeholder, Role, Theme }
 
@@ -36,12 +37,12 @@ pub spec fn fills(shape: Shape, name: Text) -> Bool {
 
 // --- What a slide and its shapes inherit ---
 
-pub spec fn layout_of(slide: Slide, theme: Theme) -> Layout {
-  theme.layouts.get(slide.layout) else Layout {}
+pub spec fn layout_of(themed: ThemedSlide) -> Layout {
+  themed.theme.layouts.get(themed.slide.layout) else Layout {}
 }
 
-pub spec fn background_of(slide: Slide, theme: Theme) -> Color {
-  slide.background else layout_of(slide, theme).background else theme.master.background
+pub spec fn background_of(themed: ThemedSlide) -> Color {
+  themed.slide.background else layout_of(themed).background else themed.theme.master.background
 }
 
 pub spec fn overridden(look: Look, style: Style) -> Look {
@@ -88,10 +89,10 @@ pub spec fn format_of(shape: Shape, layout: Layout, master: Master) -> Format {
   }
 }
 
-pub spec fn format_at(slide: Slide, theme: Theme, at: Int) -> Format {
-  require 0 <= at < slide.shapes.size
+pub spec fn format_at(themed: ThemedSlide, at: Int) -> Format {
+  require 0 <= at < themed.slide.shapes.size
 
-  format_of(slide.shapes[at], layout_of(slide, theme), theme.master)
+  format_of(themed.slide.shapes[at], layout_of(themed), themed.theme.master)
 }
 
 // --- How two frames lie ---
@@ -142,4 +143,16 @@ pub spec fn is_set_loose(shape: Shape, slide: Slide, theme: Theme, rules: Rules)
   if entry_for(shape, slide, rules) is some(target) { return target is none }
   layout = theme.layouts.get(slide.layout) else return false
   role_of(shape, layout) is some(role) and rules.loose.has(role)
+}
+
+// --- A slide before and after ---
+
+pub spec fn move_at(before: Deck, after: Deck, rules: Rules, at: Int) -> SlideMove {
+  require 0 <= at < min(before.slides.size, after.slides.size)
+
+  SlideMove {
+    was: ThemedSlide { slide: before.slides[at], theme: before.theme },
+    now: ThemedSlide { slide: after.slides[at], theme: after.theme },
+    rules,
+  }
 }
