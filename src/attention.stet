@@ -1,6 +1,7 @@
 // Finds what a person should look at after a move, by comparing each slide with what it was.
 
 import ./deck { Deck }
+import ./harms
 import ./legibility
 import ./matching
 import ./promises
@@ -34,22 +35,6 @@ spec fn is_before(concern: Concern, end: Int) -> Bool {
   }
 }
 
-spec fn lists_unplaced(moved: SlideMove, concerns: [Concern]) -> Bool {
-  every at in 0..min(moved.was.slide.shapes.size, moved.now.slide.shapes.size) {
-    if moved.was.slide.shapes[at].place is :placeholder(_)
-        and moved.now.slide.shapes[at].place is :loose(_) {
-      moved.was.slide.shapes[at].content.is_blank()
-        or terms.is_set_loose(
-          moved.was.slide.shapes[at],
-          moved.was.slide,
-          moved.was.theme,
-          moved.rules,
-        )
-        or concerns.has(:unplaced(at))
-    }
-  }
-}
-
 // What the rules ask for isn't a concern.
 fn placement_concern(at: Int, moved: SlideMove) -> Concern? {
   shape = moved.was.slide.shapes[at]
@@ -71,7 +56,6 @@ fn placement_concern(at: Int, moved: SlideMove) -> Concern? {
 }
 
 fn placement_concerns(moved: SlideMove) -> List<Concern> {
-  claim lists_unplaced(moved, result)
   claim if promises.is_comparable(moved) {
     every concern: Concern { result.has(concern) == reasons.is_misplaced(concern, moved) }
   }
@@ -325,32 +309,7 @@ fn appearance_concerns(moved: SlideMove) -> List<Concern> {
 }
 
 fn slide_concerns(moved: SlideMove) -> List<Concern> {
-  claim lists_unplaced(moved, result)
   claim if promises.is_comparable(moved) { reasons.are_concerns_of(result, moved) }
-
-  claim if promises.is_comparable(moved) and result.is_empty() { reasons.keeps_hidden(moved) } by {
-    prove every at: Int { not reasons.looks_worse(:hidden_text_shows(at), moved) }
-  }
-
-  claim if promises.is_comparable(moved) and result.is_empty() { reasons.keeps_order(moved) } by {
-    prove every at: Int, earlier: Int {
-      not reasons.looks_worse(:changed_places(at, earlier), moved)
-    }
-
-    proof reasons.some_change_is_first(moved)
-  }
-
-  claim if promises.is_comparable(moved) and result.is_empty() { reasons.keeps_labels(moved) } by {
-    prove every at: Int, chart: Int { not reasons.looks_worse(:left_behind(at, chart), moved) }
-
-    proof reasons.some_chart_is_first(moved)
-  }
-
-  claim if promises.is_comparable(moved) and result.is_empty() {
-    reasons.keeps_text_on_slide(moved)
-  } by {
-    prove every at: Int { not reasons.looks_worse(:text_overflows(at), moved) }
-  }
 
   placement_concerns(moved) + appearance_concerns(moved) + emptiness_concerns(moved)
 }
@@ -358,53 +317,17 @@ fn slide_concerns(moved: SlideMove) -> List<Concern> {
 // Returns each slide's concerns. `after` is what the move made of `before`.
 pub fn review(before: Deck, after: Deck, rules: Rules = Rules {}) -> List<List<Concern>> {
   require after.slides.size == before.slides.size
+  claim result.size == before.slides.size
   claim if promises.are_comparable(before, after) {
     reasons.is_review_of(result, before, after, rules)
   }
 
-  claim result.size == before.slides.size and every at in 0..result.size {
-    lists_unplaced(terms.move_at(before, after, rules, at), result[at])
-  }
-
-  // A slide that isn't listed goes to the client unseen, so it mustn't give away hidden text.
-  claim if promises.are_comparable(before, after) {
-    every at in 0..result.size {
-      if result[at].is_empty() {
-        reasons.keeps_hidden(terms.move_at(before, after, rules, at))
-      }
+  claim every at in 0..result.size {
+    if promises.are_comparable(before, after) and result[at].is_empty() {
+      harms.is_harmless(terms.move_at(before, after, rules, at))
     }
-  }
-
-  // Nor may two of its shapes have changed places unasked.
-  claim if promises.are_comparable(before, after) {
-    every at in 0..result.size {
-      if result[at].is_empty() { reasons.keeps_order(terms.move_at(before, after, rules, at)) }
-    }
-  }
-
-  // Nor may a chart have left its label behind.
-  claim if promises.are_comparable(before, after) {
-    every at in 0..result.size {
-      if result[at].is_empty() {
-        reasons.keeps_labels(terms.move_at(before, after, rules, at))
-      }
-    }
-  }
-
-  // Nor may its text have run off the slide.
-  claim if promises.are_comparable(before, after) {
-    every at in 0..result.size {
-      if result[at].is_empty() {
-        reasons.keeps_text_on_slide(terms.move_at(before, after, rules, at))
-      }
-    }
-  }
-
-  // Nor may it have a shape that isn't where the rules sent it.
-  claim if promises.are_comparable(before, after) and promises.follows_rules(before, after, rules) {
-    every at in 0..result.size {
-      if result[at].is_empty() { reasons.is_as_asked(terms.move_at(before, after, rules, at)) }
-    }
+  } by {
+    harms.no_concern_no_harm(result[at], terms.move_at(before, after, rules, at))
   }
 
   List.filled_by(before.slides.size, at => slide_concerns(SlideMove {

@@ -9,8 +9,8 @@ import ./rules { Rules }
 import ./slide_move { SlideMove, ThemedSlide }
 import ./style { Color, Look }
 import ./terms {
-  area_in_both, background_of, comes_before, fills, format_at, is_blank, is_inside, is_set_loose,
-  layout_of, master_frame, move_at, place_of, role_of, share_area, smaller_area, target_of,
+  area_in_both, background_of, comes_before, fills, format_at, is_blank, is_set_loose, layout_of,
+  master_frame, move_at, place_of, role_of, share_area, smaller_area, target_of,
 }
 import ./theme { Format, Frame, Layout, Master, Placeholder, Role }
 
@@ -63,15 +63,6 @@ pub spec fn overlap_more(old_a: Frame, old_b: Frame, a: Frame, b: Frame) -> Bool
       >= (10 * area_in_both(old_a, old_b) + old_whole) * smaller_area(a, b)
 }
 
-// A shape that was at least half clear of another can't be buried without that counting.
-pub proof fn burial_counts(old_a: Frame, old_b: Frame, a: Frame, b: Frame) {
-  require 2 * area_in_both(old_a, old_b) <= smaller_area(old_a, old_b)
-  require is_inside(a, b) or is_inside(b, a)
-  claim overlap_more(old_a, old_b, a, b)
-
-  prove area_in_both(a, b) == smaller_area(a, b)
-}
-
 pub spec fn newly_covers(at: Int, behind: Int, moved: SlideMove) -> Bool {
   behind < at
     and shows(moved, at)
@@ -102,7 +93,7 @@ pub spec fn has_order(moved: SlideMove, at: Int) -> Bool {
 }
 
 // Shape `first` came before shape `second` and now comes after it, and the rules don't name both.
-spec fn falls_behind(first: Int, second: Int, moved: SlideMove) -> Bool {
+pub spec fn falls_behind(first: Int, second: Int, moved: SlideMove) -> Bool {
   has_order(moved, first)
     and has_order(moved, second)
     and (target_of(moved.was.slide.shapes[first], moved.was.slide, moved.rules) is none
@@ -124,25 +115,6 @@ pub spec fn first_changed_places(at: Int, earlier: Int, moved: SlideMove) -> Boo
     and every other in 0..earlier { not change_places(at, other, moved) }
 }
 
-// No two shapes have changed places unasked.
-pub spec fn keeps_order(moved: SlideMove) -> Bool {
-  every first: Int, second: Int { not falls_behind(first, second, moved) }
-}
-
-// If any two shapes change places, then two are listed for it.
-pub proof fn some_change_is_first(moved: SlideMove) {
-  require every at: Int, earlier: Int { not first_changed_places(at, earlier, moved) }
-
-  claim keeps_order(moved)
-
-  prove every at in 0..moved.now.slide.shapes.size, other in 0..at {
-    not change_places(at, other, moved)
-  } by {
-    first = range_list(0, at).find_where(each => change_places(at, each, moved))
-    if first is some(earlier) { prove first_changed_places(at, earlier, moved) }
-  }
-}
-
 // Shape `at` is text that hasn't moved, and at least half of it lay on shape `chart`, which has.
 pub spec fn is_left_behind(at: Int, chart: Int, moved: SlideMove) -> Bool {
   if not shows(moved, at) or not shows(moved, chart) { return false }
@@ -161,25 +133,6 @@ pub spec fn first_left_behind(at: Int, chart: Int, moved: SlideMove) -> Bool {
 
   is_left_behind(at, chart, moved)
     and every other in 0..chart { not is_left_behind(at, other, moved) }
-}
-
-// No chart has left a label behind.
-pub spec fn keeps_labels(moved: SlideMove) -> Bool {
-  every at: Int, chart: Int { not is_left_behind(at, chart, moved) }
-}
-
-// If any chart leaves a label behind, then one is named for it.
-pub proof fn some_chart_is_first(moved: SlideMove) {
-  require every at: Int, chart: Int { not first_left_behind(at, chart, moved) }
-  claim keeps_labels(moved)
-
-  prove every at in 0..moved.now.slide.shapes.size, other in 0..moved.now.slide.shapes.size {
-    not is_left_behind(at, other, moved)
-  } by {
-    first =
-      range_list(0, moved.now.slide.shapes.size).find_where(each => is_left_behind(at, each, moved))
-    if first is some(chart) { prove first_left_behind(at, chart, moved) }
-  }
 }
 
 spec fn is_fainter(old_ratio: F64, ratio: F64) -> Bool { ratio < 3.0 and ratio < old_ratio }
@@ -208,37 +161,13 @@ pub spec fn fades(
 
 // Shape `at` has this run, which isn't blank and has exactly its slide's background color. A
 // chart's labels are its run 0.
-spec fn is_hidden(themed: ThemedSlide, at: Int, run: Int) -> Bool {
+pub spec fn is_hidden(themed: ThemedSlide, at: Int, run: Int) -> Bool {
   shape = themed.slide.shapes.get(at) else return false
   color = format_at(themed, at).look.color
   :text(runs) = shape.content else return run == 0 and color == background_of(themed)
   0 <= run < runs.size
     and not runs[run].text.is_blank()
     and (runs[run].style.color else color) == background_of(themed)
-}
-
-// Whatever was hidden on the slide is hidden still.
-pub spec fn keeps_hidden(moved: SlideMove) -> Bool {
-  every at: Int, run: Int {
-    if is_hidden(moved.was, at, run) { is_hidden(moved.now, at, run) }
-  }
-}
-
-// The slide is on the layout that the rules give it, and each shape that isn't blank is where they
-// send it. Unlike `promises.slide_follows_rules`, this accepts no excuse.
-pub spec fn is_as_asked(moved: SlideMove) -> Bool {
-  (if moved.rules.layouts.get(moved.was.slide.layout) is some(rule) {
-    moved.now.slide.layout == rule.to
-  })
-    and every at in 0..min(moved.was.slide.shapes.size, moved.now.slide.shapes.size) {
-      (if is_set_loose(moved.was.slide.shapes[at], moved.was.slide, moved.was.theme, moved.rules) {
-        moved.now.slide.shapes[at].place is :loose(_)
-      })
-        and if target_of(moved.was.slide.shapes[at], moved.was.slide, moved.rules) is some(target) {
-          place_of(moved.now.slide.shapes[at]) == target
-            or is_blank(moved.was.slide.shapes[at].content)
-        }
-    }
 }
 
 // Lengths of text are in hundredths of a point, and a thousandth of the slide's width is 96 of
@@ -252,7 +181,7 @@ pub spec fn height_of(text: [Paragraph], frame: Frame) -> Int {
 
 // How far text that starts at its frame's top runs past a line across the slide. That's given in
 // thousandths of the slide's height, each of which is 54 hundredths of a point.
-spec fn overrun(runs: [Run], format: Format, line: Int) -> Int {
+pub spec fn overrun(runs: [Run], format: Format, line: Int) -> Int {
   max(format.frame.y * 54 + height_of(paragraphs(runs, format.look), format.frame) - line * 54, 0)
 }
 
@@ -262,18 +191,6 @@ pub spec fn overflows(old_runs: [Run], was: Format, runs: [Run], now: Format) ->
   overrun(runs, now, now.frame.y + now.frame.height)
       > overrun(old_runs, was, was.frame.y + was.frame.height)
     or overrun(runs, now, 1000) > overrun(old_runs, was, 1000)
-}
-
-// Text that ended above the slide's bottom edge still does.
-pub spec fn keeps_text_on_slide(moved: SlideMove) -> Bool {
-  every at: Int {
-    if shows(moved, at)
-        and moved.was.slide.shapes[at].content is :text(old_runs)
-        and moved.now.slide.shapes[at].content is :text(runs)
-        and overrun(old_runs, format_at(moved.was, at), 1000) == 0 {
-      overrun(runs, format_at(moved.now, at), 1000) == 0
-    }
-  }
 }
 
 spec fn is_under_half(was: Frame, now: Frame) -> Bool {
