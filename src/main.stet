@@ -17,7 +17,7 @@ claim never uses files except [files.read, write_deck]
 // A new command that writes needs a claim like theirs, that it leaves its inputs alone.
 claim never uses write_deck except [move_file, pack]
 
-// Whatever is written can be read back.
+// Whatever is written can be read back, so it has each layout that its slides use.
 claim before write_deck(_, deck) { promises.is_sound(deck) }
 
 // Moves a slide deck onto another client's layouts.
@@ -165,7 +165,7 @@ fn move_file(source: cli.File, options: Move) {
             and promises.follows_rules(given, written, rules)
             and promises.is_uncrossed(given, written, rules)
         }
-    } and promises.has_every_used_layout(written)
+    }
   }
 
   claim before write_deck(path, written) {

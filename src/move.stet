@@ -104,11 +104,7 @@ pub fn move_deck(deck: Deck, to: Theme, rules: Rules = Rules {}) -> Deck {
   }
 
   claim if succeeds and promises.is_sound(deck) { promises.is_uncrossed(deck, result, rules) }
-  claim if succeeds {
-    identical(result.theme, to) and promises.has_every_used_layout(result)
-  }
-
-  claim if succeeds { promises.is_sound(result) }
+  claim if succeeds { identical(result.theme, to) and promises.is_sound(result) }
 
   moved = Deck {
     theme: to,
@@ -131,7 +127,7 @@ pub fn drop_unused_layouts(edit deck: Deck) {
   }
 
   claim if promises.is_sound(old deck) { promises.is_sound(deck) }
-  claim if promises.has_every_used_layout(old deck) {
+  claim if every slide in deck.slides { (old deck).theme.layouts.has(slide.layout) } {
     promises.has_theme(deck, (old deck).theme, true)
   }
 

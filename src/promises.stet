@@ -161,10 +161,6 @@ pub spec fn has_theme(deck: Deck, theme: Theme, only_used: Bool) -> Bool {
   }
 }
 
-pub spec fn has_every_used_layout(deck: Deck) -> Bool {
-  every slide in deck.slides { deck.theme.layouts.has(slide.layout) }
-}
-
 // --- Titles and footers keep to themselves ---
 
 pub spec fn keeps_roles(before: Deck, after: Deck) -> Bool {
