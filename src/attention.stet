@@ -2,7 +2,7 @@
 
 import ./deck { Deck }
 import ./harms
-import ./legibility
+import ./legibility { Coloring }
 import ./matching
 import ./promises
 import ./reasons
@@ -273,23 +273,20 @@ fn appearance_concerns(moved: SlideMove) -> List<Concern> {
     if changed_with[at] is some(earlier) { concerns.push(:changed_places(at, earlier)) }
     if departed[at] is some(chart) { concerns.push(:left_behind(at, chart)) }
 
-    old_contrasts = legibility.contrasts(old_content, old_format.look, old_background)
-    contrasts = legibility.contrasts(shape.content, new_format.look, background)
+    old_coloring = Coloring.of(old_content, old_format.look, old_background)
+    coloring = Coloring.of(shape.content, new_format.look, background)
     prove if promises.slide_keeps_content(moved.was.slide, moved.now.slide) {
-      legibility.has_faded(old_contrasts, contrasts)
-        == reasons.looks_worse(:low_contrast(at), moved)
+      legibility.has_faded(old_coloring, coloring) == reasons.looks_worse(:low_contrast(at), moved)
     }
 
-    if legibility.has_faded(old_contrasts, contrasts) { concerns.push(:low_contrast(at)) }
+    if legibility.has_faded(old_coloring, coloring) { concerns.push(:low_contrast(at)) }
 
-    was_hidden = legibility.hidden_runs(old_content, old_format.look, old_background)
-    is_hidden = legibility.hidden_runs(shape.content, new_format.look, background)
     prove if promises.slide_keeps_content(moved.was.slide, moved.now.slide) {
-      legibility.has_come_to_show(was_hidden, is_hidden)
+      legibility.has_come_to_show(old_coloring, coloring)
         == reasons.looks_worse(:hidden_text_shows(at), moved)
     }
 
-    if legibility.has_come_to_show(was_hidden, is_hidden) { concerns.push(:hidden_text_shows(at)) }
+    if legibility.has_come_to_show(old_coloring, coloring) { concerns.push(:hidden_text_shows(at)) }
 
     if (old_content, shape.content) is (:text(old_runs), :text(runs)) {
       if legibility.overflows_further(old_runs, old_format, runs, new_format) {

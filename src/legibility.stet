@@ -24,33 +24,36 @@ pub fn contrast(first: Color, second: Color) -> F64 {
   if a > b { a / b } else { b / a }
 }
 
-// Returns each run's contrast, or none where it's blank. A chart's labels count as one run, which
-// has the shape's look.
-pub fn contrasts(content: Content, look: Look, background: Color) -> List<F64?> {
-  :text(runs) = content else return [contrast(look.color, background)]
-  runs.map(run => if run.text.is_blank() {
-    none
-  } else {
-    contrast(run.style.color else look.color, background)
-  })
+// The color of each of a shape's runs, or none where it's blank, and what they're seen against.
+pub data Coloring { runs: List<Color?>, background: Color }
+
+// A chart's labels count as one run, which has the shape's look.
+pub fn Coloring.of(content: Content, look: Look, background: Color) -> Coloring {
+  runs: List<Color?> = match content {
+    :text(text) =>
+      text.map(run => if run.text.is_blank() { none } else { run.style.color else look.color })
+    :chart(_) => [look.color]
+  }
+
+  Coloring { runs, background }
 }
 
+fn Coloring.contrast_of(self, run: Int) -> F64? { contrast(try @runs[run], @background) }
+
+fn Coloring.hides(self, run: Int) -> Bool { @runs[run] == @background }
+
 // Each run is compared with itself, so one that was always faint can't hide that another has faded.
-pub fn has_faded(before: [F64?], after: [F64?]) -> Bool {
-  any at in 0..after.size {
-    (before[at], after[at]) is (some(was), some(now)) and now < min_contrast and now < was
+pub fn has_faded(was: Coloring, now: Coloring) -> Bool {
+  any run in 0..now.runs.size {
+    now.contrast_of(run) is some(ratio)
+      and ratio < min_contrast
+      and was.contrast_of(run) is some(old_ratio)
+      and ratio < old_ratio
   }
 }
 
-// Returns whether each run is hidden, by having exactly the background's color. A chart's labels
-// count as one run here too.
-pub fn hidden_runs(content: Content, look: Look, background: Color) -> List<Bool> {
-  :text(runs) = content else return [look.color == background]
-  runs.map(run => (run.style.color else look.color) == background and not run.text.is_blank())
-}
-
-pub fn has_come_to_show(was_hidden: [Bool], is_hidden: [Bool]) -> Bool {
-  any at in 0..is_hidden.size { was_hidden[at] and not is_hidden[at] }
+pub fn has_come_to_show(was: Coloring, now: Coloring) -> Bool {
+  any run in 0..now.runs.size { was.hides(run) and not now.hides(run) }
 }
 
 // A deck has no fonts in it, so text is measured with typical proportions, on a standard wide

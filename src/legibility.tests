@@ -13,9 +13,10 @@ test "contrast agrees with WCAG's published ratios" {
 
 test "each run has its own contrast, unless it's blank" {
   faint = Style { color: white }
-  expect contrasts(:text([Run { text: "a" }, Run { text: "b", style: faint }]), look, white)
-    == [contrast(black, white), 1.0]
-  expect contrasts(:text([Run { text: " ", style: faint }]), look, white) == [none]
+  runs = [Run { text: "a" }, Run { text: "b", style: faint }, Run { text: " ", style: faint }]
+  coloring = Coloring.of(:text(runs), look, white)
+  expect List.filled_by(coloring.runs.size, run => coloring.contrast_of(run))
+    == [contrast(black, white), 1.0, none]
 }
 
 test "text wraps, and a paragraph is as tall as its largest run" {
