@@ -145,7 +145,7 @@ fn newly_overlap(old_a: Frame, old_b: Frame, a: Frame, b: Frame) -> Bool {
 fn new_overlaps(moved: SlideMove, old_formats: [Format], new_formats: [Format]) -> List<Int?> {
   proved require are_formats_of(old_formats, moved.was) and are_formats_of(new_formats, moved.now)
   claim result.size == moved.now.slide.shapes.size and every at in 0..result.size, behind: Int {
-    (result[at] == behind) == reasons.first_covered(at, behind, moved)
+    (result[at] == behind) == reasons.first_covered(moved, at, behind)
   }
 
   is_visible = moved.now.slide.shapes.map(shape => not shape.content.is_blank())
@@ -153,7 +153,7 @@ fn new_overlaps(moved: SlideMove, old_formats: [Format], new_formats: [Format]) 
     if not is_visible[at] { return none }
     (old_frame, frame) = (old_formats[at].frame, new_formats[at].frame)
     for other in 0..at {
-      invariant every done in 0..other { not reasons.newly_covers(at, done, moved) }
+      invariant every done in 0..other { not reasons.newly_covers(moved, at, done) }
 
       if is_visible[other]
           and newly_overlap(old_frame, old_formats[other].frame, frame, new_formats[other].frame) {
@@ -180,7 +180,7 @@ fn have_changed_places(first: Ordered?, second: Ordered?) -> Bool {
 fn changes_of_place(moved: SlideMove, old_formats: [Format], new_formats: [Format]) -> List<Int?> {
   proved require are_formats_of(old_formats, moved.was) and are_formats_of(new_formats, moved.now)
   claim result.size == moved.now.slide.shapes.size and every at in 0..result.size, earlier: Int {
-    (result[at] == earlier) == reasons.first_changed_places(at, earlier, moved)
+    (result[at] == earlier) == reasons.first_changed_places(moved, at, earlier)
   }
 
   var ordered = List<Ordered?>()
@@ -209,7 +209,7 @@ fn changes_of_place(moved: SlideMove, old_formats: [Format], new_formats: [Forma
   }
 
   prove every a in 0..ordered.size, b in 0..ordered.size {
-    have_changed_places(ordered[a], ordered[b]) == reasons.change_places(a, b, moved)
+    have_changed_places(ordered[a], ordered[b]) == reasons.change_places(moved, a, b)
   }
 
   List.filled_by(ordered.size, at => {
@@ -223,7 +223,7 @@ fn changes_of_place(moved: SlideMove, old_formats: [Format], new_formats: [Forma
 fn departed_charts(moved: SlideMove, old_formats: [Format], new_formats: [Format]) -> List<Int?> {
   proved require are_formats_of(old_formats, moved.was) and are_formats_of(new_formats, moved.now)
   claim result.size == moved.now.slide.shapes.size and every at in 0..result.size, chart: Int {
-    (result[at] == chart) == reasons.first_left_behind(at, chart, moved)
+    (result[at] == chart) == reasons.first_left_behind(moved, at, chart)
   }
 
   moved_charts = List

@@ -5,10 +5,11 @@ part proofs/harms
 
 import ./attention { Concern }
 import ./promises
-import ./reasons { falls_behind, is_hidden, is_left_behind, overlap_more, overrun, shows }
+import ./reasons { falls_behind, is_hidden, is_left_behind, overlap_more, overrun }
 import ./slide_move { SlideMove }
 import ./terms {
-  area_in_both, format_at, is_blank, is_inside, is_set_loose, place_of, smaller_area, target_of,
+  area_in_both, format_at, is_blank, is_inside, is_set_loose_at, place_of, shape_at, shows,
+  smaller_area, target_at,
 }
 import ./theme { Frame }
 
@@ -33,20 +34,20 @@ spec fn keeps_hidden(moved: SlideMove) -> Bool {
 
 // No two shapes have changed places unasked.
 spec fn keeps_order(moved: SlideMove) -> Bool {
-  every first: Int, second: Int { not falls_behind(first, second, moved) }
+  every first: Int, second: Int { not falls_behind(moved, first, second) }
 }
 
 // No chart has left a label behind.
 spec fn keeps_labels(moved: SlideMove) -> Bool {
-  every at: Int, chart: Int { not is_left_behind(at, chart, moved) }
+  every at: Int, chart: Int { not is_left_behind(moved, at, chart) }
 }
 
 // Text that ended above the slide's bottom edge still does.
 spec fn keeps_text_on_slide(moved: SlideMove) -> Bool {
   every at: Int {
     if shows(moved, at)
-        and moved.was.slide.shapes[at].content is :text(old_runs)
-        and moved.now.slide.shapes[at].content is :text(runs)
+        and shape_at(moved.was, at).content is :text(old_runs)
+        and shape_at(moved.now, at).content is :text(runs)
         and overrun(old_runs, format_at(moved.was, at), 1000) == 0 {
       overrun(runs, format_at(moved.now, at), 1000) == 0
     }
@@ -60,12 +61,9 @@ spec fn is_as_asked(moved: SlideMove) -> Bool {
     moved.now.slide.layout == rule.to
   })
     and every at in 0..min(moved.was.slide.shapes.size, moved.now.slide.shapes.size) {
-      (if is_set_loose(moved.was.slide.shapes[at], moved.was.slide, moved.was.theme, moved.rules) {
-        moved.now.slide.shapes[at].place is :loose(_)
-      })
-        and if target_of(moved.was.slide.shapes[at], moved.was.slide, moved.rules) is some(target) {
-          place_of(moved.now.slide.shapes[at]) == target
-            or is_blank(moved.was.slide.shapes[at].content)
+      (if is_set_loose_at(moved, at) { shape_at(moved.now, at).place is :loose(_) })
+        and if target_at(moved, at) is some(target) {
+          place_of(shape_at(moved.now, at)) == target or is_blank(shape_at(moved.was, at).content)
         }
     }
 }

@@ -89,6 +89,12 @@ pub spec fn format_of(shape: Shape, layout: Layout, master: Master) -> Format {
   }
 }
 
+pub spec fn shape_at(themed: ThemedSlide, at: Int) -> Shape {
+  require 0 <= at < themed.slide.shapes.size
+
+  themed.slide.shapes[at]
+}
+
 pub spec fn format_at(themed: ThemedSlide, at: Int) -> Format {
   require 0 <= at < themed.slide.shapes.size
 
@@ -155,4 +161,22 @@ pub spec fn move_at(before: Deck, after: Deck, rules: Rules, at: Int) -> SlideMo
     now: ThemedSlide { slide: after.slides[at], theme: after.theme },
     rules,
   }
+}
+
+// There's a shape `at`, and it has something to see.
+pub spec fn shows(moved: SlideMove, at: Int) -> Bool {
+  0 <= at < min(moved.was.slide.shapes.size, moved.now.slide.shapes.size)
+    and not is_blank(moved.now.slide.shapes[at].content)
+}
+
+pub spec fn target_at(moved: SlideMove, at: Int) -> Text? {
+  require 0 <= at < moved.was.slide.shapes.size
+
+  target_of(moved.was.slide.shapes[at], moved.was.slide, moved.rules)
+}
+
+pub spec fn is_set_loose_at(moved: SlideMove, at: Int) -> Bool {
+  require 0 <= at < moved.was.slide.shapes.size
+
+  is_set_loose(moved.was.slide.shapes[at], moved.was.slide, moved.was.theme, moved.rules)
 }
