@@ -1,69 +1,16 @@
 // Chooses a slide's new layout, and a placeholder in it for each of the slide's old ones.
 
 import graph
-import ./deck { Content, Slide }
+import ./deck { Slide }
 import ./promises
 import ./rules { Rules }
+import ./slots { Slot, Source, slots_of, sources_of }
 import ./terms
 import ./theme { Frame, Layout, Master, Role, Theme, full_extent }
 
-// One of the old layout's placeholders, and the use that a slide makes of it.
-pub data Slot { name: Text, role: Role, frame: Frame, has_chart: Bool, is_filled: Bool }
-
 // A slide can better spare a caption or a footer than anything else that it holds.
-fn Slot.is_essential(self) -> Bool { @is_filled and @role is not :caption | :footer }
-
-// Includes the placeholders that the slide leaves empty, since they're part of its design too.
-pub fn slots_of(slide: Slide, theme: Theme) -> List<Slot> {
-  claim theme.layouts.get(slide.layout) is some(layout)
-    and every slot in result { layout.placeholders.get(slot.name)?.role == slot.role }
-
-  claim if promises.slide_is_sound(slide, theme) {
-    every shape in slide.shapes {
-      if terms.place_of(shape) is some(name) {
-        (any slot in result { slot.name == name }) and every slot in result {
-          if slot.name == name { slot.has_chart == (shape.content is :chart(_)) }
-        }
-      }
-    }
-  }
-
-  claim every slot in result {
-    terms.role_and_frame_of(slot.name, theme.layouts[slide.layout], theme.master)
-      == (slot.role, slot.frame)
-  }
-
-  claim if promises.slide_is_sound(slide, theme) {
-    every shape in slide.shapes, slot in result {
-      if terms.place_of(shape) == slot.name { slot.is_filled == not terms.is_blank(shape.content) }
-    }
-  }
-
-  var contents = Map<Text, read Content>()
-  for at, shape in slide.shapes {
-    invariant if promises.slide_is_sound(slide, theme) {
-      every done in 0..at {
-        if terms.place_of(slide.shapes[done]) is some(name) {
-          contents.get(name) is some(held)
-            and (held is :chart(_)) == (slide.shapes[done].content is :chart(_))
-            and terms.is_blank(held) == terms.is_blank(slide.shapes[done].content)
-        }
-      }
-    }
-
-    if shape.placeholder_name() is some(name) { contents[name] = shape.content }
-  }
-
-  slide.layout_in(theme).placeholders.map((name, placeholder) => {
-    content = contents.get(name)
-    Slot {
-      name,
-      role: placeholder.role,
-      frame: placeholder.format(theme.master).frame,
-      has_chart: placeholder.role == :chart or content is some(:chart(_)),
-      is_filled: content is some(held) and not held.is_blank(),
-    }
-  })
+fn is_essential(source: Source) -> Bool {
+  source.is_filled and source.slot.role is not :caption | :footer
 }
 
 // How well a new placeholder's role suits an old one's content. The costs here and below are in the
@@ -75,14 +22,18 @@ pub table Fit | cost: Int {
 }
 
 const spare_placeholder_cost = 15_000  // A new placeholder that nothing corresponds to.
-const dropped_slot_cost = 1000         // An old placeholder that was empty, and has no counterpart.
+const dropped_source_cost = 1000       // An old placeholder that was empty, and has no counterpart.
 const renaming_cost = 1                // This only settles ties.
 const max_distance = 4 * full_extent * full_extent / 100
 
 // Role comes before position, even in a layout that has a spare placeholder and drops an empty
-// slot.
+// source.
 claim Fit.substitute.cost
-  > Fit.compatible.cost + max_distance + renaming_cost + dropped_slot_cost + spare_placeholder_cost
+  > Fit.compatible.cost
+    + max_distance
+    + renaming_cost
+    + dropped_source_cost
+    + spare_placeholder_cost
 
 // Returns none if the content can't go there.
 pub table fit(from: Role, has_chart: Bool, to: Role) -> Fit? {
@@ -114,47 +65,47 @@ fn distance(from: Frame, to: Frame) -> Int {
   moves.sum(move => move * move).ceil_div(100)
 }
 
-// One of a new layout's placeholders.
-data Opening { name: Str, role: Role, frame: Frame }
-
 // A footer with nothing in it leaves no hole in the slide.
-fn Opening.spare_cost(self) -> Int {
-  if @role == :footer { 0 } else { spare_placeholder_cost }
+fn spare_cost(slot: Slot) -> Int {
+  if slot.role == :footer { 0 } else { spare_placeholder_cost }
 }
 
-// Returns none if the slot can't go there.
-fn pairing_cost(slot: Slot, opening: Opening) -> Int? {
-  how = try fit(slot.role, slot.has_chart, opening.role)
-  renaming = if slot.name == opening.name { 0 } else { renaming_cost }
-  how.cost + distance(slot.frame, opening.frame) + renaming
+// Returns none if the source can't go there.
+fn pairing_cost(source: Source, slot: Slot) -> Int? {
+  how = try fit(source.slot.role, source.has_chart, slot.role)
+  renaming = if source.slot.name == slot.name { 0 } else { renaming_cost }
+  how.cost + distance(source.slot.frame, slot.frame) + renaming
 }
 
 // The solver's costs have 32 bits, which is too few if an old layout and a new one both have tens
 // of thousands of placeholders.
 pub data TooManyPlaceholders {}
 
-// Returns each slot's opening. It places as many filled slots as possible, at the least cost. The
-// empty slots then share the openings that are left, so they never displace a filled one.
-fn assign(slots: [Slot], openings: [Opening]) -> List<Int?> {
-  // Placing one more filled slot has to outweigh all that it could cost the other pairs.
-  most_for_a_pair =
-    max_distance + Fit.substitute.cost + renaming_cost + spare_placeholder_cost + dropped_slot_cost
-  unplaced_cost = (min(slots.size, openings.size) + 1) * most_for_a_pair
+// Returns each source's slot. It places as many filled sources as possible, at the least cost. The
+// empty sources then share the slots that are left, so they never displace a filled one.
+fn assign(sources: [Source], slots: [Slot]) -> List<Int?> {
+  // Placing one more filled source has to outweigh all that it could cost the other pairs.
+  most_for_a_pair = max_distance
+    + Fit.substitute.cost
+    + renaming_cost
+    + spare_placeholder_cost
+    + dropped_source_cost
+  unplaced_cost = (min(sources.size, slots.size) + 1) * most_for_a_pair
 
   // The solver pairs all that it can, so a pair that's forbidden or saves nothing gets the highest
   // cost, and is left out afterward.
   no_saving = u32.of(unplaced_cost + spare_placeholder_cost) else fail TooManyPlaceholders {}
-  var assigned: List<Int?> = List.filled(slots.size, none)
-  var is_taken = List.filled(openings.size, false)
-  for (is_filled, left_out_cost) in [(true, unplaced_cost), (false, dropped_slot_cost)] {
-    rows = indexes_where(slots.size, at => slots[at].is_filled == is_filled)
+  var assigned: List<Int?> = List.filled(sources.size, none)
+  var is_taken = List.filled(slots.size, false)
+  for (is_filled, left_out_cost) in [(true, unplaced_cost), (false, dropped_source_cost)] {
+    rows = indexes_where(sources.size, at => sources[at].is_filled == is_filled)
     if rows.is_empty() { continue }
-    columns = indexes_where(openings.size, at => not is_taken[at])
+    columns = indexes_where(slots.size, at => not is_taken[at])
     var costs = List<u32>()
     for row in rows {
       for column in columns {
-        apart = openings[column].spare_cost() + left_out_cost
-        together = pairing_cost(slots[row], openings[column]) else apart
+        apart = spare_cost(slots[column]) + left_out_cost
+        together = pairing_cost(sources[row], slots[column]) else apart
         costs.push(u32(no_saving - max(apart - together, 0)))
       }
     }
@@ -178,90 +129,78 @@ fn indexes_where(count: Size, is_wanted: fn(Int) -> Bool) -> List<Int> {
 pub data Matching {
   layout: Text,
   targets: Map<Text, Text> = Map(),  // The new placeholder for each old one that has a counterpart.
-  unplaced: Int = 0,                 // How many filled slots have none.
+  unplaced: Int = 0,                 // How many filled sources have none.
   unplaced_essentials: Int = 0,      // How many of those aren't captions or footers.
   cost: Int = 0,
 }
 
-// Each target is one of the layout's placeholders, in a role that its slot may take.
-pub spec fn suits(targets: Map<Text, Text>, slots: [Slot], layout: Layout) -> Bool {
-  every source, target in targets {
-    layout.placeholders.get(target) is some(placeholder) and any slot in slots {
-      slot.name == source and promises.may_become(slot.role, placeholder.role)
+// Each target is one of the layout's placeholders, in a role that its source may take.
+pub spec fn suits(targets: Map<Text, Text>, sources: [Source], layout: Layout) -> Bool {
+  every name, target in targets {
+    layout.placeholders.get(target) is some(placeholder) and any source in sources {
+      source.slot.name == name and promises.may_become(source.slot.role, placeholder.role)
     }
   }
 }
 
-fn match_layout(slots: [Slot], name: Str, layout: Layout, master: Master) -> Matching {
+fn match_layout(sources: [Source], name: Str, layout: Layout, master: Master) -> Matching {
   claim if succeeds {
-    result.layout == name and suits(result.targets, slots, layout)
+    result.layout == name and suits(result.targets, sources, layout)
   }
 
   claim if succeeds {
-    result.unplaced_essentials == essentials_left_out(slots, result.targets)
+    result.unplaced_essentials == essentials_left_out(sources, result.targets)
   }
 
-  var openings = List<Opening>()
-  for key, placeholder in layout.placeholders {
-    invariant every opening in openings {
-      layout.placeholders.get(opening.name)?.role == opening.role
-    }
+  slots = slots_of(layout, master)
+  var matching = Matching { layout: name, cost: slots.sum(slot => spare_cost(slot)) }
+  for row, column in assign(sources, slots) {
+    invariant suits(matching.targets, sources, layout)
 
-    openings.push(Opening {
-      name: key,
-      role: placeholder.role,
-      frame: placeholder.format(master).frame,
-    })
-  }
-
-  var matching = Matching { layout: name, cost: openings.sum(opening => opening.spare_cost()) }
-  for row, column in assign(slots, openings) {
-    invariant suits(matching.targets, slots, layout)
-
-    slot = slots[row]
+    source = sources[row]
     if column is some(at) {
-      opening = openings[at]
-      cost = pairing_cost(slot, opening) else panic("a forbidden pair is never assigned")
-      matching.targets[slot.name] = opening.name
-      matching.cost += cost - opening.spare_cost()
-    } else if slot.is_filled {
+      slot = slots[at]
+      cost = pairing_cost(source, slot) else panic("a forbidden pair is never assigned")
+      matching.targets[source.slot.name] = slot.name
+      matching.cost += cost - spare_cost(slot)
+    } else if source.is_filled {
       matching.unplaced += 1
     } else {
-      matching.cost += dropped_slot_cost
+      matching.cost += dropped_source_cost
     }
   }
 
   matching.unplaced_essentials =
-    slots.count(slot => slot.is_essential() and not matching.targets.has(slot.name))
+    sources.count(source => is_essential(source) and not matching.targets.has(source.slot.name))
   matching
 }
 
 // How many titles, subtitles, pieces of body text and charts get no placeholder.
-spec fn essentials_left_out(slots: [Slot], targets: Map<Text, Text>) -> Int {
-  slots.count(
-    slot => slot.is_filled
-      and slot.role is :title | :subtitle | :body | :chart | :content
-      and not targets.has(slot.name)
+spec fn essentials_left_out(sources: [Source], targets: Map<Text, Text>) -> Int {
+  sources.count(
+    source => source.is_filled
+      and source.slot.role is :title | :subtitle | :body | :chart | :content
+      and not targets.has(source.slot.name)
   )
 }
 
 // A tie goes to the layout that has the old one's name, and then to the first in the theme.
-pub fn best_matching(slots: [Slot], old_layout: Str, theme: Theme) -> Matching {
+pub fn best_matching(sources: [Source], old_layout: Str, theme: Theme) -> Matching {
   claim if succeeds {
-    theme.layouts.get(result.layout) is some(layout) and suits(result.targets, slots, layout)
+    theme.layouts.get(result.layout) is some(layout) and suits(result.targets, sources, layout)
   }
 
   // Whatever room the layouts have for captions and footers, no other would place more of the rest.
   claim if succeeds {
     every name, layout in theme.layouts {
-      essentials_left_out(slots, result.targets)
-        <= essentials_left_out(slots, match_layout(slots, name, layout, theme.master).targets)
+      essentials_left_out(sources, result.targets)
+        <= essentials_left_out(sources, match_layout(sources, name, layout, theme.master).targets)
     }
   }
 
   var candidates = List<Matching>()
   for name, layout in theme.layouts {
-    candidates.push(match_layout(slots, name, layout, theme.master))
+    candidates.push(match_layout(sources, name, layout, theme.master))
   }
 
   candidates.min_by(
@@ -276,29 +215,29 @@ fn is_left_column(a: Frame, b: Frame) -> Bool { a.y == b.y and a.height == b.hei
 fn is_higher_row(a: Frame, b: Frame) -> Bool { a.x == b.x and a.width == b.width and a.y < b.y }
 
 spec fn are_crossed(
-  first: Slot,
-  second: Slot,
+  first: Source,
+  second: Source,
   targets: Map<Text, Text>,
   layout: Layout,
   master: Master,
 ) -> Bool {
   promises.are_crossed(
-    (first.role, first.frame),
-    (second.role, second.frame),
-    terms.role_and_frame_of(targets.get(first.name), layout, master),
-    terms.role_and_frame_of(targets.get(second.name), layout, master),
+    (first.slot.role, first.slot.frame),
+    (second.slot.role, second.slot.frame),
+    terms.role_and_frame_of(targets.get(first.slot.name), layout, master),
+    terms.role_and_frame_of(targets.get(second.slot.name), layout, master),
   )
 }
 
 // Whether the two have to trade targets, for `first` to be read first as it was.
-fn Matching.crosses(self, first: Slot, second: Slot, layout: Layout, master: Master) -> Bool {
+fn Matching.crosses(self, first: Source, second: Source, layout: Layout, master: Master) -> Bool {
   claim result == are_crossed(first, second, @targets, layout, master)
 
-  were_columns = is_left_column(first.frame, second.frame)
-  were_rows = is_higher_row(first.frame, second.frame)
-  if first.role != second.role or not (were_columns or were_rows) { return false }
-  one = layout.placeholder(@targets.get(first.name) else return false)
-  other = layout.placeholder(@targets.get(second.name) else return false)
+  were_columns = is_left_column(first.slot.frame, second.slot.frame)
+  were_rows = is_higher_row(first.slot.frame, second.slot.frame)
+  if first.slot.role != second.slot.role or not (were_columns or were_rows) { return false }
+  one = layout.placeholder(@targets.get(first.slot.name) else return false)
+  other = layout.placeholder(@targets.get(second.slot.name) else return false)
   if one.role != other.role { return false }
   (a, b) = (one.format(master).frame, other.format(master).frame)
   if were_columns { is_higher_row(b, a) } else { is_left_column(b, a) }
@@ -306,19 +245,19 @@ fn Matching.crosses(self, first: Slot, second: Slot, layout: Layout, master: Mas
 
 // Keeps the reading order of columns that become rows, and of rows that become columns. Their edges
 // move equally far in any order, so `distance` can't. The cost stays as the layout was ranked.
-fn Matching.uncross(edit self, slots: [Slot], layout: Layout, master: Master) {
+fn Matching.uncross(edit self, sources: [Source], layout: Layout, master: Master) {
   claim @layout == old @layout
-  claim if suits(old @targets, slots, layout) { suits(@targets, slots, layout) }
-  claim every first in slots, second in slots {
+  claim if suits(old @targets, sources, layout) { suits(@targets, sources, layout) }
+  claim every first in sources, second in sources {
     if first.is_filled and second.is_filled {
       not are_crossed(first, second, @targets, layout, master)
     }
   }
 
-  filled = slots.filter(slot => slot.is_filled)
+  filled = sources.filter(source => source.is_filled)
 
   // In a grid, one trade can call for another. They come to an end, since each raises the sum over
-  // all slots of old x times new y, plus old y times new x.
+  // all sources of old x times new y, plus old y times new x.
   loop {
     var has_traded = false
     for row, first in filled {
@@ -332,7 +271,8 @@ fn Matching.uncross(edit self, slots: [Slot], layout: Layout, master: Master) {
         }
 
         if not @crosses(first, second, layout, master) { continue }
-        @targets[second.name] = replace(edit @targets[first.name], @targets[second.name])
+        @targets[second.slot.name] =
+          replace(edit @targets[first.slot.name], @targets[second.slot.name])
         has_traded = true
       }
     }
@@ -346,7 +286,7 @@ fn Matching.uncross(edit self, slots: [Slot], layout: Layout, master: Master) {
 pub fn match_slide(slide: Slide, from: Theme, to: Theme, rules: Rules) -> Matching {
   claim if succeeds {
     to.layouts.get(result.layout) is some(layout)
-      and suits(result.targets, slots_of(slide, from), layout)
+      and suits(result.targets, sources_of(slide, from), layout)
   }
 
   claim if succeeds and rules.layouts.get(slide.layout) is some(rule) { result.layout == rule.to }
@@ -376,8 +316,10 @@ pub fn match_slide(slide: Slide, from: Theme, to: Theme, rules: Rules) -> Matchi
     }
   }
 
-  slots = slots_of(slide, from)
-  free = slots.filter(slot => rules.choice(slide.layout, slot.name, slot.role) is :free)
+  sources = sources_of(slide, from)
+  free = sources.filter(
+    source => rules.choice(slide.layout, source.slot.name, source.slot.role) is :free
+  )
   rule = rules.layouts.get(slide.layout) else {
     var best = best_matching(free, slide.layout, to)
     best.uncross(free, to.layouts[best.layout], to.master)
@@ -392,35 +334,36 @@ pub fn match_slide(slide: Slide, from: Theme, to: Theme, rules: Rules) -> Matchi
   var matching = match_layout(free, rule.to, rest, to.master)
   matching.uncross(free, rest, to.master)
   spec paired = matching.targets
-  for at, slot in slots {
-    invariant matching.layout == rule.to and suits(matching.targets, slots, layout)
+  for at, source in sources {
+    invariant matching.layout == rule.to and suits(matching.targets, sources, layout)
     invariant every name: Text {
       rule.placeholders.get(name) is some(some(_)) or matching.targets.get(name) == paired.get(name)
     }
 
-    invariant every source, target in matching.targets {
-      any each in slots {
-        each.name == source and match rules.choice(slide.layout, each.name, each.role) {
-          :free => not named.has(target)
-          :loose => false
-          :sent_to(sent) => sent == target
-            and layout.placeholders.get(target) is some(opening)
-            and fit(each.role, each.has_chart, opening.role) is not none
-        }
+    invariant every name, target in matching.targets {
+      any each in sources {
+        each.slot.name == name
+          and match rules.choice(slide.layout, each.slot.name, each.slot.role) {
+            :free => not named.has(target)
+            :loose => false
+            :sent_to(sent) => sent == target
+              and layout.placeholders.get(target) is some(slot)
+              and fit(each.slot.role, each.has_chart, slot.role) is not none
+          }
       }
     }
 
-    invariant every done in slots[..at] {
-      if rule.placeholders.get(done.name) is some(some(target))
-          and layout.placeholders.get(target) is some(opening)
-          and fit(done.role, done.has_chart, opening.role) is not none {
-        matching.targets.get(done.name) == target
+    invariant every done in sources[..at] {
+      if rule.placeholders.get(done.slot.name) is some(some(target))
+          and layout.placeholders.get(target) is some(slot)
+          and fit(done.slot.role, done.has_chart, slot.role) is not none {
+        matching.targets.get(done.slot.name) == target
       }
     }
 
-    :sent_to(target) = rules.choice(slide.layout, slot.name, slot.role) else continue
-    if fit(slot.role, slot.has_chart, layout.placeholder(target).role) is not none {
-      matching.targets[slot.name] = target
+    :sent_to(target) = rules.choice(slide.layout, source.slot.name, source.slot.role) else continue
+    if fit(source.slot.role, source.has_chart, layout.placeholder(target).role) is not none {
+      matching.targets[source.slot.name] = target
     }
   }
 
@@ -431,30 +374,31 @@ pub fn match_slide(slide: Slide, from: Theme, to: Theme, rules: Rules) -> Matchi
   }
 
   prove if is_valid {
-    every slot in slots {
-      if rule.placeholders.get(slot.name) is some(some(target)) {
-        layout.placeholders.get(target) is some(opening)
-          and promises.roles_can_pair(slot.role, opening.role)
+    every source in sources {
+      if rule.placeholders.get(source.slot.name) is some(some(target)) {
+        layout.placeholders.get(target) is some(slot)
+          and promises.roles_can_pair(source.slot.role, slot.role)
       }
     }
   }
 
   prove if is_valid {
-    every shape in slide.shapes, slot in slots {
-      if terms.place_of(shape) == slot.name {
-        terms.holds(slot.role, shape.content) and slot.has_chart == (shape.content is :chart(_))
+    every shape in slide.shapes, source in sources {
+      if terms.place_of(shape) == source.slot.name {
+        terms.holds(source.slot.role, shape.content)
+          and source.has_chart == (shape.content is :chart(_))
       }
     }
   }
 
   prove if is_valid {
-    every shape in slide.shapes, slot in slots {
-      if terms.place_of(shape) == slot.name
-          and rule.placeholders.get(slot.name) is some(some(target))
-          and layout.placeholders.get(target) is some(opening)
-          and terms.holds(opening.role, shape.content) {
-        fit(slot.role, slot.has_chart, opening.role) is not none
-          and matching.targets.get(slot.name) == target
+    every shape in slide.shapes, source in sources {
+      if terms.place_of(shape) == source.slot.name
+          and rule.placeholders.get(source.slot.name) is some(some(target))
+          and layout.placeholders.get(target) is some(slot)
+          and terms.holds(slot.role, shape.content) {
+        fit(source.slot.role, source.has_chart, slot.role) is not none
+          and matching.targets.get(source.slot.name) == target
       }
     }
   }

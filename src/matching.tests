@@ -1,5 +1,5 @@
 import random
-import ./deck { Shape }
+import ./deck { Content, Shape }
 import ./fixtures {
   bottom, layout_with, left, middle, right, sales_chart, shape_in, theme_with, top, words,
 }
@@ -119,10 +119,11 @@ test "placeholders only trade if both are filled, and their roles and edges agre
     ),
   )
 
-  slots = slots_of(Slide { layout: "Old", shapes: filled }, theme_with("Arial", [("Old", before)]))
+  sources =
+    sources_of(Slide { layout: "Old", shapes: filled }, theme_with("Arial", [("Old", before)]))
   crossed = Matching { layout: "New", targets: Map.of_pairs([("a", "a"), ("b", "b")]) }
   var matching = copy crossed
-  matching.uncross(slots, after, theme_with("Georgia", [("New", after)]).master)
+  matching.uncross(sources, after, theme_with("Georgia", [("New", after)]).master)
   expect matching == crossed
 }
 
@@ -141,7 +142,7 @@ test "from any pairing of a grid with a grid, trades end with nothing crossed" (
   for at, name in names { matching.targets[name] = shuffled[at] }
 
   ends = ranking.uncrossings(slide, theme, "Grid", theme, matching.targets)
-  matching.uncross(slots_of(slide, theme), grid, theme.master)
+  matching.uncross(sources_of(slide, theme), grid, theme.master)
   expect ends.has(matching.targets)
 }
 
@@ -311,38 +312,38 @@ test "a layout may have no placeholders" {
 }
 
 test "layouts that are too large for the solver are refused" {
-  slot = Slot { name: "a", role: :body, frame: middle, has_chart: false, is_filled: true }
-  opening = Opening { name: "a", role: :body, frame: middle }
+  slot = Slot { name: "a", role: :body, frame: middle }
+  source = Source { slot, has_chart: false, is_filled: true }
   expect assign(
+    List.filled(100_000, source),
     List.filled(100_000, slot),
-    List.filled(100_000, opening),
   ) fails TooManyPlaceholders {}
 }
 
-// Tries every way to place the slots, and returns the best (unplaced, cost). It shares the cost of
-// one pair with the code, so it checks the search and not the weights.
-fn search(slots: [Slot], free: [Opening]) -> (Int, Int) {
-  slot = slots.first() else return (0, free.sum(opening => opening.spare_cost()))
-  (unplaced, cost) = search(slots[1..], free)
-  var best = if slot.is_filled {
+// Tries every way to place the sources, and returns the best (unplaced, cost). It shares the cost
+// of one pair with the code, so it checks the search and not the weights.
+fn search(sources: [Source], free: [Slot]) -> (Int, Int) {
+  source = sources.first() else return (0, free.sum(slot => spare_cost(slot)))
+  (unplaced, cost) = search(sources[1..], free)
+  var best = if source.is_filled {
     (unplaced + 1, cost)
   } else {
-    (unplaced, cost + dropped_slot_cost)
+    (unplaced, cost + dropped_source_cost)
   }
 
-  for at, opening in free {
-    pair = pairing_cost(slot, opening) else continue
-    rest = search(slots[1..], free[..at] + free[at + 1..])
+  for at, slot in free {
+    pair = pairing_cost(source, slot) else continue
+    rest = search(sources[1..], free[..at] + free[at + 1..])
     if (rest.0, rest.1 + pair) < best { best = (rest.0, rest.1 + pair) }
   }
 
   best
 }
 
-fn lost_essentials(slots: [Slot], targets: Map<Text, Text>) -> Int {
-  slots
-    .filter(slot => slot.is_filled and not targets.has(slot.name))
-    .count(slot => slot.role is :title | :subtitle | :body | :chart | :content)
+fn lost_essentials(sources: [Source], targets: Map<Text, Text>) -> Int {
+  sources
+    .filter(source => source.is_filled and not targets.has(source.slot.name))
+    .count(source => source.slot.role is :title | :subtitle | :body | :chart | :content)
 }
 
 type Few<T> = List<T> where it.size <= 5
@@ -353,12 +354,10 @@ test "the choice is as good as the best of all layouts and pairings" (
   second: Few<(Role, Frame)>,
 ) {
   names = ["a", "b", "c", "d", "e"]
-  var slots = List<Slot>()
+  var sources = List<Source>()
   for at, (role, frame, has_chart, is_filled) in old {
-    slots.push(Slot {
-      name: names[at],
-      role,
-      frame,
+    sources.push(Source {
+      slot: Slot { name: names[at], role, frame },
       has_chart: role == :chart or (role == :content and has_chart),
       is_filled,
     })
@@ -366,28 +365,29 @@ test "the choice is as good as the best of all layouts and pairings" (
 
   var layouts = List<(Str, Layout)>(), scores = List<(Int, Int, Int)>()
   for index, drawn in [first, second] {
-    openings = List.filled_by(drawn.size, at => Opening {
+    slots = List.filled_by(drawn.size, at => Slot {
       name: names[at],
       role: drawn[at].0,
       frame: drawn[at].1,
     })
 
-    layout = layout_with(openings.map(each => (each.name, each.role, each.frame)))
+    layout = layout_with(slots.map(each => (each.name, each.role, each.frame)))
     layouts.push((names[index], layout))
 
-    // The filled slots' pairings can tie, so what's left for the empty ones depends on the choice.
+    // The filled sources' pairings can tie, so what's left for the empty ones depends on the
+    // choice.
     master = theme_with("Georgia", layouts).master
-    targets = match_layout(slots, names[index], layout, master).targets
-    filled = slots.filter(slot => slot.is_filled)
-    free = openings.filter(each => filled.all(slot => targets.get(slot.name) != each.name))
-    (unplaced, filled_cost) = search(filled, openings)
-    (_, empty_cost) = search(slots.filter(slot => not slot.is_filled), free)
-    cost = filled_cost - free.sum(each => each.spare_cost()) + empty_cost
-    scores.push((lost_essentials(slots, targets), unplaced, cost))
+    targets = match_layout(sources, names[index], layout, master).targets
+    filled = sources.filter(source => source.is_filled)
+    free = slots.filter(each => filled.all(source => targets.get(source.slot.name) != each.name))
+    (unplaced, filled_cost) = search(filled, slots)
+    (_, empty_cost) = search(sources.filter(source => not source.is_filled), free)
+    cost = filled_cost - free.sum(each => spare_cost(each)) + empty_cost
+    scores.push((lost_essentials(sources, targets), unplaced, cost))
   }
 
-  best = best_matching(slots, "Old", theme_with("Georgia", layouts))
-  expect (lost_essentials(slots, best.targets), best.unplaced, best.cost) == scores.min()
+  best = best_matching(sources, "Old", theme_with("Georgia", layouts))
+  expect (lost_essentials(sources, best.targets), best.unplaced, best.cost) == scores.min()
 }
 
 test "in any layout, text and charts go where they would if no placeholder had been left empty" (

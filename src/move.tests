@@ -6,6 +6,7 @@ import ./fixtures {
   shape_in, theme_with, top, white, words,
 }
 import ./ranking
+import ./slots
 import ./style { Color, Points, Style }
 import ./theme { Format, Frame, Placeholder, Role }
 
@@ -233,8 +234,7 @@ test "each slide gets the layout and the placeholders that the model ranks first
     var pairings = Map<Text, Map<Text, Text>>()
     for name in to.layouts.keys() {
       only = Theme { ..to, layouts: to.layouts.filter((each, _) => each == name) }
-      pairings[name] =
-        matching.best_matching(matching.slots_of(was, from), was.layout, only).targets
+      pairings[name] = matching.best_matching(slots.sources_of(was, from), was.layout, only).targets
       expect ranking.is_best_pairing(was, from, name, to, pairings[name])
     }
 
