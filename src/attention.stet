@@ -4,7 +4,7 @@ import ./comparison { Comparison }
 import ./deck { Deck }
 import ./harms
 import ./legibility
-import ./matching
+import ./pairing
 import ./promises
 import ./reasons
 import ./rules { Rules }
@@ -51,7 +51,7 @@ fn placement_concern(moved: SlideMove, at: Int) -> Concern? {
 
   if choice is :sent_to(target) and target == name { return none }
   role = moved.now.layout().placeholder(name).role
-  if matching.fit(old_role, shape.content is :chart(_), role) == :substitute {
+  if pairing.fit(old_role, shape.content is :chart(_), role) == :substitute {
     :role_changed(at, old_role, role)
   } else {
     none

@@ -5,7 +5,7 @@ import io
 import json
 import ./deck { Deck, Flaw }
 import ./deck_file
-import ./matching
+import ./pairing
 import ./move
 import ./promises
 import ./report
@@ -199,7 +199,7 @@ fn move_file(source: cli.File, options: Move) {
   refuse_to_share_stdout(out)
   rules = read_rules(options.rules, deck.theme, theme, out)
 
-  var moved = move.move_deck(deck, theme, rules) catch matching.TooManyPlaceholders(_) {
+  var moved = move.move_deck(deck, theme, rules) catch pairing.TooManyPlaceholders(_) {
     fail Failure {
       exit_code: invalid_input,
       message: "a layout has too many placeholders to match",

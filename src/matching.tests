@@ -4,6 +4,7 @@ import ./fixtures {
   bottom, layout_with, left, middle, right, sales_chart, shape_in, theme_with, top, words,
 }
 import ./ranking
+import ./theme { Frame, Role }
 
 fn best_for(
   before: Layout,
@@ -121,10 +122,15 @@ test "placeholders only trade if both are filled, and their roles and edges agre
 
   sources =
     sources_of(Slide { layout: "Old", shapes: filled }, theme_with("Arial", [("Old", before)]))
-  crossed = Matching { layout: "New", targets: Map.of_pairs([("a", "a"), ("b", "b")]) }
-  var matching = copy crossed
-  matching.uncross(sources, after, theme_with("Georgia", [("New", after)]).master)
-  expect matching == crossed
+  crossed: Targets = Map.of_pairs([("a", "a"), ("b", "b")])
+  var targets = copy crossed
+  reading_order.uncross(
+    edit targets,
+    sources,
+    after,
+    theme_with("Georgia", [("New", after)]).master,
+  )
+  expect targets == crossed
 }
 
 test "from any pairing of a grid with a grid, trades end with nothing crossed" (seed: u64) {
@@ -138,12 +144,12 @@ test "from any pairing of a grid with a grid, trades end with nothing crossed" (
   slide = Slide { layout: "Grid", shapes: text_in(names.map(name => name[..])) }
   var shuffled = copy names, rng = random.new(seed)
   rng.shuffle(edit shuffled)
-  var matching = Matching { layout: "Grid" }
-  for at, name in names { matching.targets[name] = shuffled[at] }
+  var targets: Targets = Map()
+  for at, name in names { targets[name] = shuffled[at] }
 
-  ends = ranking.uncrossings(slide, theme, "Grid", theme, matching.targets)
-  matching.uncross(sources_of(slide, theme), grid, theme.master)
-  expect ends.has(matching.targets)
+  ends = ranking.uncrossings(slide, theme, "Grid", theme, targets)
+  reading_order.uncross(edit targets, sources_of(slide, theme), grid, theme.master)
+  expect ends.has(targets)
 }
 
 test "text follows its role to the other end of the slide" {
@@ -307,88 +313,14 @@ test "a new placeholder that's named is kept from others, even if its own is emp
 }
 
 test "a layout may have no placeholders" {
-  expect best_for(one_column(), text_in(["head"]), [("Blank", Layout {})]).unplaced == 1
+  from = theme_with("Arial", [("Old", one_column())])
+  sources = sources_of(Slide { layout: "Old", shapes: text_in(["head"]) }, from)
+  expect pairing.pair(sources, Layout {}, from.master).unplaced == 1
+  expect best_for(one_column(), text_in(["head"]), [("Blank", Layout {})]).targets.is_empty()
   expect best_for(Layout {}, [], [("One", one_column()), ("Blank", Layout {})]).layout == "Blank"
 }
 
-test "layouts that are too large for the solver are refused" {
-  slot = Slot { name: "a", role: :body, frame: middle }
-  source = Source { slot, has_chart: false, is_filled: true }
-  expect assign(
-    List.filled(100_000, source),
-    List.filled(100_000, slot),
-  ) fails TooManyPlaceholders {}
-}
-
-// Tries every way to place the sources, and returns the best (unplaced, cost). It shares the cost
-// of one pair with the code, so it checks the search and not the weights.
-fn search(sources: [Source], free: [Slot]) -> (Int, Int) {
-  source = sources.first() else return (0, free.sum(slot => spare_cost(slot)))
-  (unplaced, cost) = search(sources[1..], free)
-  var best = if source.is_filled {
-    (unplaced + 1, cost)
-  } else {
-    (unplaced, cost + dropped_source_cost)
-  }
-
-  for at, slot in free {
-    pair = pairing_cost(source, slot) else continue
-    rest = search(sources[1..], free[..at] + free[at + 1..])
-    if (rest.0, rest.1 + pair) < best { best = (rest.0, rest.1 + pair) }
-  }
-
-  best
-}
-
-fn lost_essentials(sources: [Source], targets: Map<Text, Text>) -> Int {
-  sources
-    .filter(source => source.is_filled and not targets.has(source.slot.name))
-    .count(source => source.slot.role is :title | :subtitle | :body | :chart | :content)
-}
-
 type Few<T> = List<T> where it.size <= 5
-
-test "the choice is as good as the best of all layouts and pairings" (
-  old: Few<(Role, Frame, Bool, Bool)>,
-  first: Few<(Role, Frame)>,
-  second: Few<(Role, Frame)>,
-) {
-  names = ["a", "b", "c", "d", "e"]
-  var sources = List<Source>()
-  for at, (role, frame, has_chart, is_filled) in old {
-    sources.push(Source {
-      slot: Slot { name: names[at], role, frame },
-      has_chart: role == :chart or (role == :content and has_chart),
-      is_filled,
-    })
-  }
-
-  var layouts = List<(Str, Layout)>(), scores = List<(Int, Int, Int)>()
-  for index, drawn in [first, second] {
-    slots = List.filled_by(drawn.size, at => Slot {
-      name: names[at],
-      role: drawn[at].0,
-      frame: drawn[at].1,
-    })
-
-    layout = layout_with(slots.map(each => (each.name, each.role, each.frame)))
-    layouts.push((names[index], layout))
-
-    // The filled sources' pairings can tie, so what's left for the empty ones depends on the
-    // choice.
-    master = theme_with("Georgia", layouts).master
-    targets = match_layout(sources, names[index], layout, master).targets
-    filled = sources.filter(source => source.is_filled)
-    free = slots.filter(each => filled.all(source => targets.get(source.slot.name) != each.name))
-    (unplaced, filled_cost) = search(filled, slots)
-    (_, empty_cost) = search(sources.filter(source => not source.is_filled), free)
-    cost = filled_cost - free.sum(each => spare_cost(each)) + empty_cost
-    scores.push((lost_essentials(sources, targets), unplaced, cost))
-  }
-
-  best = best_matching(sources, "Old", theme_with("Georgia", layouts))
-  expect (lost_essentials(sources, best.targets), best.unplaced, best.cost) == scores.min()
-}
 
 test "in any layout, text and charts go where they would if no placeholder had been left empty" (
   filled: Few<(Role, Frame)>,

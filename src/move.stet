@@ -2,7 +2,8 @@
 // be compared side by side.
 
 import ./deck { Binding, Content, Deck, Loose, Place, Run, Shape, Slide }
-import ./matching { Matching }
+import ./matching
+import ./pairing { Targets }
 import ./promises
 import ./rules { Rules }
 import ./style { Look, unless_repeat }
@@ -24,22 +25,28 @@ fn move_content(content: Content, shape_look: Look, rules: Rules) -> Content {
 }
 
 // A shape that gets no placeholder becomes loose, at the position that it had.
-fn move_place(place: Place, layout: Layout, master: Master, best: Matching) -> Place {
+fn move_place(place: Place, layout: Layout, master: Master, targets: Targets) -> Place {
   :placeholder(binding) = place else return place
   placeholder = layout.placeholder(binding.name)
   inherited = placeholder.format(master).frame
-  if best.targets.get(binding.name) is some(name) {
+  if targets.get(binding.name) is some(name) {
     :placeholder(Binding { name, frame: unless_repeat(binding.frame, inherited) })
   } else {
     :loose(Loose { role: placeholder.role, frame: binding.frame else inherited })
   }
 }
 
-fn move_shape(shape: Shape, layout: Layout, master: Master, best: Matching, rules: Rules) -> Shape {
+fn move_shape(
+  shape: Shape,
+  layout: Layout,
+  master: Master,
+  targets: Targets,
+  rules: Rules,
+) -> Shape {
   claim promises.shape_moved(shape, layout, master, result, rules)
 
   inherited = shape.place.inherited(layout, master).look
-  place = move_place(shape.place, layout, master, best)
+  place = move_place(shape.place, layout, master, targets)
   Shape {
     place,
     style: rules.resize(rules.restyle(shape.style.without_repeats(inherited)), place),
@@ -52,15 +59,15 @@ pub proof fn sizes_only_resize(
   shape: Shape,
   layout: Layout,
   master: Master,
-  best: Matching,
+  targets: Targets,
   rules: Rules,
   without: Rules,
 ) {
   require promises.has_suitable_place(shape, layout)
   require without.sizes.is_empty() and identical(without, Rules { ..rules, sizes: without.sizes })
   claim promises.is_only_resized(
-    move_shape(shape, layout, master, best, without),
-    move_shape(shape, layout, master, best, rules),
+    move_shape(shape, layout, master, targets, without),
+    move_shape(shape, layout, master, targets, rules),
     rules,
   )
 }
@@ -84,12 +91,14 @@ fn move_slide(slide: Slide, from: Theme, to: Theme, rules: Rules) -> Slide {
   }
 
   layout = slide.layout_in(from)
-  best = matching.match_slide(slide, from, to, rules)
+  matched = matching.match_slide(slide, from, to, rules)
   Slide {
     ..slide,
-    layout: best.layout,
+    layout: matched.layout,
     background: rules.recolor(unless_repeat(slide.background, layout.background_on(from.master))),
-    shapes: slide.shapes.map(shape => move_shape(shape, layout, from.master, best, rules)),
+    shapes: slide.shapes.map(
+      shape => move_shape(shape, layout, from.master, matched.targets, rules)
+    ),
   }
 }
 

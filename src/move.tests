@@ -5,6 +5,7 @@ import ./fixtures {
   black, bottom, layout_with, left, loose_shape, middle, move_one_slide, red, right, sales_chart,
   shape_in, theme_with, top, white, words,
 }
+import ./layout_choice
 import ./ranking
 import ./slots
 import ./style { Color, Points, Style }
@@ -234,7 +235,8 @@ test "each slide gets the layout and the placeholders that the model ranks first
     var pairings = Map<Text, Map<Text, Text>>()
     for name in to.layouts.keys() {
       only = Theme { ..to, layouts: to.layouts.filter((each, _) => each == name) }
-      pairings[name] = matching.best_matching(slots.sources_of(was, from), was.layout, only).targets
+      pairings[name] =
+        layout_choice.best_matching(slots.sources_of(was, from), was.layout, only).targets
       expect ranking.is_best_pairing(was, from, name, to, pairings[name])
     }
 

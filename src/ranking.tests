@@ -1,5 +1,5 @@
-// A slow model of how NOTES.md ranks layouts. It calls nothing in matching.stet and has its own
-// copy of the weights, so that one slip can't change both.
+// A slow model of how NOTES.md ranks layouts. It calls none of the code that it checks, and has its
+// own copy of the weights, so that one slip can't change both.
 
 import ./deck { Slide }
 import ./theme { Frame, Layout, Master, Role, Theme }

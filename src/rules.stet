@@ -3,7 +3,7 @@
 import json { Json }
 import system
 import ./deck { Place }
-import ./matching
+import ./pairing
 import ./promises
 import ./style { Color, Points, Style }
 import ./theme { Layout, Role, Theme }
@@ -125,7 +125,7 @@ fn LayoutRule.fault(self, from: Layout, to: Layout) -> PairFault? {
     source = from.placeholders.get(name) else return :no_old_placeholder(name)
     target = sent_to else continue
     opening = to.placeholders.get(target) else return :no_new_placeholder(@to, target)
-    if not matching.may_pair(source.role, opening.role) {
+    if not pairing.may_pair(source.role, opening.role) {
       return :wrong_roles(name, source.role, target, opening.role)
     }
 
