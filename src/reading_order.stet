@@ -3,7 +3,7 @@
 
 import ./pairing { Targets, suits }
 import ./promises
-import ./slots { Source }
+import ./slots { Source, is_among }
 import ./terms
 import ./theme { Frame, Layout, Master }
 
@@ -48,23 +48,52 @@ fn crosses(
   if were_columns { is_higher_row(b, a) } else { is_left_column(b, a) }
 }
 
-// Trades the targets of filled sources until no two are crossed.
-pub fn uncross(edit targets: Targets, sources: [Source], layout: Layout, master: Master) {
-  claim if suits(old targets, sources, layout) { suits(targets, sources, layout) }
-  claim every first in sources, second in sources {
+pub spec fn is_in_order(
+  targets: Targets,
+  sources: [Source],
+  layout: Layout,
+  master: Master,
+) -> Bool {
+  every first in sources, second in sources {
     if first.is_filled and second.is_filled {
       not are_crossed(first, second, targets, layout, master)
     }
   }
+}
+
+// If a target has changed, then one of the sources has taken it from another.
+pub spec fn only_trades(was: Targets, now: Targets, sources: [Source]) -> Bool {
+  every name: Text {
+    now.get(name) == was.get(name)
+      or (was.has(name)
+        and now.has(name)
+        and is_among(name, sources)
+        and any giver in sources { now.get(name) == was.get(giver.slot.name) })
+  }
+}
+
+// Trades the targets of filled sources until no two are crossed.
+pub fn uncross(edit targets: Targets, sources: [Source], layout: Layout, master: Master) {
+  claim only_trades(old targets, targets, sources)
+  claim every all: List<Source> {
+    if suits(old targets, all, layout) { suits(targets, all, layout) }
+  }
+
+  claim is_in_order(targets, sources, layout, master)
 
   filled = sources.filter(source => source.is_filled)
 
   // In a grid, one trade can call for another. They come to an end, since each raises the sum over
   // all sources of old x times new y, plus old y times new x.
   loop {
+    invariant only_trades(old targets, targets, sources)
+
     var has_traded = false
     for row, first in filled {
+      invariant only_trades(old targets, targets, sources)
+
       for column, second in filled {
+        invariant only_trades(old targets, targets, sources)
         invariant has_traded or every done in filled[..row], other in filled {
           not are_crossed(done, other, targets, layout, master)
         }

@@ -15,6 +15,10 @@ pub spec fn is_slot_of(slot: Slot, layout: Layout, master: Master) -> Bool {
   terms.role_and_frame_of(slot.name, layout, master) == (slot.role, slot.frame)
 }
 
+pub spec fn is_among(name: Text, sources: [Source]) -> Bool {
+  any source in sources { source.slot.name == name }
+}
+
 pub fn slots_of(layout: Layout, master: Master) -> List<Slot> {
   claim every slot in result { is_slot_of(slot, layout, master) }
   claim every name, _ in layout.placeholders {
