@@ -1,6 +1,7 @@
 // Small themes and slides that several modules' tests share.
 
 import ./deck { Binding, Chart, Content, Deck, Loose, Run, Series, Shape, Slide }
+import ./matching { Matching }
 import ./move
 import ./rules { Rules }
 import ./style { Color, Look, Style }
@@ -75,4 +76,37 @@ pub fn move_one_slide(
 
   to = Theme { master: new_master, layouts: Map.of_pairs([("New", new_layout)]) }
   (before, move.move_deck(before, to, rules))
+}
+
+pub fn text_in(names: [Str]) -> List<Shape> { names.map(name => shape_in(name, words("Text"))) }
+
+pub fn one_column() -> Layout {
+  layout_with([("head", :title, top), ("main", :body, middle)])
+}
+
+pub fn two_columns() -> Layout {
+  layout_with([("head", :title, top), ("b", :body, right), ("a", :body, left)])
+}
+
+pub fn numbered(placeholders: [(Role, Frame)]) -> Layout {
+  names = List.filled_by(placeholders.size, at => "p{at}")
+  layout_with(
+    List.filled_by(names.size, at => (names[at][..], placeholders[at].0, placeholders[at].1))
+  )
+}
+
+// Matches a slide on the layout Old with a theme of these layouts.
+pub fn match_one_slide(
+  before: Layout,
+  shapes: List<Shape>,
+  layouts: [(Str, Layout)],
+  rules: Str = "\{}",
+) -> Matching {
+  from = theme_with("Arial", [("Old", before)])
+  matching.match_slide(
+    Slide { layout: "Old", shapes },
+    from,
+    theme_with("Georgia", layouts),
+    Rules.parse(rules),
+  )
 }

@@ -1,5 +1,81 @@
-import ./fixtures { layout_with, middle, theme_with }
+import ./deck { Content }
+import ./fixtures {
+  bottom, layout_with, left, match_one_slide, middle, numbered, one_column, right, sales_chart,
+  shape_in, text_in, theme_with, top, two_columns, words,
+}
 import ./layout_choice
+
+test "columns are matched by where they are, and not by name or order" {
+  before = layout_with([("t", :title, top), ("b", :body, left), ("a", :body, right)])
+  best = match_one_slide(before, text_in(["t", "a", "b"]), [
+    ("One", one_column()),
+    ("Two", two_columns()),
+  ])
+  expect best.layout == "Two"
+  expect best.targets == Map.of_pairs([("t", "head"), ("b", "a"), ("a", "b")])
+}
+
+test "text follows its role to the other end of the slide" {
+  before = layout_with([("sub", :subtitle, top), ("source", :caption, bottom)])
+  flipped = layout_with([("a", :caption, top), ("b", :subtitle, bottom)])
+  expect match_one_slide(before, text_in(["sub", "source"]), [("Flipped", flipped)]).targets
+    == Map.of_pairs([("sub", "b"), ("source", "a")])
+}
+
+// Returns the roles that can take this content, when each is all that the new theme offers.
+fn destinations(from: Role, content: Content) -> List<Role> {
+  Role.all.filter(to => {
+    offer = [("New", layout_with([("b", to, middle)]))]
+    match_one_slide(layout_with([("a", from, middle)]), [shape_in("a", content)], offer).targets
+      .has("a")
+  })
+}
+
+test destinations {
+  :title, words("Up")     => [:title]
+  :footer, words("Up")    => [:footer]
+  :subtitle, words("Up")  => [:subtitle, :body, :caption, :content]
+  :caption, words("Up")   => [:subtitle, :body, :caption, :content]
+  :body, words("Up")      => [:subtitle, :body, :caption, :content]
+  :content, words("Up")   => [:subtitle, :body, :caption, :content]
+  :content, sales_chart() => [:chart, :content]
+  :chart, sales_chart()   => [:chart, :content]
+}
+
+test "a blank shape never takes the place of one with text" {
+  before = layout_with([("blank", :body, middle), ("source", :caption, bottom)])
+  shapes = [shape_in("blank", words(" \n")), shape_in("source", words("Site logs"))]
+  expect match_one_slide(before, shapes, [("One", one_column())]).targets
+    == Map.of_pairs([("source", "main")])
+}
+
+test "one more shape is placed, however much that costs the others" {
+  near = Frame { x: 0, y: 0, width: 1, height: 1 }
+  far = Frame { x: 999, y: 999, width: 1, height: 1 }
+  before = layout_with([("graph", :chart, near), ("text", :body, far)])
+  crossed = layout_with([("sub", :subtitle, near), ("any", :content, far)])
+  shapes = [shape_in("graph", sales_chart()), shape_in("text", words("Up"))]
+  expect match_one_slide(before, shapes, [("Crossed", crossed)]).targets
+    == Map.of_pairs([("graph", "any"), ("text", "sub")])
+}
+
+test "an empty placeholder doesn't push text out of its role" {
+  near = Frame { x: 0, y: 0, width: 1, height: 1 }
+  far = Frame { x: 999, y: 999, width: 1, height: 1 }
+  before = layout_with([("empty", :caption, near), ("source", :caption, far)])
+  offered = layout_with([("note", :caption, near), ("main", :body, far)])
+  expect match_one_slide(before, text_in(["source"]), [("New", offered)]).targets
+    == Map.of_pairs([("source", "note")])
+}
+
+test "an empty placeholder doesn't push text out of the place that fits it" {
+  wide = Frame { x: 50, y: 200, width: 600, height: 700 }
+  narrow = Frame { x: 680, y: 200, width: 270, height: 700 }
+  before = layout_with([("text", :body, wide), ("graph", :chart, narrow)])
+  offered = layout_with([("main", :content, wide), ("side", :body, narrow)])
+  expect match_one_slide(before, text_in(["text"]), [("New", offered)]).targets
+    == Map.of_pairs([("text", "main")])
+}
 
 test "layouts that are too large for the solver are refused" {
   slot = Slot { name: "a", role: :body, frame: middle }
@@ -81,4 +157,20 @@ test "the choice is as good as the best of all layouts and pairings" (
   best = pair(sources, theme.layouts[chosen.layout], theme.master)
   expect chosen.targets == best.targets
   expect (lost_essentials(sources, best.targets), best.unplaced, best.cost) == scores.min()
+}
+
+test "in any layout, text and charts go where they would if no placeholder had been left empty" (
+  filled: Few<(Role, Frame)>,
+  empty: Few<(Role, Frame)>,
+  offered: Few<(Role, Frame)>,
+) {
+  shapes = List.filled_by(
+    filled.size,
+    at => shape_in("p{at}", if filled[at].0 == :chart { sales_chart() } else { words("Up") }),
+  )
+
+  layouts = [("New", numbered(offered))]
+  with_empty = match_one_slide(numbered(filled + empty), shapes, layouts).targets
+  alone = match_one_slide(numbered(filled), shapes, layouts).targets
+  for at in 0..filled.size { expect with_empty.get("p{at}") == alone.get("p{at}") }
 }
