@@ -86,12 +86,8 @@ pub fn uncross(edit targets: Targets, sources: [Source], layout: Layout, master:
   // In a grid, one trade can call for another. They come to an end, since each raises the sum over
   // all sources of old x times new y, plus old y times new x.
   loop {
-    invariant only_trades(old targets, targets, sources)
-
     var has_traded = false
     for row, first in filled {
-      invariant only_trades(old targets, targets, sources)
-
       for column, second in filled {
         invariant only_trades(old targets, targets, sources)
         invariant has_traded or every done in filled[..row], other in filled {

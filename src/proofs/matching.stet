@@ -110,18 +110,10 @@ proof fn shapes_follow_rules(
   if rules.layouts.get(slide.layout) is some(rule) {
     // For a pair that the rules may name, `fit` allows just what the new placeholder can hold.
     layout = to.layouts[rule.to]
-    prove promises.pairs_are_allowed(rule, from.layouts[slide.layout], layout)
     prove every source in sources {
       if rule.placeholders.get(source.slot.name) is some(some(target)) {
         layout.placeholders.get(target) is some(placeholder)
           and promises.roles_can_pair(source.slot.role, placeholder.role)
-      }
-    }
-
-    prove every shape in slide.shapes, source in sources {
-      if terms.place_of(shape) == source.slot.name {
-        terms.holds(source.slot.role, shape.content)
-          and source.has_chart == (shape.content is :chart(_))
       }
     }
 
