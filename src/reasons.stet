@@ -6,8 +6,8 @@
 // and `paragraphs`, which are tested.
 //
 // A definition that's `opaque` means just what it says, but the prover looks inside it last. The
-// five here hold a search or a product of unknowns, which only one function's proof needs to open,
-// and which would slow down the proofs of its callers.
+// five here hold a search or a product of unknowns, which few proofs need to open. The others,
+// such as the proof of the printed list, are quicker if they leave it shut.
 
 import ./attention { Concern }
 import ./deck { Deck, Run, Slide }

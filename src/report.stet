@@ -82,8 +82,8 @@ spec fn lists(text: [u8], before: Deck, after: Deck, review: [List<Concern>]) ->
 }
 
 // The text has each slide's true concerns, then the right counts, and nothing else. The wording of
-// a heading and of a concern is only tested. This is `opaque` so that main's proofs, which only
-// pass it on, don't search inside it.
+// a heading and of a concern is only tested. This is `opaque` because `move_file`'s proof only
+// passes it on, and reaches its limit if it searches inside.
 pub spec fn is_report_of(text: [u8], before: Deck, after: Deck, rules: Rules) -> Bool {
   opaque
 
